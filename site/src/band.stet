@@ -1,0 +1,38 @@
+// The staggered rows of the frill. Each place in them stands for one chord of the polygon.
+import ./polygon { Chord, Corner, Sides, corner_at }
+
+// A place's chord leaves the corner `start`, and ends `span` corners further on. Each row has one
+// span, so the top and bottom rows are the polygon's sides. A chord can be walked from either end,
+// which is why every number appears twice.
+pub data Place { start: Int, span: Int } where -10 <= start <= 20 and 0 <= span <= 10
+
+// Four chords whose places touch.
+pub data Diamond { left: Chord, right: Chord, top: Chord, bottom: Chord }
+
+// Each row is shifted by half a place from the one above, so columns are half a place wide.
+pub fn Place.column(self) -> Int { 2 * @start + @span }
+
+pub fn Place.is_inner(self, sides: Sides) -> Bool { 2 <= @span <= sides - 2 }
+
+pub fn Place.chord(self, sides: Sides) -> Chord {
+  require 1 <= @span < sides
+
+  Chord.between(corner_at(sides, @start), corner_at(sides, @start + @span))
+}
+
+// The place in the first inner row that counts the triangles at this corner.
+pub fn Place.of_corner(corner: Corner) -> Place { Place { start: corner - 1, span: 2 } }
+
+// The diamond that has this place on its left.
+pub fn Place.diamond(self, sides: Sides) -> Diamond {
+  require @is_inner(sides) and @start < 20
+
+  Diamond {
+    left: @chord(sides),
+    right: Place { start: @start + 1, span: @span }.chord(sides),
+    top: Place { start: @start + 1, span: @span - 1 }.chord(sides),
+    bottom: Place { start: @start, span: @span + 1 }.chord(sides),
+  }
+}
+
+pub fn Diamond.chords(self) -> [Chord; 4] { [@left, @right, @top, @bottom] }

@@ -1,0 +1,124 @@
+// A finished frill, which is built in a way that can't break the diamond rule.
+//
+// Each corner of the polygon is given an arrow with whole coordinates, and a chord's number is the
+// area that its two arrows span. Gluing a triangle to a side adds a corner whose arrow is the sum
+// of its neighbors'. The diamond rule is then an identity about areas.
+import random { Rng }
+import ./band { Place }
+import ./polygon { Chord, Sides }
+
+data Arrow { x: u16, y: u16 }
+
+fn area(a: Arrow, b: Arrow) -> Int { Int(a.x) * b.y - Int(a.y) * b.x }
+
+// The arrows all turn the same way, and those at the two ends of a side span an area of 1.
+spec fn is_fan(arrows: [Arrow]) -> Bool {
+  arrows.size >= 2
+    and arrows[0] == Arrow { x: 1, y: 0 }
+    and arrows[arrows.size - 1] == Arrow { x: 0, y: 1 }
+    and (every i in 1..arrows.size { area(arrows[i - 1], arrows[i]) == 1 })
+    and (every j in 0..arrows.size {
+      every i in 0..j { area(arrows[i], arrows[j]) >= 1 }
+    })
+}
+
+pub type Frill { pub readonly sides: Sides, arrows: List<Arrow> }
+  claim @arrows.size == @sides and is_fan(@arrows)
+
+// Glues triangles together at random until they make a polygon with this many sides.
+pub fn Frill.grow(sides: Sides, edit rng: Rng) -> Frill {
+  claim result.sides == sides
+
+  var arrows: List<Arrow> = [Arrow { x: 1, y: 0 }, Arrow { x: 0, y: 1 }]
+  while arrows.size < sides {
+    invariant arrows.size <= sides and is_fan(arrows)
+
+    glue_triangle(edit arrows, 1 + rng.below(arrows.size - 1))
+  }
+
+  Frill { sides, arrows }
+}
+
+fn glue_triangle(edit arrows: List<Arrow>, at: Int) {
+  proved require is_fan(arrows) and 0 < at < arrows.size
+  claim is_fan(arrows) and arrows.size == old arrows.size + 1
+
+  (before, after) = (arrows[at - 1], arrows[at])
+  arrows.insert(at, Arrow { x: before.x + after.x, y: before.y + after.y })
+}
+
+pub fn Frill.number(self, chord: Chord) -> Int {
+  require chord.high < @sides
+  claim result >= 1
+  claim if chord.is_side(@sides) { result == 1 }
+
+  area(@arrows[chord.low], @arrows[chord.high])
+}
+
+// In every diamond, left times right is one more than top times bottom.
+pub proof fn every_diamond_holds(frill: Frill, place: Place) {
+  require place.is_inner(frill.sides) and place.start < 20
+
+  spec diamond = place.diamond(frill.sides)
+  claim frill.number(diamond.left) * frill.number(diamond.right)
+    == frill.number(diamond.top) * frill.number(diamond.bottom) + 1
+
+  is_quadrilateral(frill.sides, place)
+  spec (left, right) = (diamond.left, diamond.right)
+  if left.low < right.low {
+    ptolemy(frill, left, right)
+    prove between(frill, left.low, right.low) == 1 and between(frill, left.high, right.high) == 1
+  } else {
+    ptolemy(frill, right, left)
+    prove between(frill, left.low, right.high) == 1 and between(frill, right.low, left.high) == 1
+  }
+}
+
+// A diamond's left and right are the diagonals of a quadrilateral. Two of its sides are the
+// diamond's top and bottom, and the other two are sides of the polygon, whose numbers are 1.
+proof fn is_quadrilateral(sides: Sides, place: Place) {
+  require place.is_inner(sides) and place.start < 20
+
+  spec diamond = place.diamond(sides)
+  spec (left, right, top, bottom) = (diamond.left, diamond.right, diamond.top, diamond.bottom)
+  spec (low, high) = (left.low, left.high)
+  claim left.is_diagonal(sides)
+  claim if high < sides - 1 {
+    (right.low, right.high) == (low + 1, high + 1)
+      and are_either_way(top, bottom, (low + 1, high), (low, high + 1))
+  } else {
+    (right.low, right.high) == (0, low + 1)
+      and are_either_way(top, bottom, (low + 1, high), (0, low))
+  }
+
+  cases sides
+}
+
+spec fn are_either_way(a: Chord, b: Chord, one: (Int, Int), other: (Int, Int)) -> Bool {
+  ((a.low, a.high) == one and (b.low, b.high) == other)
+    or ((a.low, a.high) == other and (b.low, b.high) == one)
+}
+
+// The diagonals whose number is 1 are the polygon's cuts, and no two of them cross.
+pub proof fn cuts_never_cross(frill: Frill, a: Chord, b: Chord) {
+  require a.high < frill.sides and b.high < frill.sides
+  claim not (frill.number(a) == 1 and frill.number(b) == 1 and a.crosses(b))
+
+  // By Ptolemy's rule, the numbers of two chords that cross multiply to at least 2.
+  if a.crosses(b) {
+    if a.low < b.low { ptolemy(frill, a, b) } else { ptolemy(frill, b, a) }
+  }
+}
+
+spec fn between(frill: Frill, low: Int, high: Int) -> Int {
+  area(frill.arrows[low], frill.arrows[high])
+}
+
+// The product of a quadrilateral's diagonals is the sum of the products of its opposite sides.
+proof fn ptolemy(frill: Frill, a: Chord, b: Chord) {
+  require a.low < b.low < a.high < b.high < frill.sides
+  claim frill.number(a) * frill.number(b)
+    == between(frill, a.low, b.low) * between(frill, a.high, b.high)
+      + between(frill, b.low, a.high) * between(frill, a.low, b.high)
+  claim frill.number(a) * frill.number(b) >= 2
+}

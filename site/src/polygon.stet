@@ -1,0 +1,57 @@
+// The polygon, and the straight lines between its corners.
+
+pub type Sides = Int where 5 <= it <= 10
+
+// Corners are numbered clockwise from 0, and are shown as letters.
+pub type Corner = Int where 0 <= it < 10
+
+// A line between two corners, which is either a side or a diagonal.
+pub data Chord { low: Corner, high: Corner } where low < high
+
+pub fn letter(corner: Corner) -> Text { "{Char(u8(65 + corner))}" }
+
+// Counts round the polygon, so that the corner after the last is the first again.
+pub fn corner_at(sides: Sides, position: Int) -> Corner { position.floor_mod(sides) }
+
+pub fn Chord.between(a: Corner, b: Corner) -> Chord {
+  require a != b
+
+  Chord { low: min(a, b), high: max(a, b) }
+}
+
+pub fn Chord.name(self) -> Text { "{letter(@low)}{letter(@high)}" }
+
+pub fn Chord.touches(self, corner: Corner) -> Bool { @low == corner or @high == corner }
+
+pub fn Chord.is_side(self, sides: Sides) -> Bool {
+  @high - @low == 1 or (@low == 0 and @high == sides - 1)
+}
+
+pub fn Chord.is_diagonal(self, sides: Sides) -> Bool { @high < sides and not @is_side(sides) }
+
+pub fn Chord.crosses(self, other: Chord) -> Bool {
+  // Two chords cross when they share no corner, and one has an end on each side of the other.
+  claim result
+    == (not @touches(other.low)
+      and not @touches(other.high)
+      and (@low < other.low < @high) != (@low < other.high < @high))
+
+  @low < other.low < @high < other.high or other.low < @low < other.high < @high
+}
+
+pub fn diagonals(sides: Sides) -> List<Chord> {
+  claim every chord: Chord { result.has(chord) == chord.is_diagonal(sides) }
+
+  all_chords.filter(chord => chord.is_diagonal(sides))
+}
+
+const all_chords: List<Chord> = list_chords()
+
+fn list_chords() -> List<Chord> {
+  var chords = List<Chord>()
+  for low in 0..10 {
+    for high in low + 1..10 { chords.push(Chord { low, high }) }
+  }
+
+  chords
+}
