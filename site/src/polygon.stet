@@ -29,6 +29,12 @@ pub fn Chord.is_side(self, sides: Sides) -> Bool {
 
 pub fn Chord.is_diagonal(self, sides: Sides) -> Bool { @high < sides and not @is_side(sides) }
 
+// The corner that a chord goes past, if it goes past just one.
+pub fn Chord.skipped_corner(self, sides: Sides) -> Corner? {
+  if @high - @low == 2 { return @low + 1 }
+  if @high - @low == sides - 2 { corner_at(sides, @high + 1) } else { none }
+}
+
 pub fn Chord.crosses(self, other: Chord) -> Bool {
   // Two chords cross when they share no corner, and one has an end on each side of the other.
   claim result
