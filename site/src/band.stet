@@ -20,6 +20,10 @@ pub fn Place.chord(self, sides: Sides) -> Chord {
   Chord.between(corner_at(sides, @start), corner_at(sides, @start + @span))
 }
 
+pub fn Place.of_chord(chord: Chord) -> Place {
+  Place { start: chord.low, span: chord.high - chord.low }
+}
+
 // The place in the first inner row that counts the triangles at this corner.
 pub fn Place.of_corner(corner: Corner) -> Place { Place { start: corner - 1, span: 2 } }
 

@@ -1,0 +1,100 @@
+// The diamond rule: left times right is one more than top times bottom.
+import ./band { Diamond, Place }
+import ./board { Board, Entry }
+import ./polygon { Chord, Sides, diagonals }
+import ./slices { known }
+
+// As many of a diamond's four numbers as are known.
+pub data Sum { left: Entry?, right: Entry?, top: Entry?, bottom: Entry? }
+
+pub type Verdict =
+  | waiting  // Two or more numbers are missing.
+  | needs(number: Entry)
+  | impossible  // One number is missing, and none would fit.
+  | holds
+  | broken
+
+// Each diamond of the frill once, although the band shows most of them twice.
+pub fn all_diamonds(sides: Sides) -> List<Diamond> {
+  diagonals(sides).map(chord => Place.of_chord(chord).diamond(sides))
+}
+
+pub fn Sum.of(board: Board, diamond: Diamond) -> Sum {
+  Sum {
+    left: known(board, diamond.left),
+    right: known(board, diamond.right),
+    top: known(board, diamond.top),
+    bottom: known(board, diamond.bottom),
+  }
+}
+
+pub fn Sum.known_count(self) -> Int { [@left, @right, @top, @bottom].count(it => it is not none) }
+
+// Whether the rule holds with `filler` in each blank.
+spec fn holds_with(sum: Sum, filler: Entry) -> Bool {
+  (sum.left else filler) * (sum.right else filler)
+    == (sum.top else filler) * (sum.bottom else filler) + 1
+}
+
+pub fn Sum.verdict(self) -> Verdict {
+  claim (result is :waiting) == (@known_count() < 3)
+  claim (result is :holds) == (@known_count() == 4 and holds_with(self, 1))
+  claim (result is :broken) == (@known_count() == 4 and not holds_with(self, 1))
+  claim if @known_count() == 3 {
+    every number: Entry { (result == :needs(number)) == holds_with(self, number) }
+  }
+
+  match (@left, @right, @top, @bottom) {
+    (some(left), some(right), some(top), some(bottom)) => {
+      if left * right == top * bottom + 1 { :holds } else { :broken }
+    }
+    (some(beside), none, some(top), some(bottom))
+        | (none, some(beside), some(top), some(bottom)) => {
+      missing_factor(top * bottom + 1, beside)
+    }
+    (some(left), some(right), some(opposite), none)
+        | (some(left), some(right), none, some(opposite)) => {
+      missing_factor(left * right - 1, opposite)
+    }
+    else => :waiting
+  }
+}
+
+fn missing_factor(product: Size, factor: Entry) -> Verdict {
+  claim result is :needs(_) | :impossible
+  claim every number: Entry { (result == :needs(number)) == (number * factor == product) }
+
+  if product % factor != 0 { return :impossible }
+  :needs(Entry.of(product / factor) else return :impossible)
+}
+
+pub fn Verdict.is_wrong(self) -> Bool { self is :broken | :impossible }
+
+pub fn verdict(board: Board, diamond: Diamond) -> Verdict { Sum.of(board, diamond).verdict() }
+
+// A board is judged by the rule alone, and never by comparing it with the hidden frill.
+pub fn is_solved(board: Board) -> Bool {
+  claim result == every chord in diagonals(board.sides) {
+    is_true_diamond(board, Place.of_chord(chord).diamond(board.sides))
+  }
+
+  diagonals(board.sides)
+    .all(chord => verdict(board, Place.of_chord(chord).diamond(board.sides)) is :holds)
+}
+
+spec fn is_true_diamond(board: Board, diamond: Diamond) -> Bool {
+  left = known(board, diamond.left) else return false
+  right = known(board, diamond.right) else return false
+  top = known(board, diamond.top) else return false
+  bottom = known(board, diamond.bottom) else return false
+  left * right == top * bottom + 1
+}
+
+// Whether some diamond has three known numbers or more, so that the rule can be used at once.
+pub fn has_foothold(board: Board) -> Bool {
+  all_diamonds(board.sides).any(diamond => Sum.of(board, diamond).known_count() >= 3)
+}
+
+pub fn blanks(board: Board) -> List<Chord> {
+  diagonals(board.sides).filter(chord => known(board, chord) is none)
+}
