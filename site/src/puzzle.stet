@@ -1,0 +1,93 @@
+// Deals puzzles. A species and a number always give the same one, so a link or a saved game only
+// has to name it.
+import random { Rng }
+import ./board { Board }
+import ./deduce { Method, can_solve, next_step }
+import ./diamonds { has_foothold }
+import ./frill { Frill }
+import ./polygon { Chord, diagonals }
+import ./species { Depth, Species }
+
+pub type Serial = Int where 1 <= it <= 999_999
+
+pub data PuzzleId { species: Species, serial: Serial }
+
+pub type Puzzle { pub readonly id: PuzzleId, pub readonly answer: Frill, pub readonly start: Board }
+  // Every given comes from the answer.
+  claim @start.sides == @answer.sides
+  claim every chord, number in @start.numbers { number == @answer.number(chord) }
+  // A hard puzzle starts with no diamond that has three known numbers.
+  claim not (@id.species.depth.is_hard and has_foothold(@start))
+
+table method_for(depth: Depth) -> Method {
+  :pool              => :diamonds
+  :kelp or :twilight => :polygon
+  :abyss             => :trial
+}
+
+pub fn Puzzle.deal(id: PuzzleId) -> Puzzle {
+  claim result.id == id
+
+  depth = id.species.depth
+  var rng = random.stream(id.serial, Int(id.species))
+  loop {
+    answer = Frill.grow(id.species.sides, edit rng)
+    givens = choose_givens(answer, depth, edit rng) else continue
+    start = Board(answer, givens)
+    if depth.is_hard and has_foothold(start) { continue }
+    if is_worth_playing(start, depth) { return Puzzle { id, answer, start } }
+  }
+}
+
+// Starts with as many givens as the depth allows, and takes away those that can be spared. It's
+// none if even the first lot are too few.
+fn choose_givens(answer: Frill, depth: Depth, edit rng: Rng) -> List<Chord>? {
+  var chords = diagonals(answer.sides)
+  rng.shuffle(edit chords)
+  if depth == :abyss { chords.retain(chord => answer.number(chord) > 1) }
+  if depth.is_hard { chords = spread_out(answer, chords) }
+  if not can_solve(Board(answer, chords), method_for(depth)) { return none }
+
+  // The cuts go first, so that there's more of the polygon to uncover.
+  var givens = copy chords
+  for chord in chords.sorted_by(it => answer.number(it) > 1) {
+    if givens.size <= fewest_givens(answer, depth) { break }
+    fewer = givens.filter(other => other != chord)
+    if can_solve(Board(answer, fewer), method_for(depth)) { givens = fewer }
+  }
+
+  givens
+}
+
+fn fewest_givens(answer: Frill, depth: Depth) -> Int {
+  if depth == :pool { answer.sides - 2 } else { 3 }
+}
+
+// Keeps each chord that doesn't give some diamond a third known number.
+fn spread_out(answer: Frill, chords: [Chord]) -> List<Chord> {
+  var kept = List<Chord>()
+  for chord in chords {
+    kept.push(chord)
+    if has_foothold(Board(answer, kept)) { _ = kept.pop() }
+  }
+
+  kept
+}
+
+// A puzzle has to need what its depth promises, and most of its polygon has to be hidden.
+fn is_worth_playing(start: Board, depth: Depth) -> Bool {
+  if start.cuts().size * 3 > start.sides - 3 { return false }
+  match depth {
+    :pool | :twilight => true
+    :kelp => next_step(start, :diamonds) is not none and not can_solve(start, :diamonds)
+    :abyss => not can_solve(start, :polygon)
+  }
+}
+
+// As in "apricot-1".
+pub fn PuzzleId.code(self) -> Text { "{@species.name}-{@serial}" }
+
+pub fn PuzzleId.parse(code: Str) -> PuzzleId? {
+  (name, some(digits)) = code.cut('-') else return none
+  PuzzleId { species: try Species.from_name(name), serial: try Serial.of(try digits.to_int()) }
+}
