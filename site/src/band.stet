@@ -27,16 +27,43 @@ pub fn Place.of_chord(chord: Chord) -> Place {
 // The place in the first inner row that counts the triangles at this corner.
 pub fn Place.of_corner(corner: Corner) -> Place { Place { start: corner - 1, span: 2 } }
 
-// The diamond that has this place on its left.
+// The left, right, top and bottom of the diamond that has this place on its left.
+pub fn Place.around(self) -> [Place; 4] {
+  require 1 <= @span <= 9 and @start < 20
+
+  [
+    self,
+    Place { start: @start + 1, span: @span },
+    Place { start: @start + 1, span: @span - 1 },
+    Place { start: @start, span: @span + 1 },
+  ]
+}
+
 pub fn Place.diamond(self, sides: Sides) -> Diamond {
   require @is_inner(sides) and @start < 20
 
+  [left, right, top, bottom] = @around()
   Diamond {
-    left: @chord(sides),
-    right: Place { start: @start + 1, span: @span }.chord(sides),
-    top: Place { start: @start + 1, span: @span - 1 }.chord(sides),
-    bottom: Place { start: @start, span: @span + 1 }.chord(sides),
+    left: left.chord(sides),
+    right: right.chord(sides),
+    top: top.chord(sides),
+    bottom: bottom.chord(sides),
   }
 }
 
 pub fn Diamond.chords(self) -> [Chord; 4] { [@left, @right, @top, @bottom] }
+
+// The band shows one whole repeat of the frill, from the first corner's count to the last one's.
+pub fn last_column(sides: Sides) -> Int { 2 * sides - 2 }
+
+// The band's places, row by row, with its borders.
+pub fn places(sides: Sides) -> List<Place> {
+  var found = List<Place>()
+  for span in 1..sides {
+    for column in span % 2..=last_column(sides) by 2 {
+      found.push(Place { start: (column - span) / 2, span })
+    }
+  }
+
+  found
+}

@@ -1,0 +1,49 @@
+// Where things go in the two drawings, in the units of their SVG view boxes.
+import ./band { Place, last_column }
+import ./polygon { Sides }
+
+const column_width = 38.0
+const row_height = 35.0
+
+pub data Point { x: F64, y: F64 }
+
+pub fn Point.text(self) -> Text { "{@x.to_fixed(1)},{@y.to_fixed(1)}" }
+
+pub fn Point.plus(self, x: F64, y: F64) -> Point { Point { x: @x + x, y: @y + y } }
+
+pub fn outline(points: [Point]) -> Text { points.map(point => point.text()).join(" ") }
+
+// The slug's middle is at the origin. Its rows ride a wave, and draw together toward its two ends.
+pub fn on_slug(sides: Sides, column: Int, span: Int) -> Point {
+  middle = F64(last_column(sides)) / 2.0
+  along = F64(column) - middle
+  girth = 1.06 - 0.17 * (along / middle) * (along / middle)
+  wave = 11.0 * (F64(column) * 0.62 + 2.6).sin()
+  Point { x: along * column_width, y: (F64(span) - F64(sides) / 2.0) * row_height * girth + wave }
+}
+
+pub fn place_point(sides: Sides, place: Place) -> Point {
+  on_slug(sides, place.column(), place.span)
+}
+
+// How large the head and the tail are drawn, next to a hexagon's.
+pub fn slug_scale(sides: Sides) -> F64 { 1.0 + 0.12 * F64(sides - 6) }
+
+// How far the drawing reaches from its middle, across and down.
+pub fn slug_reach(sides: Sides) -> Point {
+  band = F64(last_column(sides)) / 2.0 * column_width
+  Point { x: band + 150.0 * slug_scale(sides), y: F64(sides - 2) / 2.0 * row_height + 82.0 }
+}
+
+// The path round the body: along the top border, round the tail, back, and round the shoulders.
+pub fn body_path(sides: Sides) -> Text {
+  last = last_column(sides)
+  top = List.filled_by(last + 1, column => on_slug(sides, column, 1))
+  bottom = List.filled_by(last + 1, column => on_slug(sides, last - column, sides - 1))
+  size = slug_scale(sides)
+  tip = Point { x: top[last].x + 142.0 * size, y: 26.0 * size }
+  upper = [top[last].plus(75.0 * size, 8.0), tip.plus(-62.0 * size, 2.0), tip]
+  lower = [tip.plus(-36.0 * size, 34.0 * size), bottom[0].plus(62.0 * size, 0.0), bottom[0]]
+  shoulders = [bottom[last].plus(-104.0 * size, -4.0), top[0].plus(-104.0 * size, 4.0), top[0]]
+  "M{outline(top)} C{outline(upper)} C{outline(lower)} L{outline(bottom)} C{outline(shoulders)}Z"
+}

@@ -1,0 +1,32 @@
+.slug { display: block; width: 100%; user-select: none; -webkit-user-select: none }
+
+text { text-anchor: middle; dominant-baseline: central; font-weight: 700; pointer-events: none }
+
+.border circle { fill: oklch(0.95 0.05 var(--hue)) }
+.border.lower circle { fill: oklch(0.95 0.05 var(--lower-hue)) }
+.border text { font-size: 17px; fill: var(--ink) }
+.letter { font-size: 12px; fill: white }
+
+.tile polygon {
+  --tile-hue: calc(var(--hue) + (var(--lower-hue) - var(--hue)) * var(--depth));
+  fill: var(--bare);
+  stroke: var(--skin);
+  stroke-width: 3;
+  stroke-linejoin: round;
+  transition: fill 0.5s;
+}
+
+.tile.holds polygon { fill: oklch(0.74 0.17 var(--tile-hue)) }
+.tile.wrong polygon { fill: var(--wrong-dark); stroke: var(--wrong) }
+.tile text { font-size: 22px; fill: white }
+
+.cell text { font-size: 19px; fill: var(--ink) }
+.bead { fill: var(--pearl); stroke: var(--ink); stroke-width: 2; transition: fill 0.25s }
+
+.cell.blank .bead { fill: #171436; stroke: #8f88c9 }
+.cell.given .bead { fill: var(--ink); stroke: var(--pearl); stroke-width: 3 }
+.cell.given text { fill: white }
+.cell.counted .bead { fill: var(--counted) }
+.cell.cut .bead { fill: var(--cut) }
+.cell.cut.given .bead { fill: var(--ink); stroke: var(--cut) }
+.cell.cut.given text { fill: var(--cut) }

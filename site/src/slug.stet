@@ -1,0 +1,82 @@
+// The frill: its numbers, and the diamonds between them.
+import ./band { Place, last_column, places }
+import ./creature { Creature }
+import ./diamonds { verdict }
+import ./game
+import ./layout { on_slug, outline, place_point, slug_reach }
+import ./polygon { letter }
+import ./slices { known }
+
+pub view Slug() {
+  sides = game.sides
+  reach = slug_reach(sides)
+
+  <svg
+    class="slug"
+    viewBox="{-reach.x} {-reach.y} {2.0 * reach.x} {2.0 * reach.y}"
+    role="group"
+    aria-label="The frill"
+  >
+    <Creature sides={sides} is_happy={false}/>
+    for place in places(sides) key (place.start, place.span) {
+      if place.is_inner(sides) and place.column() + 2 <= last_column(sides) {
+        <Tile place={place}/>
+      }
+    }
+    for corner in 0..sides {
+      <text
+        class="letter"
+        aria-hidden="true"
+        transform="translate({on_slug(sides, 2 * corner, 2).plus(0.0, -26.0).text()})"
+      >
+        {letter(corner)}
+      </text>
+    }
+    for place in places(sides) key (place.start, place.span) {
+      <g transform="translate({place_point(sides, place).text()})">
+        if place.is_inner(sides) {
+          <Cell place={place}/>
+        } else {
+          <g class="border" class.lower={place.span > 1} aria-hidden="true">
+            <circle r="13"/><text>"1"</text>
+          </g>
+        }
+      </g>
+    }
+  </svg>
+}
+
+// The diamond to the right of a place, which takes on the slug's color once it obeys the rule.
+view Tile(place: Place) {
+  [left, right, top, bottom] = place.around().map(it => place_point(game.sides, it)) else return
+  state = verdict(game.board, place.diamond(game.sides))
+
+  <g
+    class="tile"
+    class.holds={state is :holds}
+    class.wrong={state.is_wrong()}
+    style.--depth={F64(place.span - 2) / F64(game.sides - 4)}
+  >
+    <polygon points={outline([left, top, right, bottom])}/>
+    if state.is_wrong() { <text x={top.x} y={(top.y + bottom.y) / 2.0}>"≠"</text> }
+  </g>
+}
+
+view Cell(place: Place) {
+  chord = place.chord(game.sides)
+  number = known(game.board, chord)
+
+  <g
+    class="cell"
+    data-chord={chord.name()}
+    class.given={game.board.is_given(chord)}
+    class.blank={number is none}
+    class.cut={number == 1}
+    class.counted={number is not none and game.board.number(chord) is none}
+  >
+    <circle class="bead" r="18"/>
+    <text>
+      if number is some(it) { "{it}" }
+    </text>
+  </g>
+}
