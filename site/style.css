@@ -11,6 +11,9 @@
   --pearl: #fbf6ec;
   --cut: #ffd75e;
   --counted: #a5ecf2;
+  --chosen: #6df5ff;
+  --glass: #ffffff12;
+  --glass-edge: #ffffff26;
   --wrong: #ff7b7b;
   --wrong-dark: #8f1425;
   background: #06121f;

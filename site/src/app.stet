@@ -1,4 +1,7 @@
+import widgets/tooltips { Tooltips }
+import ./controls { Keypad, Status, Tools }
 import ./game
+import ./keys
 import ./slug { Slug }
 
 view Page() {
@@ -9,8 +12,16 @@ view Page() {
     data-depth={species.depth.name}
     style.--hue={species.hue}
     style.--lower-hue={species.lower_hue}
+    on.keydown={keys.press(event)}
   >
     <header class="masthead"><h1>"The Sea Slug’s Frill"</h1></header>
-    <main><Slug/></main>
+    <main>
+      <section class="frill" aria-label="The slug"><Slug/></section>
+      <section class="desk" aria-label="Controls">
+        <div class="talk"><Status/><Tools/></div>
+        <Keypad/>
+      </section>
+    </main>
+    <Tooltips/>
   </div>
 }

@@ -1,10 +1,87 @@
+// The first puzzle is a hexagon that's cut from B to D, E and F. These are its inner rows:
+//
+//     1   4   1   2   2   2
+//       3   3   1   3   3
+//     2   2   2   1   4   1
 import test_tabs { css, open_tab }
+import ./play { advice, bead, fill, frill }
 
 with test_tabs
 
+const opening = ".4.2.2" + ".3..3" + "2.2.4."
+
 test "the first frill shows its givens twice, between rows of ones" {
   tab = open_tab("/")
-  expect tab.texts(css(".cell")).map(text => if text == "" { "." } else { text }).join("")
-    == ".4.2.2" + ".3..3" + "2.2.4."
+  expect frill(tab) == opening
   expect tab.count(css(".border", text: "1")) == 10
+  expect tab.count(css(".cell.given")) == 8
+}
+
+test "a number goes in its bead and the twin, and a diamond that holds takes on color" {
+  tab = open_tab("/")
+  expect tab.count(css(".tile.holds")) == 0
+  fill(tab, "BD=1")
+  expect frill(tab) == ".412.2" + ".3..3" + "2.2.41"
+  expect tab.count(css(".tile.holds")) == 2  // 4 × 1 = 1 × 3 + 1, and its mirror image.
+  expect tab.texts(css(".twin")) == ["1"]
+}
+
+test "a wrong number marks the diamonds that it spoils, until it's erased" {
+  tab = open_tab("/")
+  fill(tab, "BD=2")
+
+  // 4 × 2 isn't 1 × 3 + 1, which shows twice, and 3 doesn't divide 2 × 2 + 1.
+  expect tab.count(css(".tile.wrong")) == 3 and advice(tab).starts_with("The rule can’t hold")
+  tab.click("Erase")
+  expect frill(tab) == opening and tab.count(css(".tile.wrong")) == 0
+}
+
+test "the keypad types too, and a second digit replaces the first on a small frill" {
+  tab = open_tab("/")
+  tab.click(bead("CF"))
+  tab.click(css(".keypad button", text: "2"))
+  tab.click(css(".keypad button", text: "3"))
+  expect frill(tab) == ".4.2.2" + "33.33" + "2.2.4."
+}
+
+test "moves that aren't allowed change nothing, and say why" {
+  tab = open_tab("/")
+  tab.press("3")
+  expect advice(tab) == "Choose a bead on the frill first."
+  fill(tab, "AC=3")
+  expect advice(tab) == "AC is a given, so it stays as it is."
+  fill(tab, "BD=0")
+  expect advice(tab) == "Every number in a frill is at least 1."
+  expect frill(tab) == opening and tab.is_disabled("Undo")
+
+  fill(tab, "BD=1 CF=1")
+  expect advice(tab) == "A 1 in CF is a cut, and it would cross the cut BD."
+  expect tab.texts(bead("CF")) == [""]
+}
+
+test "the arrow keys move the selection and the focus" {
+  tab = open_tab("/")
+  for (key, name) in [
+    ("down", "FB"), ("left", "FB"), ("right", "AC"), ("down", "AD"), ("up", "AC"),
+  ] {
+    tab.press(key)
+    expect tab.is_focused(bead(name)) and tab.attribute(bead(name), "aria-pressed") == "true"
+  }
+
+  tab.press("escape")
+  expect tab.count(css(".cell[aria-pressed=true]")) == 0
+}
+
+test "moves can be undone and redone, and so can starting over" {
+  tab = open_tab("/")
+  fill(tab, "BD=1 CF=3")
+  both = frill(tab)
+  tab.click("Undo")
+  expect frill(tab) == ".412.2" + ".3..3" + "2.2.41"
+  tab.press("control+shift+z")
+  expect frill(tab) == both and tab.is_disabled("Redo")
+  tab.click("Start over")
+  expect frill(tab) == opening
+  tab.press("control+z")
+  expect frill(tab) == both
 }

@@ -1,5 +1,5 @@
 // The staggered rows of the frill. Each place in them stands for one chord of the polygon.
-import ./polygon { Chord, Corner, Sides, corner_at }
+import ./polygon { Chord, Corner, Sides, corner_at, letter }
 
 // A place's chord leaves the corner `start`, and ends `span` corners further on. Each row has one
 // span, so the top and bottom rows are the polygon's sides. A chord can be walked from either end,
@@ -18,6 +18,11 @@ pub fn Place.chord(self, sides: Sides) -> Chord {
   require 1 <= @span < sides
 
   Chord.between(corner_at(sides, @start), corner_at(sides, @start + @span))
+}
+
+// The two places of the chord AC are named AC and CA.
+pub fn Place.name(self, sides: Sides) -> Text {
+  letter(corner_at(sides, @start)) + letter(corner_at(sides, @start + @span))
 }
 
 pub fn Place.of_chord(chord: Chord) -> Place {

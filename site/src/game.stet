@@ -1,8 +1,100 @@
-// The puzzle that's being played.
+// The puzzle that's being played, and everything that the player can do to it.
+import extra/undo { History }
+import ./advice { Notice }
+import ./band { Place }
+import ./board { Board, Entry }
+import ./cursor { Digit, join_digits }
+import ./diamonds
+import ./polygon { Chord }
 import ./puzzle { Puzzle, PuzzleId }
+
+// A digit that was just typed, and that the next one may join.
+data Typing { digit: Digit, changed_board: Bool }
 
 pub var puzzle = Puzzle.deal(PuzzleId { species: :apricot, serial: 1 })
 pub var board = copy @puzzle.start
+pub var selected: Place? = none
+pub var notice: Notice? = none
+var typing: Typing? = none
+var history = History<Board>.new()
 
 pub live species = @puzzle.id.species
 pub live sides = @board.sides
+pub live selected_chord = @selected.map(place => place.chord(@board.sides))
+pub live is_solved = diamonds.is_solved(@board)
+pub live can_undo = @history.can_undo()
+pub live can_redo = @history.can_redo()
+pub live is_untouched = @board == @puzzle.start
+
+// Forgets whatever belonged to the last move.
+fn settle() {
+  @notice = none
+  @typing = none
+}
+
+pub fn select(place: Place?) {
+  settle()
+  @selected = place
+}
+
+// Writes a number on a chord, or erases it. Returns whether that changed the board.
+fn put(chord: Chord, number: Entry?) -> ignorable Bool {
+  settle()
+  if @is_solved { return false }
+  var next = copy @board
+  (if number is some(it) { next.write(chord, it) } else { next.erase(chord) }) catch why {
+    @notice = :refused(chord, why)
+  }
+
+  advance_to(next)
+}
+
+// Every move ends here, as one step that can be undone.
+fn advance_to(take next: Board) -> ignorable Bool {
+  if next == @board { return false }
+  @history.record(replace(edit @board, next))
+  true
+}
+
+pub fn type_digit(digit: Digit) {
+  chord = @selected_chord else {
+    @notice = :nothing_selected
+    return
+  }
+
+  if @is_solved { return }
+  if @typing is some(first) and join_digits(first.digit, digit, @sides) is some(number) {
+    // The first digit is taken back, so that the whole number is one step.
+    if first.changed_board { @history.undo(edit @board) }
+    put(chord, number)
+  } else if Entry.of(digit) is some(number) {
+    @typing = Typing { digit, changed_board: put(chord, number) }
+  } else {
+    settle()
+    @notice = :zero
+  }
+}
+
+pub fn erase() {
+  chord = @selected_chord else {
+    @notice = :nothing_selected
+    return
+  }
+
+  put(chord, none)
+}
+
+pub fn undo() {
+  settle()
+  @history.undo(edit @board)
+}
+
+pub fn redo() {
+  settle()
+  @history.redo(edit @board)
+}
+
+pub fn start_over() {
+  settle()
+  advance_to(@puzzle.start)
+}

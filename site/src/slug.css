@@ -30,3 +30,12 @@ text { text-anchor: middle; dominant-baseline: central; font-weight: 700; pointe
 .cell.cut .bead { fill: var(--cut) }
 .cell.cut.given .bead { fill: var(--ink); stroke: var(--cut) }
 .cell.cut.given text { fill: var(--cut) }
+
+.cell { cursor: pointer; outline: none; -webkit-tap-highlight-color: transparent }
+.halo { fill: transparent; stroke: transparent; stroke-width: 3.5; transition: stroke 0.15s }
+.cell[aria-pressed=true] .halo { fill: var(--ink); stroke: var(--chosen) }
+.cell.twin .halo { fill: var(--ink); stroke: var(--chosen); stroke-width: 2.5; stroke-dasharray: 5 4.4 }
+
+@media (hover: hover) {
+  .cell:not([aria-pressed=true], .twin):hover .halo { stroke: #fff6 }
+}

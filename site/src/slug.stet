@@ -1,5 +1,6 @@
 // The frill: its numbers, and the diamonds between them.
 import ./band { Place, last_column, places }
+import ./board { Entry }
 import ./creature { Creature }
 import ./diamonds { verdict }
 import ./game
@@ -17,7 +18,7 @@ pub view Slug() {
     role="group"
     aria-label="The frill"
   >
-    <Creature sides={sides} is_happy={false}/>
+    <Creature sides={sides} is_happy={game.is_solved}/>
     for place in places(sides) key (place.start, place.span) {
       if place.is_inner(sides) and place.column() + 2 <= last_column(sides) {
         <Tile place={place}/>
@@ -62,21 +63,39 @@ view Tile(place: Place) {
   </g>
 }
 
+pub fn cell_id(place: Place) -> HtmlName { "bead-{place.span}-{place.column()}" }
+
 view Cell(place: Place) {
   chord = place.chord(game.sides)
   number = known(game.board, chord)
+  is_given = game.board.is_given(chord)
+  is_tab_stop = place == (game.selected else Place.of_corner(0))
 
   <g
+    id={cell_id(place)}
     class="cell"
-    data-chord={chord.name()}
-    class.given={game.board.is_given(chord)}
+    role="button"
+    tabindex={if is_tab_stop { 0 } else { -1 }}
+    aria-label="{place.name(game.sides)}, {describe(number, is_given)}"
+    aria-pressed={game.selected == place}
+    class.given={is_given}
     class.blank={number is none}
     class.cut={number == 1}
     class.counted={number is not none and game.board.number(chord) is none}
+    class.twin={game.selected_chord == chord and game.selected != place}
+    on.click={game.select(place)}
+    on.keydown.enter={game.select(place)}
+    on.focus={if game.selected != place { game.select(place) }}
   >
+    <circle class="halo" r="24"/>
     <circle class="bead" r="18"/>
     <text>
       if number is some(it) { "{it}" }
     </text>
   </g>
+}
+
+fn describe(number: Entry?, is_given: Bool) -> Text {
+  it = number else return "blank"
+  if is_given { "given {it}" } else { "{it}" }
 }

@@ -1,0 +1,20 @@
+.keypad { display: grid; grid-template-columns: repeat(6, 1fr); gap: 6px }
+
+.keypad button {
+  min-width: 0;
+  height: 2.75rem;
+  padding: 0;
+  border: 1px solid var(--glass-edge);
+  background: var(--glass);
+  font-size: 1.2rem;
+  font-weight: 700;
+  touch-action: manipulation;
+}
+
+.keypad button:hover { background: var(--glass-edge) }
+.keypad .erase { grid-column: span 2 }
+
+.tools { display: flex; align-items: center; gap: 4px }
+
+.advice { margin: 0; font-size: 1.05rem; line-height: 1.4; color: var(--pearl) }
+.advice.warning { color: #ffb9b0 }

@@ -1,0 +1,55 @@
+// The keypad and the buttons beside it.
+import icons { Icon }
+import ./advice { Advice, trouble }
+import ./game
+
+pub view Keypad() {
+  <div class="keypad" role="group" aria-label="Keypad">
+    for digit in [1, 2, 3, 4, 5, 6, 7, 8, 9, 0] {
+      <button on.click={game.type_digit(digit)}>"{digit}"</button>
+    }
+    <button class="erase" aria-label="Erase" on.click={game.erase()}>
+      <Icon name={icons.delete}/>
+    </button>
+  </div>
+}
+
+pub view Tools() {
+  <div class="tools">
+    <button
+      class="ghost icon"
+      aria-label="Undo"
+      data-tip="Undo"
+      disabled={not game.can_undo}
+      on.click={game.undo()}
+    >
+      <Icon name={icons.undo_2}/>
+    </button>
+    <button
+      class="ghost icon"
+      aria-label="Redo"
+      data-tip="Redo"
+      disabled={not game.can_redo}
+      on.click={game.redo()}
+    >
+      <Icon name={icons.redo_2}/>
+    </button>
+    <button
+      class="ghost icon"
+      aria-label="Start over"
+      data-tip="Start over"
+      disabled={game.is_untouched}
+      on.click={game.start_over()}
+    >
+      <Icon name={icons.rotate_ccw}/>
+    </button>
+  </div>
+}
+
+pub view Status() {
+  advice = game.notice?.advice()
+    else trouble(game.board)
+    else Advice { text: "Choose an empty bead, and type its number." }
+
+  <p class="advice" role="status" class.warning={advice.is_warning}>{advice.text}</p>
+}

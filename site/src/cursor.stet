@@ -1,0 +1,39 @@
+// How the keys move about the band, and how digits make up a number.
+import ./band { Place, last_column }
+import ./board { Entry }
+import ./polygon { Sides }
+
+pub type Digit = Int where 0 <= it <= 9
+pub type Direction = left | right | up | down
+
+// The largest number in any frill of this size. These are Fibonacci's numbers.
+pub table largest_number(sides: Sides) -> Entry {
+  5    => 3
+  6    => 5
+  7    => 8
+  8    => 13
+  9    => 21
+  else => 34
+}
+
+// The two-digit number that these make, unless it's too large to be meant.
+pub fn join_digits(first: Digit, second: Digit, sides: Sides) -> Entry? {
+  number = first * 10 + second
+  if 10 <= number <= largest_number(sides) { number } else { none }
+}
+
+// The next inner place in a direction, or the same one at an edge. Up and down zigzag between two
+// columns, so that they stay in line and undo each other.
+pub fn moved(place: Place, direction: Direction, sides: Sides) -> Place {
+  column = place.column()
+  zigzag = if column % 2 == 0 and column < last_column(sides) { column + 1 } else { column - 1 }
+  (to, span) = match direction {
+    :left => (column - 2, place.span)
+    :right => (column + 2, place.span)
+    :up => (zigzag, place.span - 1)
+    :down => (zigzag, place.span + 1)
+  }
+
+  if not (0 <= to <= last_column(sides) and 2 <= span <= sides - 2) { return place }
+  Place { start: (to - span) / 2, span }
+}

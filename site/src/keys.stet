@@ -1,0 +1,53 @@
+// The keyboard.
+import widgets/shortcuts { Command, Listener }
+import ./band { Place }
+import ./cursor { Digit, Direction, moved }
+import ./game
+import ./slug { cell_id }
+
+pub type Action = move(Direction) | erase | deselect | undo | redo
+
+pub const commands: List<Command<Action>> = [
+  Command { id: :erase, label: "Erase a number", keys: "backspace" },
+  Command { id: :deselect, label: "Let go of a bead or a corner", keys: "escape" },
+  Command { id: :undo, label: "Undo", keys: "mod+z" },
+  Command { id: :redo, label: "Redo", keys: "mod+shift+z" },
+]
+
+// These are too obvious to list in the help.
+const unlisted_commands: List<Command<Action>> = [
+  Command { id: :move(:left), label: "Left", keys: "left" },
+  Command { id: :move(:right), label: "Right", keys: "right" },
+  Command { id: :move(:up), label: "Up", keys: "up" },
+  Command { id: :move(:down), label: "Down", keys: "down" },
+  Command { id: :erase, label: "Erase a number", keys: "delete" },
+  Command { id: :redo, label: "Redo", keys: "mod+y" },
+]
+
+var listener = Listener()
+
+pub fn press(event: KeyEvent) {
+  if digit_of(event) is some(digit) {
+    if not event.repeat { game.type_digit(digit) }
+    return
+  }
+
+  match @listener.press(event, commands + unlisted_commands) else return {
+    :move(direction) => move(direction)
+    :erase => game.erase()
+    :deselect => game.select(none)
+    :undo => game.undo()
+    :redo => game.redo()
+  }
+}
+
+fn digit_of(event: KeyEvent) -> Digit? {
+  if event.ctrl or event.meta or event.alt { return none }
+  Digit.of(try event.key.to_int())
+}
+
+fn move(direction: Direction) {
+  place = game.selected.map(it => moved(it, direction, game.sides)) else Place.of_corner(0)
+  game.select(place)
+  Window.focus(cell_id(place))
+}

@@ -1,0 +1,21 @@
+// What the page tests share.
+import test_tabs { BrowserTab, css }
+
+// The bead with a name such as "AC", whatever number it has.
+pub fn bead(name: Str) -> Text { css(".cell[aria-label^='{name},']") }
+
+// Types entries such as "AC=1 BE=12" on the keyboard.
+pub fn fill(tab: BrowserTab, entries: Str) {
+  for entry in entries.words() {
+    text = entry.utf8_lossy()
+    tab.click(bead(text[..2]))
+    for digit in text[3..].chars { tab.press("{digit}") }
+  }
+}
+
+// The inner rows from left to right and top to bottom, with a dot for each blank.
+pub fn frill(tab: BrowserTab) -> Text {
+  tab.texts(css(".cell")).map(text => if text == "" { "." } else { text }).join("")
+}
+
+pub fn advice(tab: BrowserTab) -> Text { tab.texts(css(".advice")).join("") }
