@@ -8,6 +8,8 @@
   --ink: #0b1626;
   --skin: #241d4f;
   --bare: #372e6e;
+  --hollow: #171436;
+  --hollow-edge: #8f88c9;
   --pearl: #fbf6ec;
   --cut: #ffd75e;
   --counted: #a5ecf2;
@@ -22,6 +24,8 @@
 /* The page sets --hue and --lower-hue here, from the species. */
 .sea {
   --middle-hue: calc((var(--hue) + var(--lower-hue)) / 2);
+  display: flex;
+  flex-direction: column;
   min-height: 100dvh;
   background:
     radial-gradient(120% 70% at 30% -10%, var(--surface), transparent),

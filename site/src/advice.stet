@@ -1,10 +1,15 @@
 // What the page says about the state of play.
-import ./board { Board, Refusal }
+import ./board { Board, Entry, Refusal }
 import ./diamonds { all_diamonds, verdict }
-import ./polygon { Chord }
+import ./polygon { Chord, letter }
+import ./slices { count_at, tally }
 
 // An answer to the player's last move.
-pub type Notice = refused(chord: Chord, why: Refusal) | nothing_selected | zero
+pub type Notice =
+  | refused(chord: Chord, why: Refusal)
+  | not_a_cut(chord: Chord, given: Entry)
+  | nothing_selected
+  | zero
 
 pub data Advice { text: Text, is_warning: Bool = false }
 
@@ -15,6 +20,8 @@ pub fn Notice.advice(self) -> Advice {
     :refused(chord, :fixed) => "{chord.name()} is a given, so it stays as it is."
     :refused(chord, :crossing(cut)) =>
       "A 1 in {chord.name()} is a cut, and it would cross the cut {cut.name()}."
+    :not_a_cut(chord, given) =>
+      "{chord.name()} is given as {given}, and only a diagonal whose number is 1 can be cut."
     :nothing_selected => "Choose a bead on the frill first."
     :zero => "Every number in a frill is at least 1."
   })
@@ -22,7 +29,18 @@ pub fn Notice.advice(self) -> Advice {
 
 // What's plainly wrong with a board, if anything is.
 pub fn trouble(board: Board) -> Advice? {
-  wrong = all_diamonds(board.sides).count(diamond => verdict(board, diamond).is_wrong())
-  if wrong == 0 { return none }
+  for corner in 0..board.sides {
+    if tally(board, corner) is :wrong and count_at(board, corner) is some(count) {
+      meet = count.with_noun("triangle meets", "triangles meet")
+      return warning(
+        "The frill says that {meet} at {letter(corner)}, and the cuts there don’t agree."
+      )
+    }
+  }
+
+  if not all_diamonds(board.sides).any(diamond => verdict(board, diamond).is_wrong()) {
+    return none
+  }
+
   warning("The rule can’t hold in the diamonds marked ≠. Check the numbers round them.")
 }

@@ -1,5 +1,18 @@
-.masthead, main { width: min(100%, 96rem); margin-inline: auto; padding-inline: clamp(0.75rem, 2.5vw, 2rem) }
-.masthead { display: flex; align-items: center; gap: 0.5rem; padding-block: 0.9rem }
+.masthead, main { width: min(100%, 100rem); margin-inline: auto; padding-inline: clamp(0.75rem, 2.5vw, 2rem) }
+.masthead { display: flex; align-items: center; gap: 0.5rem; padding-block: 0.9rem 0 }
 
-.desk { display: grid; grid-template-columns: 1fr 19rem; gap: 1rem }
-.talk { display: flex; flex-direction: column; justify-content: space-between }
+main {
+  flex: 1;
+  display: grid;
+  grid-template: "frill slices" 1fr "talk pad" auto / minmax(0, 1fr) minmax(17rem, 29%);
+  gap: 0.5rem 1.5rem;
+  max-height: 56rem;
+  margin-block: auto;
+  padding-bottom: 1.25rem;
+}
+
+.frill { grid-area: frill; align-self: center }
+.slices { grid-area: slices; place-self: center; width: min(100%, max(17rem, 100dvh - 18rem)) }
+.talk, .pad { padding: 0.9rem 1rem; border: 1px solid var(--glass-edge); border-radius: 18px; background: var(--glass) }
+.talk { grid-area: talk }
+.pad { grid-area: pad; display: grid; gap: 0.6rem; align-content: space-between }

@@ -1,5 +1,6 @@
 import widgets/tooltips { Tooltips }
 import ./controls { Keypad, Status, Tools }
+import ./cutting { Polygon }
 import ./game
 import ./keys
 import ./slug { Slug }
@@ -17,10 +18,9 @@ view Page() {
     <header class="masthead"><h1>"The Sea Slug’s Frill"</h1></header>
     <main>
       <section class="frill" aria-label="The slug"><Slug/></section>
-      <section class="desk" aria-label="Controls">
-        <div class="talk"><Status/><Tools/></div>
-        <Keypad/>
-      </section>
+      <section class="slices" aria-label="The polygon behind it"><Polygon/></section>
+      <section class="talk" aria-label="Advice"><Status/></section>
+      <section class="pad" aria-label="Controls"><Keypad/><Tools/></section>
     </main>
     <Tooltips/>
   </div>

@@ -5,7 +5,7 @@ import ./band { Place }
 import ./board { Board, Entry }
 import ./cursor { Digit, join_digits }
 import ./diamonds
-import ./polygon { Chord }
+import ./polygon { Chord, Corner }
 import ./puzzle { Puzzle, PuzzleId }
 
 // A digit that was just typed, and that the next one may join.
@@ -14,6 +14,7 @@ data Typing { digit: Digit, changed_board: Bool }
 pub var puzzle = Puzzle.deal(PuzzleId { species: :apricot, serial: 1 })
 pub var board = copy @puzzle.start
 pub var selected: Place? = none
+pub var picked: Corner? = none  // The corner at which a cut has been begun.
 pub var notice: Notice? = none
 var typing: Typing? = none
 var history = History<Board>.new()
@@ -28,6 +29,7 @@ pub live is_untouched = @board == @puzzle.start
 
 // Forgets whatever belonged to the last move.
 fn settle() {
+  @picked = none
   @notice = none
   @typing = none
 }
@@ -82,6 +84,34 @@ pub fn erase() {
   }
 
   put(chord, none)
+}
+
+// The first corner that's picked begins a cut, and the second ends it. A neighbor can't, so it
+// begins another.
+pub fn pick(corner: Corner) {
+  from = @picked
+  select(none)
+  if from == corner { return }
+  if from is some(it) and Chord.between(it, corner).is_diagonal(@sides) and not @is_solved {
+    join(it, corner)
+  } else {
+    @picked = corner
+  }
+}
+
+// Cuts along the diagonal between two corners, or mends it if it's cut already.
+pub fn join(a: Corner, b: Corner) {
+  if a == b or @is_solved { return }
+  chord = Chord.between(a, b)
+  if not chord.is_diagonal(@sides) { return }
+  select(Place.of_chord(chord))
+  if @board.is_cut(chord) {
+    put(chord, none)
+  } else if @board.is_given(chord) and @board.number(chord) is some(number) {
+    @notice = :not_a_cut(chord, number)
+  } else {
+    put(chord, 1)
+  }
 }
 
 pub fn undo() {

@@ -1,9 +1,10 @@
 // Where things go in the two drawings, in the units of their SVG view boxes.
+import math { tau }
 import ./band { Place, last_column }
-import ./polygon { Sides }
+import ./polygon { Chord, Corner, Sides }
 
 const column_width = 38.0
-const row_height = 35.0
+const row_height = 40.0
 
 pub data Point { x: F64, y: F64 }
 
@@ -27,7 +28,7 @@ pub fn place_point(sides: Sides, place: Place) -> Point {
 }
 
 // How large the head and the tail are drawn, next to a hexagon's.
-pub fn slug_scale(sides: Sides) -> F64 { 1.0 + 0.12 * F64(sides - 6) }
+pub fn slug_scale(sides: Sides) -> F64 { 1.0 + 0.05 * F64(sides - 6) }
 
 // How far the drawing reaches from its middle, across and down.
 pub fn slug_reach(sides: Sides) -> Point {
@@ -46,4 +47,31 @@ pub fn body_path(sides: Sides) -> Text {
   lower = [tip.plus(-36.0 * size, 34.0 * size), bottom[0].plus(62.0 * size, 0.0), bottom[0]]
   shoulders = [bottom[last].plus(-104.0 * size, -4.0), top[0].plus(-104.0 * size, 4.0), top[0]]
   "M{outline(top)} C{outline(upper)} C{outline(lower)} L{outline(bottom)} C{outline(shoulders)}Z"
+}
+
+// The polygon's view box reaches this far from its middle, each way.
+pub const polygon_reach = 200.0
+
+// The first corner is at the top, and the rest follow clockwise.
+pub fn corner_point(sides: Sides, corner: Corner, radius: F64 = 148.0) -> Point {
+  angle = tau * F64(corner) / F64(sides)
+  Point { x: radius * angle.sin(), y: -radius * angle.cos() }
+}
+
+// The corner that a pointer is on, or nearly on.
+pub fn corner_near(sides: Sides, point: Point) -> Corner? {
+  for corner in 0..sides {
+    at = corner_point(sides, corner)
+    if (at.x - point.x).hypot(at.y - point.y) < 42.0 { return corner }
+  }
+
+  none
+}
+
+pub fn chord_path(sides: Sides, chord: Chord) -> Text {
+  "M{outline([corner_point(sides, chord.low), corner_point(sides, chord.high)])}"
+}
+
+pub fn corners_outline(sides: Sides, corners: [Corner]) -> Text {
+  outline(corners.map(corner => corner_point(sides, corner)))
 }

@@ -1,5 +1,6 @@
 // What the page tests share.
 import test_tabs { BrowserTab, css }
+import ./polygon { diagonals }
 
 // The bead with a name such as "AC", whatever number it has.
 pub fn bead(name: Str) -> Text { css(".cell[aria-label^='{name},']") }
@@ -19,3 +20,16 @@ pub fn frill(tab: BrowserTab) -> Text {
 }
 
 pub fn advice(tab: BrowserTab) -> Text { tab.texts(css(".advice")).join("") }
+
+pub fn corner(letter: Str) -> Text { css(".knob[aria-label^='Corner {letter}']") }
+
+// Clicks both ends of chords such as "AC AD".
+pub fn cut(tab: BrowserTab, names: Str) {
+  for letter in names.replace(" ", "").chars { tab.click(corner("{letter}")) }
+}
+
+// The names of the polygon's lines that match a selector.
+pub fn chords(tab: BrowserTab, selector: Str) -> List<Text> {
+  names = diagonals(10).map(chord => chord.name())
+  names.filter(name => tab.count(css("{selector}[data-chord={name}]")) > 0)
+}

@@ -1,9 +1,11 @@
 // What a board's cuts do to the polygon, and what the polygon tells the frill in return.
 import ./band { Place }
 import ./board { Board, Entry }
-import ./polygon { Chord, Corner, corner_at, diagonals }
+import ./polygon { Chord, Corner, corner_at, diagonals, letter }
 
 pub data Triangle { a: Corner, b: Corner, c: Corner }
+
+pub fn Triangle.name(self) -> Text { letter(@a) + letter(@b) + letter(@c) }
 
 fn are_joined(board: Board, a: Corner, b: Corner) -> Bool { board.number(Chord.between(a, b)) == 1 }
 

@@ -1,4 +1,4 @@
-.slug { display: block; width: 100%; user-select: none; -webkit-user-select: none }
+.slug { display: block; width: 100%; max-height: max(20rem, 100dvh - 18rem); user-select: none; -webkit-user-select: none }
 
 text { text-anchor: middle; dominant-baseline: central; font-weight: 700; pointer-events: none }
 
@@ -17,13 +17,13 @@ text { text-anchor: middle; dominant-baseline: central; font-weight: 700; pointe
 }
 
 .tile.holds polygon { fill: oklch(0.74 0.17 var(--tile-hue)) }
-.tile.wrong polygon { fill: var(--wrong-dark); stroke: var(--wrong) }
-.tile text { font-size: 22px; fill: white }
+.tile.wrong polygon { fill: #2a0712; stroke: var(--wrong) }
+.tile text { font-size: 24px; fill: var(--wrong) }
 
 .cell text { font-size: 19px; fill: var(--ink) }
 .bead { fill: var(--pearl); stroke: var(--ink); stroke-width: 2; transition: fill 0.25s }
 
-.cell.blank .bead { fill: #171436; stroke: #8f88c9 }
+.cell.blank .bead { fill: var(--hollow); stroke: var(--hollow-edge) }
 .cell.given .bead { fill: var(--ink); stroke: var(--pearl); stroke-width: 3 }
 .cell.given text { fill: white }
 .cell.counted .bead { fill: var(--counted) }
@@ -34,8 +34,8 @@ text { text-anchor: middle; dominant-baseline: central; font-weight: 700; pointe
 .cell { cursor: pointer; outline: none; -webkit-tap-highlight-color: transparent }
 .halo { fill: transparent; stroke: transparent; stroke-width: 3.5; transition: stroke 0.15s }
 .cell[aria-pressed=true] .halo { fill: var(--ink); stroke: var(--chosen) }
-.cell.twin .halo { fill: var(--ink); stroke: var(--chosen); stroke-width: 2.5; stroke-dasharray: 5 4.4 }
+.cell:is(.twin, .linked) .halo { fill: var(--ink); stroke: var(--chosen); stroke-width: 2.5; stroke-dasharray: 5 4.4 }
 
 @media (hover: hover) {
-  .cell:not([aria-pressed=true], .twin):hover .halo { stroke: #fff6 }
+  .cell:not([aria-pressed=true], .twin, .linked):hover .halo { stroke: #fff6 }
 }

@@ -83,6 +83,7 @@ view Cell(place: Place) {
     class.cut={number == 1}
     class.counted={number is not none and game.board.number(chord) is none}
     class.twin={game.selected_chord == chord and game.selected != place}
+    class.linked={game.picked is some(corner) and chord.touches(corner)}
     on.click={game.select(place)}
     on.keydown.enter={game.select(place)}
     on.focus={if game.selected != place { game.select(place) }}

@@ -1,0 +1,84 @@
+// These play the first puzzle, whose answer is at the top of app.tests.
+import test_tabs { css, open_tab }
+import ./play { advice, bead, chords, corner, cut, fill, frill }
+
+with test_tabs
+
+test "the corners show the first inner row, and the threads show what could be cut" {
+  tab = open_tab("/")
+  expect tab.texts(css(".knob")) == ["", "4", "", "2", "", "2"]
+  expect chords(tab, ".thread") == ["BD", "BE", "BF", "CF", "DF"]
+}
+
+test "a 1 in the frill cuts the polygon" {
+  tab = open_tab("/")
+  fill(tab, "BD=1")
+  expect chords(tab, ".polygon .cut") == ["BD"] and chords(tab, ".chosen") == ["BD"]
+  expect tab.attribute(css(".triangle"), "data-corners") == "BCD"
+  expect tab.attribute(css(".triangle"), "points") == "128.2,-74.0 128.2,74.0 0.0,148.0"
+
+  // D now has both of its pieces, and CF is crossed.
+  expect chords(tab, ".thread") == ["BE", "BF"]
+}
+
+test "cuts write ones in the frill, and a closed corner writes its count" {
+  tab = open_tab("/")
+  cut(tab, "BE BF")
+  expect frill(tab) == "14.2.2" + ".31.3" + "2.214."
+  cut(tab, "BD")
+  expect frill(tab) == "141222" + ".31.3" + "222141"
+  expect tab.count(css(".cell.counted")) == 2
+
+  cut(tab, "DB")
+  expect frill(tab) == "14.2.2" + ".31.3" + "2.214."
+}
+
+test "a cut is refused if it would cross another, or replace a given" {
+  tab = open_tab("/")
+  cut(tab, "BE CF")
+  expect advice(tab) == "A 1 in CF is a cut, and it would cross the cut BE."
+  cut(tab, "AD")
+  expect advice(tab) == "AD is given as 3, and only a diagonal whose number is 1 can be cut."
+  expect chords(tab, ".polygon .cut") == ["BE"]
+}
+
+test "a corner whose count can't be met is marked" {
+  tab = open_tab("/")
+  cut(tab, "CF DF")
+  expect tab.attribute(corner("F"), "data-tally") == "wrong"
+  expect tab.attribute(corner("F"), "aria-label") == "Corner F, has 3 pieces and needs 2 triangles"
+  expect advice(tab) == "The frill says that 2 triangles meet at F, and the cuts there don’t agree."
+}
+
+test "a corner is let go by a second click or Escape, and its neighbor takes its place" {
+  tab = open_tab("/")
+  tab.click(corner("B"))
+  expect chords(tab, ".thread.near") == ["BD", "BE", "BF"]
+  tab.click(corner("C"))
+  expect chords(tab, ".thread.near") == ["CF"]
+  tab.click(corner("C"))
+  tab.press_in(corner("E"), "enter")
+  expect chords(tab, ".thread.near") == ["BE"]
+  tab.press("escape")
+  expect chords(tab, ".thread.near") == [] and tab.is_disabled("Undo")
+}
+
+test "a drag between corners cuts, one that ends elsewhere doesn't, and a click mends a cut" {
+  tab = open_tab("/")
+  polygon = css(".polygon")
+  for (x, y, cuts) in [(0.0, 0.0, 0), (-120.0, 80.0, 1)] {
+    tab.point_at(polygon, 128.0, -74.0)
+    tab.pointer_down()
+    tab.point_at(polygon, x, y)
+    expect tab.count(css(".knife")) == 1
+    tab.pointer_up()
+    expect tab.count(css(".polygon .cut")) == cuts
+    expect tab.count(css(".knife, .knob[aria-pressed=true]")) == 0
+  }
+
+  expect tab.texts(bead("BE")) == ["1"]
+  tab.point_at(polygon, 0.0, 0.0)
+  tab.pointer_down()
+  tab.pointer_up()
+  expect tab.texts(bead("BE")) == [""]
+}

@@ -1,0 +1,22 @@
+text { text-anchor: middle; dominant-baseline: central; font-weight: 700; pointer-events: none }
+
+.letter { font-size: 17px; fill: var(--pearl) }
+
+.knob { cursor: pointer; outline: none; -webkit-tap-highlight-color: transparent }
+.knob text { font-size: 20px; fill: var(--ink) }
+.reach { fill: transparent }
+.halo { fill: transparent; stroke: transparent; stroke-width: 3.5; transition: stroke 0.15s }
+.bead { fill: var(--pearl); stroke: var(--ink); stroke-width: 2; transition: fill 0.25s }
+
+.knob[data-tally=unknown] .bead { fill: var(--hollow); stroke: var(--hollow-edge) }
+.knob[data-tally=met] .bead { fill: var(--counted) }
+.knob[data-tally=wrong] .bead { fill: var(--wrong-dark); stroke: var(--wrong); stroke-dasharray: 5 3 }
+.knob[data-tally=wrong] text { fill: white }
+
+.knob.linked .halo { fill: var(--ink); stroke: var(--chosen); stroke-width: 2.5; stroke-dasharray: 5 4.8 }
+.knob:focus-visible .halo { stroke: white }
+.knob[aria-pressed=true] .halo { fill: var(--ink); stroke: var(--chosen) }
+
+@media (hover: hover) {
+  .knob:not([aria-pressed=true], .linked):hover .halo { stroke: #fff6 }
+}
