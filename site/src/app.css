@@ -14,5 +14,5 @@ main {
 .frill { grid-area: frill; align-self: center }
 .slices { grid-area: slices; place-self: center; width: min(100%, max(17rem, 100dvh - 18rem)) }
 .talk, .pad { padding: 0.9rem 1rem; border: 1px solid var(--glass-edge); border-radius: 18px; background: var(--glass) }
-.talk { grid-area: talk }
+.talk { grid-area: talk; display: grid; gap: 0.5rem; align-content: space-between; container-type: inline-size }
 .pad { grid-area: pad; display: grid; gap: 0.6rem; align-content: space-between }

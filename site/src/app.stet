@@ -3,6 +3,7 @@ import ./controls { Keypad, Status, Tools }
 import ./cutting { Polygon }
 import ./game
 import ./keys
+import ./lens { Lens }
 import ./slug { Slug }
 
 view Page() {
@@ -19,7 +20,7 @@ view Page() {
     <main>
       <section class="frill" aria-label="The slug"><Slug/></section>
       <section class="slices" aria-label="The polygon behind it"><Polygon/></section>
-      <section class="talk" aria-label="Advice"><Status/></section>
+      <section class="talk" aria-label="Advice"><Status/><Lens/></section>
       <section class="pad" aria-label="Controls"><Keypad/><Tools/></section>
     </main>
     <Tooltips/>

@@ -85,3 +85,15 @@ test "moves can be undone and redone, and so can starting over" {
   tab.press("control+z")
   expect frill(tab) == both
 }
+
+test "the diamonds round the chosen bead are written out as sums" {
+  tab = open_tab("/")
+  expect tab.texts(css(".lens .sum")) == ["Left × Right = Top × Bottom + 1"]
+  tab.click(bead("BE"))
+  expect tab.texts(css(".lens .sum"))
+    == ["3×? = ○×2+1", "○×2 = 1×?+1", "2×○ = ?×1+1", "?×○ = 2×○+1"]
+
+  fill(tab, "BD=2")
+  expect tab.texts(css(".lens .sum")) == ["4×2 ≠ 1×3+1", "3×○ ≠ 2×2+1", "2×2 = 1×○+1"]
+  expect tab.texts(css(".lens .ready .sum")) == ["2×2 = 1×○+1"]
+}

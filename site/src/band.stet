@@ -56,6 +56,20 @@ pub fn Place.diamond(self, sides: Sides) -> Diamond {
   }
 }
 
+// The left places of the diamonds that are to the left of this place, above it, below it and to its
+// right. Next to a border, one of those is missing.
+pub fn Place.diamonds_touching(self, sides: Sides) -> List<Place> {
+  require @is_inner(sides) and @start > -10
+
+  lefts = [
+    Place { start: @start - 1, span: @span },
+    Place { start: @start, span: @span - 1 },
+    Place { start: @start - 1, span: @span + 1 },
+    self,
+  ]
+  lefts.filter(place => place.is_inner(sides))
+}
+
 pub fn Diamond.chords(self) -> [Chord; 4] { [@left, @right, @top, @bottom] }
 
 // The band shows one whole repeat of the frill, from the first corner's count to the last one's.

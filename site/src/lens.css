@@ -1,0 +1,35 @@
+.lens { display: grid; grid-template-columns: repeat(4, 1fr); gap: 0.5rem; margin: 0; padding: 0; list-style: none }
+
+li {
+  display: flex;
+  align-items: center;
+  justify-content: center;
+  gap: 0.4rem;
+  padding: 0.3rem 0.4rem;
+  border: 1px solid transparent;
+  border-radius: 12px;
+  background: #0003;
+  color: #b9c6d6;
+}
+
+li.rule { grid-column: 1 / -1; gap: 1rem; font-size: 1.2rem; color: var(--pearl) }
+li.ready { border-color: var(--chosen); color: white }
+li.holds { color: var(--pearl) }
+li.wrong { border-color: var(--wrong); color: #ffb9b0 }
+
+.sum { font-weight: 600; white-space: nowrap }
+
+svg { flex: none; width: 4.25rem }
+polygon { fill: var(--bare) }
+:is(.holds, .rule) polygon { fill: oklch(0.74 0.17 var(--middle-hue)) }
+.wrong polygon { fill: var(--wrong-dark) }
+circle { fill: var(--hollow); stroke: var(--hollow-edge); stroke-width: 1.2 }
+circle.asked { stroke: var(--chosen); stroke-width: 2 }
+text { fill: white; font-size: 13px; font-weight: 700; text-anchor: middle; dominant-baseline: central }
+
+@container (width < 46rem) {
+  .lens { gap: 0.25rem }
+  li { flex-direction: column; gap: 0; padding-inline: 0; font-size: clamp(0.68rem, 3cqi, 0.95rem) }
+  li.rule { gap: 0; font-size: clamp(0.68rem, 3cqi, 0.95rem) }
+  svg { width: 3.5rem }
+}
