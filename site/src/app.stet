@@ -1,10 +1,11 @@
 import widgets/tooltips { Tooltips }
-import ./controls { Keypad, Status, Tools }
+import ./controls { Keypad, Tools }
 import ./cutting { Polygon }
 import ./game
 import ./keys
 import ./lens { Lens }
 import ./slug { Slug }
+import ./status { Status }
 
 view Page() {
   species = game.species

@@ -15,6 +15,4 @@
 .keypad .erase { grid-column: span 2 }
 
 .tools { display: flex; align-items: center; gap: 4px }
-
-.advice { margin: 0; font-size: 1.05rem; line-height: 1.4; color: var(--pearl) }
-.advice.warning { color: #ffb9b0 }
+.hint { margin-left: auto; border-color: var(--glass-edge); background: var(--glass) }

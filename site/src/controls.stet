@@ -1,6 +1,5 @@
 // The keypad and the buttons beside it.
 import icons { Icon }
-import ./advice { Advice, trouble }
 import ./game
 
 pub view Keypad() {
@@ -43,13 +42,8 @@ pub view Tools() {
     >
       <Icon name={icons.rotate_ccw}/>
     </button>
+    <button class="hint" disabled={game.is_solved} on.click={game.show_hint()}>
+      <Icon name={icons.lightbulb}/>"Hint"
+    </button>
   </div>
-}
-
-pub view Status() {
-  advice = game.notice?.advice()
-    else trouble(game.board)
-    else Advice { text: "Choose an empty bead, and type its number." }
-
-  <p class="advice" role="status" class.warning={advice.is_warning}>{advice.text}</p>
 }

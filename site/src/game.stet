@@ -5,6 +5,7 @@ import ./band { Place }
 import ./board { Board, Entry }
 import ./cursor { Digit, join_digits }
 import ./diamonds
+import ./hints { Hint, hint_for }
 import ./polygon { Chord, Corner }
 import ./puzzle { Puzzle, PuzzleId }
 
@@ -16,6 +17,7 @@ pub var board = copy @puzzle.start
 pub var selected: Place? = none
 pub var picked: Corner? = none  // The corner at which a cut has been begun.
 pub var notice: Notice? = none
+pub var hint: Hint? = none  // It lasts until the board changes.
 var typing: Typing? = none
 var history = History<Board>.new()
 
@@ -55,8 +57,11 @@ fn put(chord: Chord, number: Entry?) -> ignorable Bool {
 fn advance_to(take next: Board) -> ignorable Bool {
   if next == @board { return false }
   @history.record(replace(edit @board, next))
+  board_changed()
   true
 }
+
+fn board_changed() { @hint = none }
 
 pub fn type_digit(digit: Digit) {
   chord = @selected_chord else {
@@ -67,7 +72,7 @@ pub fn type_digit(digit: Digit) {
   if @is_solved { return }
   if @typing is some(first) and join_digits(first.digit, digit, @sides) is some(number) {
     // The first digit is taken back, so that the whole number is one step.
-    if first.changed_board { @history.undo(edit @board) }
+    if first.changed_board { undo() }
     put(chord, number)
   } else if Entry.of(digit) is some(number) {
     @typing = Typing { digit, changed_board: put(chord, number) }
@@ -116,15 +121,26 @@ pub fn join(a: Corner, b: Corner) {
 
 pub fn undo() {
   settle()
-  @history.undo(edit @board)
+  if @history.undo(edit @board) { board_changed() }
 }
 
 pub fn redo() {
   settle()
-  @history.redo(edit @board)
+  if @history.redo(edit @board) { board_changed() }
 }
 
 pub fn start_over() {
   settle()
   advance_to(@puzzle.start)
+}
+
+pub fn show_hint() {
+  @hint = hint_for(@puzzle, @board)
+  select(@hint.map(it => it.place(@sides)))
+}
+
+pub fn follow_hint() {
+  shown = @hint else return
+  select(shown.place(@sides))
+  put(shown.chord(), shown.number())
 }

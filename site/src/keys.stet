@@ -5,11 +5,12 @@ import ./cursor { Digit, Direction, moved }
 import ./game
 import ./slug { cell_id }
 
-pub type Action = move(Direction) | erase | deselect | undo | redo
+pub type Action = move(Direction) | erase | deselect | hint | undo | redo
 
 pub const commands: List<Command<Action>> = [
   Command { id: :erase, label: "Erase a number", keys: "backspace" },
   Command { id: :deselect, label: "Let go of a bead or a corner", keys: "escape" },
+  Command { id: :hint, label: "Show a hint, or follow it", keys: "h" },
   Command { id: :undo, label: "Undo", keys: "mod+z" },
   Command { id: :redo, label: "Redo", keys: "mod+shift+z" },
 ]
@@ -36,6 +37,7 @@ pub fn press(event: KeyEvent) {
     :move(direction) => move(direction)
     :erase => game.erase()
     :deselect => game.select(none)
+    :hint => if game.hint is none { game.show_hint() } else { game.follow_hint() }
     :undo => game.undo()
     :redo => game.redo()
   }

@@ -27,6 +27,11 @@ pub fn place_point(sides: Sides, place: Place) -> Point {
   on_slug(sides, place.column(), place.span)
 }
 
+pub fn diamond_outline(sides: Sides, left: Place) -> Text {
+  [_, right, top, bottom] = left.around()
+  outline([left, top, right, bottom].map(place => place_point(sides, place)))
+}
+
 // How large the head and the tail are drawn, next to a hexagon's.
 pub fn slug_scale(sides: Sides) -> F64 { 1.0 + 0.05 * F64(sides - 6) }
 

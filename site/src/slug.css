@@ -39,3 +39,5 @@ text { text-anchor: middle; dominant-baseline: central; font-weight: 700; pointe
 @media (hover: hover) {
   .cell:not([aria-pressed=true], .twin, .linked):hover .halo { stroke: #fff6 }
 }
+
+.outline { fill: #6df5ff40; stroke: var(--chosen); stroke-width: 5; stroke-linejoin: round }

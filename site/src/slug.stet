@@ -4,7 +4,7 @@ import ./board { Entry }
 import ./creature { Creature }
 import ./diamonds { verdict }
 import ./game
-import ./layout { on_slug, outline, place_point, slug_reach }
+import ./layout { diamond_outline, on_slug, place_point, slug_reach }
 import ./polygon { letter }
 import ./slices { known }
 
@@ -23,6 +23,9 @@ pub view Slug() {
       if place.is_inner(sides) and place.column() + 2 <= last_column(sides) {
         <Tile place={place}/>
       }
+    }
+    if game.hint?.tile() is some(place) {
+      <polygon class="outline" points={diamond_outline(sides, place)}/>
     }
     for corner in 0..sides {
       <text
@@ -49,7 +52,7 @@ pub view Slug() {
 
 // The diamond to the right of a place, which takes on the slug's color once it obeys the rule.
 view Tile(place: Place) {
-  [left, right, top, bottom] = place.around().map(it => place_point(game.sides, it)) else return
+  middle = on_slug(game.sides, place.column() + 1, place.span)
   state = verdict(game.board, place.diamond(game.sides))
 
   <g
@@ -58,8 +61,8 @@ view Tile(place: Place) {
     class.wrong={state.is_wrong()}
     style.--depth={F64(place.span - 2) / F64(game.sides - 4)}
   >
-    <polygon points={outline([left, top, right, bottom])}/>
-    if state.is_wrong() { <text x={top.x} y={(top.y + bottom.y) / 2.0}>"≠"</text> }
+    <polygon points={diamond_outline(game.sides, place)}/>
+    if state.is_wrong() { <text x={middle.x} y={middle.y}>"≠"</text> }
   </g>
 }
 

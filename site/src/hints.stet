@@ -1,0 +1,81 @@
+// A hint points out a mistake if there is one, and otherwise explains the next step.
+import ./band { Diamond, Place }
+import ./board { Board, Entry }
+import ./deduce { Step, next_step }
+import ./polygon { Chord, Sides, letter }
+import ./puzzle { Puzzle }
+import ./slices { count_at, known }
+
+pub type Hint = mistake(Chord) | step(Step)
+
+pub fn hint_for(puzzle: Puzzle, board: Board) -> Hint? {
+  for chord, number in board.numbers {
+    if number != puzzle.answer.number(chord) { return :mistake(chord) }
+  }
+
+  :step(try next_step(board, :trial))
+}
+
+pub fn Hint.chord(self) -> Chord {
+  match self {
+    :mistake(chord) => chord
+    :step(step) => step.chord
+  }
+}
+
+// What following the hint leaves on its chord.
+pub fn Hint.number(self) -> Entry? {
+  if self is :step(step) { step.number } else { none }
+}
+
+pub fn Hint.diamond(self) -> Diamond? {
+  :step(step) = self else return none
+  match step.reason {
+    :diamond(diamond) => diamond
+    :trial(pair) => pair.diamond
+    else => none
+  }
+}
+
+// The left place of the hint's diamond, where the band shows all four of its numbers.
+pub fn Hint.tile(self) -> Place? { @diamond().map(diamond => Place.of_chord(diamond.left)) }
+
+// Of the chord's two places, this is the one that's on the hint's diamond.
+pub fn Hint.place(self, sides: Sides) -> Place {
+  tile = @tile() else return Place.of_chord(@chord())
+  tile.around().first_where(it => it.chord(sides) == @chord()) else panic("not on its diamond")
+}
+
+// Where there's a sum to do, the words leave it to the player.
+pub fn Hint.explain(self, board: Board) -> Text {
+  name = @chord().name()
+  :step(step) = self else {
+    return if board.is_cut(@chord()) {
+      "The cut {name} is a mistake."
+    } else {
+      "The number in {name} is a mistake."
+    }
+  }
+
+  match step.reason {
+    :diamond(diamond) => {
+      [left, right, top, bottom] =
+        diamond.chords().map(it => term(board, it)) else panic("four sides")
+      "In the outlined diamond, {left} × {right} = {top} × {bottom} + 1. So what is {name}?"
+    }
+    :corner(corner) => {
+      count = count_at(board, corner) else panic("a corner's step comes from its count")
+      "{count} triangles meet at {letter(corner)}, and it has only just enough threads left. So cut {name}."
+    }
+    :uncrossed =>
+      "No thread crosses {name}, so there’s no way to finish the triangles without cutting it."
+    :trial(pair) => {
+      "In the outlined diamond, {name} × {pair.second.name()} = {pair.product}. Try its factors. "
+        + "All but one pair need a cut that has no thread, or go on to spoil a diamond."
+    }
+  }
+}
+
+fn term(board: Board, chord: Chord) -> Text {
+  if known(board, chord) is some(number) { "{number}" } else { chord.name() }
+}

@@ -1,0 +1,73 @@
+import test_tabs { css, open_tab }
+import ./band { places }
+import ./diamonds { is_solved }
+import ./helpers { board_with }
+import ./play { advice, bead, cut, fill, frill }
+import ./polygon { diagonals }
+import ./puzzle { PuzzleId }
+import ./species { Species }
+
+test "hints finish a puzzle, whatever right and wrong numbers the player has put in" {
+  species = Species.all[each(0..16)]
+  puzzle = Puzzle.deal(PuzzleId { species, serial: 9 })
+  chords = diagonals(species.sides)
+  for first, chord in chords {
+    var board = copy puzzle.start
+    board.write(chord, puzzle.answer.number(chord)) catch _ {}
+    board.write(chords[(first * 7 + 3) % chords.size], 1 + first % 3) catch _ {}
+    while hint_for(puzzle, board) is some(hint) {
+      expect hint.explain(board).contains(hint.chord().name())
+      expect places(board.sides).has(hint.place(board.sides))
+      if hint.number() is some(it) {
+        board.write(hint.chord(), it)
+      } else {
+        board.erase(hint.chord())
+      }
+    }
+
+    expect is_solved(board)
+  }
+}
+
+fn explain_next(sides: Sides, entries: Str) -> Text {
+  board = board_with(sides, entries)
+  Hint.step(next_step(board, :trial) else panic("no step")).explain(board)
+}
+
+test "each kind of step is put into words" {
+  expect explain_next(6, "AC=2 BD=3")
+    == "In the outlined diamond, 2 × 3 = 1 × AD + 1. So what is AD?"
+  expect explain_next(7, "BG=5")
+    == "5 triangles meet at A, and it has only just enough threads left. So cut AC."
+  expect explain_next(7, "AD=5 AE=3 BG=2").starts_with("In the outlined diamond, ")
+}
+
+test "a hint outlines a diamond, and stays until the board changes" with test_tabs {
+  tab = open_tab("/")
+  tab.click("Hint")
+  words = "In the outlined diamond, 4 × BD = 1 × 3 + 1. So what is BD?"
+  expect advice(tab) == words and tab.count(css(".outline")) == 1
+  expect tab.attribute(bead("BD"), "aria-pressed") == "true"
+
+  tab.click(bead("CF"))
+  expect advice(tab) == words
+  tab.click("Fill it in")
+  expect frill(tab) == ".412.2" + ".3..3" + "2.2.41"
+  expect tab.count(css(".outline")) == 0 and not tab.is_visible("Fill it in")
+}
+
+test "a hint finds a mistake first, and H twice follows it" with test_tabs {
+  tab = open_tab("/")
+  fill(tab, "BD=1 DF=5")
+  tab.press("h")
+  expect advice(tab) == "The number in DF is a mistake."
+  tab.press("h")
+  expect tab.texts(bead("DF")) == [""] and tab.texts(bead("BD")) == ["1"]
+
+  tab.click("Start over")
+  cut(tab, "CF")
+  tab.click("Hint")
+  expect advice(tab) == "The cut CF is a mistake." and tab.is_visible("Take it out")
+  tab.click("Undo")
+  expect not tab.is_visible("Take it out")
+}
