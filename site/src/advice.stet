@@ -1,8 +1,8 @@
 // What the page says about the state of play.
 import ./board { Board, Entry, Refusal }
-import ./diamonds { all_diamonds, verdict }
-import ./polygon { Chord, letter }
-import ./slices { count_at, tally }
+import ./diamonds { all_diamonds, blanks, verdict }
+import ./polygon { Chord, Corner, letter }
+import ./slices { count_at, is_sliced, tally }
 
 // An answer to the player's last move.
 pub type Notice =
@@ -43,4 +43,39 @@ pub fn trouble(board: Board) -> Advice? {
   }
 
   warning("The rule can’t hold in the diamonds marked ≠. Check the numbers round them.")
+}
+
+// What to do next, when nothing is plainly wrong and the polygon isn't yet right.
+pub fn prompt(board: Board, selected: Chord?, picked: Corner?) -> Advice {
+  if picked is some(corner) {
+    return Advice { text: "Choose another corner, to make or mend a cut from {letter(corner)}." }
+  }
+
+  if is_sliced(board) {
+    return warning(
+      "The polygon is all triangles, but no frill that’s sliced this way has these givens."
+    )
+  }
+
+  left = "{blanks(board).size.with_noun("number", "numbers")} to go."
+  chord = selected else return Advice {
+    text: "Choose an empty bead and type its number, or join two corners to cut the polygon. {left}",
+  }
+
+  counts = chord.skipped_corner(board.sides)
+    .map(corner => " It also counts the triangles at {letter(corner)}.")
+  Advice {
+    text: "This bead is the diagonal {chord.name()}, which is cut if it’s 1.{counts else ""} {left}",
+  }
+}
+
+pub fn praise(name: Str, picked: Corner?) -> Advice {
+  corner = picked else return Advice {
+    text: "Every diamond holds, and the {name} is in full color! Choose a corner to see where its numbers come from.",
+  }
+
+  Advice {
+    text: "Put 0 at {letter(corner)}, and 1 at each corner that’s joined to it. In every other triangle, "
+      + "the far corner is the sum of the near two. Those are the ringed beads’ numbers.",
+  }
 }

@@ -25,6 +25,11 @@ pub live species = @puzzle.id.species
 pub live sides = @board.sides
 pub live selected_chord = @selected.map(place => place.chord(@board.sides))
 pub live is_solved = diamonds.is_solved(@board)
+pub live can_ripple = not @is_solved and @puzzle.is_uncovered(@board)
+
+// On a finished puzzle, picking a corner shows the numbers of the chords that leave it.
+pub live counted_from = if @is_solved { @picked } else { none }
+
 pub live can_undo = @history.can_undo()
 pub live can_redo = @history.can_redo()
 pub live is_untouched = @board == @puzzle.start
@@ -61,7 +66,10 @@ fn advance_to(take next: Board) -> ignorable Bool {
   true
 }
 
-fn board_changed() { @hint = none }
+fn board_changed() {
+  @hint = none
+  if @is_solved { @selected = none }
+}
 
 pub fn type_digit(digit: Digit) {
   chord = @selected_chord else {
@@ -132,6 +140,12 @@ pub fn redo() {
 pub fn start_over() {
   settle()
   advance_to(@puzzle.start)
+}
+
+// Fills in the rest of the frill from the polygon.
+pub fn ripple() {
+  settle()
+  if @can_ripple { advance_to(@puzzle.finished()) }
 }
 
 pub fn show_hint() {

@@ -10,6 +10,7 @@ text { text-anchor: middle; dominant-baseline: central; font-weight: 700; pointe
 
 .knob[data-tally=unknown] .bead { fill: var(--hollow); stroke: var(--hollow-edge) }
 .knob[data-tally=met] .bead { fill: var(--counted) }
+.knob.counting .bead { fill: var(--pearl) }
 .knob[data-tally=wrong] .bead { fill: var(--wrong-dark); stroke: var(--wrong); stroke-dasharray: 5 3 }
 .knob[data-tally=wrong] text { fill: white }
 

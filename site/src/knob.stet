@@ -1,12 +1,11 @@
 // A corner of the polygon, which shows its number from the frill's first inner row.
 import ./game
 import ./layout { corner_point }
-import ./polygon { Corner, letter }
-import ./slices { count_at, pieces_at, tally }
+import ./polygon { Chord, Corner, letter }
+import ./slices { count_at, known, pieces_at, tally }
 
 // `on.grab` sends the id of the pointer that went down on it.
 pub view Knob(corner: Corner, on.grab: Int, on.press) {
-  count = count_at(game.board, corner)
   label = corner_point(game.sides, corner, radius: 185.0)
 
   <text class="letter" x={label.x} y={label.y} aria-hidden="true">{letter(corner)}</text>
@@ -17,6 +16,7 @@ pub view Knob(corner: Corner, on.grab: Int, on.press) {
     aria-label="Corner {letter(corner)}, {describe(corner)}"
     aria-pressed={game.picked == corner}
     data-tally={tally(game.board, corner).name}
+    class.counting={game.counted_from is not none}
     class.linked={game.selected_chord?.skipped_corner(game.sides) == corner}
     transform="translate({corner_point(game.sides, corner).text()})"
     on.pointerdown={if event.button == 0 { on.grab(event.id) }}
@@ -29,12 +29,25 @@ pub view Knob(corner: Corner, on.grab: Int, on.press) {
     <circle class="halo" r="25"/>
     <circle class="bead" r="19"/>
     <text>
-      if count is some(it) { "{it}" }
+      if shown_number(corner) is some(it) { "{it}" }
     </text>
   </g>
 }
 
+fn shown_number(corner: Corner) -> Int? {
+  from = game.counted_from else return count_at(game.board, corner).map(it => Int(it))
+  if from == corner {
+    0
+  } else {
+    known(game.board, Chord.between(from, corner)).map(it => Int(it))
+  }
+}
+
 fn describe(corner: Corner) -> Text {
+  if game.counted_from is some(from) and shown_number(corner) is some(number) {
+    return "counts {number} from {letter(from)}"
+  }
+
   pieces = pieces_at(game.board, corner).with_noun("piece", "pieces")
   count = count_at(game.board, corner) else return "has {pieces}"
   "has {pieces} and needs {count.with_noun("triangle", "triangles")}"

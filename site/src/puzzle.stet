@@ -84,6 +84,20 @@ fn is_worth_playing(start: Board, depth: Depth) -> Bool {
   }
 }
 
+pub fn Puzzle.finished(self) -> Board {
+  var board = copy @start
+  for chord in diagonals(board.sides).filter(it => not @start.is_given(it)) {
+    board.write(chord, @answer.number(chord)) catch _ { panic("a frill's cuts never cross") }
+  }
+
+  board
+}
+
+// Whether a board has all of the answer's cuts, which settle every other number.
+pub fn Puzzle.is_uncovered(self, board: Board) -> Bool {
+  diagonals(board.sides).all(chord => board.is_cut(chord) == (@answer.number(chord) == 1))
+}
+
 // As in "apricot-1".
 pub fn PuzzleId.code(self) -> Text { "{@species.name}-{@serial}" }
 

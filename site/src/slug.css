@@ -41,3 +41,11 @@ text { text-anchor: middle; dominant-baseline: central; font-weight: 700; pointe
 }
 
 .outline { fill: #6df5ff40; stroke: var(--chosen); stroke-width: 5; stroke-linejoin: round }
+
+/* When the frill is finished, a wave runs down it from head to tail. */
+@media (prefers-reduced-motion: no-preference) {
+  .solved :is(.cell, .border, .tile) { animation: ripple 1.1s calc(var(--column) * 70ms) 3 ease-in-out }
+  .solved .tile polygon, .solved .bead { transition-delay: calc(var(--column) * 70ms) }
+}
+
+@keyframes ripple { 30% { transform: translateY(-9px) } 70% { transform: translateY(5px) } }

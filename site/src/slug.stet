@@ -14,6 +14,7 @@ pub view Slug() {
 
   <svg
     class="slug"
+    class.solved={game.is_solved}
     viewBox="{-reach.x} {-reach.y} {2.0 * reach.x} {2.0 * reach.y}"
     role="group"
     aria-label="The frill"
@@ -37,7 +38,7 @@ pub view Slug() {
       </text>
     }
     for place in places(sides) key (place.start, place.span) {
-      <g transform="translate({place_point(sides, place).text()})">
+      <g transform="translate({place_point(sides, place).text()})" style.--column={place.column()}>
         if place.is_inner(sides) {
           <Cell place={place}/>
         } else {
@@ -59,6 +60,7 @@ view Tile(place: Place) {
     class="tile"
     class.holds={state is :holds}
     class.wrong={state.is_wrong()}
+    style.--column={place.column() + 1}
     style.--depth={F64(place.span - 2) / F64(game.sides - 4)}
   >
     <polygon points={diamond_outline(game.sides, place)}/>

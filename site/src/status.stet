@@ -1,22 +1,40 @@
 // The line of advice, and the button that acts on it.
-import ./advice { Advice, trouble }
+import ./advice { Advice, praise, prompt, trouble }
 import ./game
 
-live advice = current_advice()
+type Offer = fill_in | take_out | ripple
 
-fn current_advice() -> Advice {
-  if game.notice is some(notice) { return notice.advice() }
-  if game.hint is some(hint) { return Advice { text: hint.explain(game.board) } }
-  trouble(game.board) else Advice { text: "Choose an empty bead, and type its number." }
+live saying = what_to_say()
+
+fn what_to_say() -> (Advice, Offer?) {
+  if game.is_solved { return (praise(game.species.title, game.picked), none) }
+  if game.notice is some(notice) { return (notice.advice(), none) }
+  if game.hint is some(hint) {
+    offer: Offer = if hint is :mistake(_) { :take_out } else { :fill_in }
+    return (Advice { text: hint.explain(game.board) }, offer)
+  }
+
+  if trouble(game.board) is some(advice) { return (advice, none) }
+  if game.can_ripple {
+    text = "You’ve uncovered the polygon! Finish the frill by hand, or let the triangles do it."
+    return (Advice { text }, Offer.ripple)
+  }
+
+  (prompt(game.board, game.selected_chord, game.picked), none)
 }
 
 pub view Status() {
+  (advice, offer) = @saying
+
   <div class="saying" tabindex="-1">
-    <p class="advice" role="status" class.warning={@advice.is_warning}>{@advice.text}</p>
-    if game.notice is none and game.hint is some(hint) {
-      <button class="primary" on.click={game.follow_hint()}>
-        if hint is :mistake(_) { "Take it out" } else { "Fill it in" }
+    <p class="advice" role="status" class.warning={advice.is_warning}>{advice.text}</p>
+    match offer {
+      some(:fill_in) => <button class="primary" on.click={game.follow_hint()}>"Fill it in"</button>
+      some(:take_out) => <button class="primary" on.click={game.follow_hint()}>
+        "Take it out"
       </button>
+      some(:ripple) => <button class="primary" on.click={game.ripple()}>"Let it ripple"</button>
+      none => {}
     }
   </div>
 }
