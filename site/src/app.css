@@ -11,7 +11,13 @@ main {
   padding-bottom: 1.25rem;
 }
 
-.frill { grid-area: frill; align-self: center }
+.frill { grid-area: frill; display: grid; grid-template: auto 1fr / minmax(0, 1fr); align-items: center }
+hgroup { display: flex; flex-wrap: wrap; align-items: baseline; gap: 0 0.75rem }
+hgroup > * { margin: 0 }
+.name { font-size: 1.9rem; font-style: italic; color: oklch(0.9 0.09 var(--hue)) }
+.habitat, .promise { color: #d3e4ea }
+.promise { flex-basis: 100% }
+
 .slices { grid-area: slices; place-self: center; width: min(100%, max(17rem, 100dvh - 18rem)) }
 .talk, .pad { padding: 0.9rem 1rem; border: 1px solid var(--glass-edge); border-radius: 18px; background: var(--glass) }
 .talk { grid-area: talk; display: grid; gap: 0.5rem; align-content: space-between; container-type: inline-size }

@@ -1,3 +1,5 @@
+import site
+import widgets/toasts { ToastList }
 import widgets/tooltips { Tooltips }
 import ./controls { Keypad, Tools }
 import ./cutting { Polygon }
@@ -6,6 +8,8 @@ import ./keys
 import ./lens { Lens }
 import ./slug { Slug }
 import ./status { Status }
+
+const config = site.Config { base: "./" }
 
 view Page() {
   species = game.species
@@ -19,11 +23,21 @@ view Page() {
   >
     <header class="masthead"><h1>"The Sea Slug’s Frill"</h1></header>
     <main>
-      <section class="frill" aria-label="The slug"><Slug/></section>
-      <section class="slices" aria-label="The polygon behind it"><Polygon/></section>
+      <section class="frill" aria-label="The slug">
+        <hgroup>
+          <h2 class="name">{species.title}</h2>
+          <p class="habitat">"{species.depth.title} · no. {game.puzzle.id.serial}"</p>
+          <p class="promise">{species.depth.promise}</p>
+        </hgroup>
+        <Slug key={game.puzzle.id.code()}/>
+      </section>
+      <section class="slices" aria-label="The polygon behind it">
+        <Polygon key={game.puzzle.id.code()}/>
+      </section>
       <section class="talk" aria-label="Advice"><Status/><Lens/></section>
       <section class="pad" aria-label="Controls"><Keypad/><Tools/></section>
     </main>
     <Tooltips/>
+    <ToastList/>
   </div>
 }

@@ -1,4 +1,6 @@
 // The puzzle that's being played, and everything that the player can do to it.
+import router
+import storage
 import extra/undo { History }
 import ./advice { Notice }
 import ./band { Place }
@@ -6,14 +8,18 @@ import ./board { Board, Entry }
 import ./cursor { Digit, join_digits }
 import ./diamonds
 import ./hints { Hint, hint_for }
+import ./logbook { Logbook }
 import ./polygon { Chord, Corner }
 import ./puzzle { Puzzle, PuzzleId }
 
 // A digit that was just typed, and that the next one may join.
 data Typing { digit: Digit, changed_board: Bool }
 
-pub var puzzle = Puzzle.deal(PuzzleId { species: :apricot, serial: 1 })
-pub var board = copy @puzzle.start
+live saved = storage.slot("logbook", Logbook {}, on.outside_change: catch_up())
+pub live logbook = @saved.value
+
+pub var puzzle = Puzzle.deal(first_id())
+pub var board = @logbook.board_for(@puzzle)
 pub var selected: Place? = none
 pub var picked: Corner? = none  // The corner at which a cut has been begun.
 pub var notice: Notice? = none
@@ -33,6 +39,32 @@ pub live counted_from = if @is_solved { @picked } else { none }
 pub live can_undo = @history.can_undo()
 pub live can_redo = @history.can_redo()
 pub live is_untouched = @board == @puzzle.start
+
+fn first_id() -> PuzzleId {
+  linked = PuzzleId.parse(router.query("slug") else "")
+  linked else PuzzleId.parse(@logbook.last_played) else PuzzleId { species: :apricot, serial: 1 }
+}
+
+pub fn open(id: PuzzleId) {
+  if id != @puzzle.id {
+    @puzzle = Puzzle.deal(id)
+    load_board()
+  }
+
+  @saved.change(it => it.last_played = id.code())
+}
+
+// Another tab has saved something, which may be a move in this same puzzle.
+fn catch_up() {
+  if @logbook.board_for(@puzzle) != @board { load_board() }
+}
+
+fn load_board() {
+  select(none)
+  @board = @logbook.board_for(@puzzle)
+  @hint = none
+  @history.clear()
+}
 
 // Forgets whatever belonged to the last move.
 fn settle() {
@@ -69,6 +101,8 @@ fn advance_to(take next: Board) -> ignorable Bool {
 fn board_changed() {
   @hint = none
   if @is_solved { @selected = none }
+  (id, now) = (@puzzle.id, @board)
+  @saved.change(it => it.record(id, now))
 }
 
 pub fn type_digit(digit: Digit) {

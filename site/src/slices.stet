@@ -1,9 +1,11 @@
 // What a board's cuts do to the polygon, and what the polygon tells the frill in return.
+import json { Json }
 import ./band { Place }
 import ./board { Board, Entry }
 import ./polygon { Chord, Corner, corner_at, diagonals, letter }
 
 pub data Triangle { a: Corner, b: Corner, c: Corner }
+Triangle is Json
 
 pub fn Triangle.name(self) -> Text { letter(@a) + letter(@b) + letter(@c) }
 

@@ -1,6 +1,6 @@
 /* There's room for two lines, so that the page doesn't jump as the advice changes. */
 .saying { display: flex; align-items: center; gap: 0.75rem; min-height: 3rem; outline: none }
-.saying button { flex: none }
+.saying :is(button, a) { flex: none }
 
 .advice { flex: 1; margin: 0; font-size: 1.05rem; line-height: 1.4; color: var(--pearl) }
 .advice.warning { color: #ffb9b0 }

@@ -1,13 +1,17 @@
 // The line of advice, and the button that acts on it.
+import ./address { link_to }
 import ./advice { Advice, praise, prompt, trouble }
 import ./game
 
-type Offer = fill_in | take_out | ripple
+type Offer = fill_in | take_out | ripple | next_slug
 
 live saying = what_to_say()
 
 fn what_to_say() -> (Advice, Offer?) {
-  if game.is_solved { return (praise(game.species.title, game.picked), none) }
+  if game.is_solved {
+    return (praise(game.species.title, game.picked), Offer.next_slug)
+  }
+
   if game.notice is some(notice) { return (notice.advice(), none) }
   if game.hint is some(hint) {
     offer: Offer = if hint is :mistake(_) { :take_out } else { :fill_in }
@@ -34,6 +38,11 @@ pub view Status() {
         "Take it out"
       </button>
       some(:ripple) => <button class="primary" on.click={game.ripple()}>"Let it ripple"</button>
+      some(:next_slug) => {
+        <a class="button primary" href={link_to(game.logbook.puzzle_after(game.species))}>
+          "Next slug"
+        </a>
+      }
       none => {}
     }
   </div>
