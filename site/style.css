@@ -21,9 +21,10 @@
   background: #06121f;
 }
 
-/* The page sets --hue and --lower-hue here, from the species. */
+/* Whatever has this class is given a species' --hue and --lower-hue. */
+.tinted { --middle-hue: calc((var(--hue) + var(--lower-hue)) / 2) }
+
 .sea {
-  --middle-hue: calc((var(--hue) + var(--lower-hue)) / 2);
   display: flex;
   flex-direction: column;
   min-height: 100dvh;
@@ -32,7 +33,7 @@
     linear-gradient(var(--water), #06121f);
 }
 
-.sea[data-depth=pool] { --surface: #17818c; --water: #0b4558 }
-.sea[data-depth=kelp] { --surface: #1c6b54; --water: #0a3639 }
-.sea[data-depth=twilight] { --surface: #33408f; --water: #141f4a }
-.sea[data-depth=abyss] { --surface: #171c3d; --water: #070b1a }
+[data-depth=pool] { --surface: #17818c; --water: #0b4558 }
+[data-depth=kelp] { --surface: #1c6b54; --water: #0a3639 }
+[data-depth=twilight] { --surface: #33408f; --water: #141f4a }
+[data-depth=abyss] { --surface: #171c3d; --water: #070b1a }

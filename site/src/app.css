@@ -22,3 +22,7 @@ hgroup > * { margin: 0 }
 .talk, .pad { padding: 0.9rem 1rem; border: 1px solid var(--glass-edge); border-radius: 18px; background: var(--glass) }
 .talk { grid-area: talk; display: grid; gap: 0.5rem; align-content: space-between; container-type: inline-size }
 .pad { grid-area: pad; display: grid; gap: 0.6rem; align-content: space-between }
+
+h1 { margin: 0 auto 0 0; font-size: 1.2rem; letter-spacing: 0.02em }
+.masthead button { color: var(--pearl) }
+.badge { background: #0005; color: var(--cut) }

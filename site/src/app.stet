@@ -1,12 +1,15 @@
+import icons { Icon }
 import site
 import widgets/toasts { ToastList }
 import widgets/tooltips { Tooltips }
 import ./controls { Keypad, Tools }
 import ./cutting { Polygon }
 import ./game
+import ./guide { FieldGuide }
 import ./keys
 import ./lens { Lens }
 import ./slug { Slug }
+import ./species { Species }
 import ./status { Status }
 
 const config = site.Config { base: "./" }
@@ -15,13 +18,13 @@ view Page() {
   species = game.species
 
   <div
-    class="sea dark"
+    class="sea tinted dark"
     data-depth={species.depth.name}
     style.--hue={species.hue}
     style.--lower-hue={species.lower_hue}
     on.keydown={keys.press(event)}
   >
-    <header class="masthead"><h1>"The Sea Slug’s Frill"</h1></header>
+    <Masthead/>
     <main>
       <section class="frill" aria-label="The slug">
         <hgroup>
@@ -40,4 +43,18 @@ view Page() {
     <Tooltips/>
     <ToastList/>
   </div>
+}
+
+view Masthead() {
+  var shows_guide = false
+
+  <header class="masthead">
+    <h1>"The Sea Slug’s Frill"</h1>
+    <button class="ghost" on.click={@shows_guide = true}>
+      <Icon name={icons.book_open}/>
+      <span class="words">"Field guide"</span>
+      <span class="badge">"{guide.found_count}/{Species.all.size}"</span>
+    </button>
+  </header>
+  if @shows_guide { <FieldGuide on.close={@shows_guide = false}/> }
 }

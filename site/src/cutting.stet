@@ -4,7 +4,7 @@ import ./knob { Knob }
 import ./layout { Point, chord_path, corner_near, corner_point, outline, polygon_reach }
 import ./pieces { Pieces }
 import ./polygon { Chord, Corner }
-import ./slices { threads }
+import ./slices { threads, triangles }
 
 // `at` is none until the pointer has left the corner, so that a shaky click is still a click.
 data Drag { pointer: Int, from: Corner, at: Point? = none }
@@ -44,7 +44,7 @@ pub view Polygon() {
     on.pointerup={drop(event)}
     on.pointercancel={@drag = none}
   >
-    <Pieces board={game.board}/>
+    <Pieces sides={sides} triangles={triangles(game.board)}/>
     <Lines from={@drag?.from else game.picked}/>
     if @drag is some(held) and held.at is some(at) {
       <polyline class="knife" points={outline([corner_point(sides, held.from), at])}/>

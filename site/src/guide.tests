@@ -1,0 +1,41 @@
+import test_tabs { css, open_tab }
+import ./play { fill }
+
+with test_tabs
+
+test "the guide opens any species, and closes" {
+  tab = open_tab("/")
+  tab.click(css("button", showing: "Field guide"))
+  expect tab.count(css("dialog a")) == 16 and tab.count(css("dialog .triangle")) == 0
+  tab.click(css("[data-species=orchid]"))
+  expect tab.count(css("dialog")) == 0 and tab.texts(css(".name")) == ["Orchid Shawl"]
+  expect tab.count(css(".knob")) == 9
+}
+
+test "a finished polygon goes in the guide once, and stays after starting over" {
+  tab = open_tab("/")
+  for _ in 0..2 {
+    fill(tab, "BD=1 BE=1 BF=1 CF=3")
+    tab.click("Start over")
+  }
+
+  expect tab.texts(css(".masthead .badge")) == ["1/16"]
+  tab.click(css("button", showing: "Field guide"))
+  expect tab.texts(css("[data-species=apricot] small")) == ["1 solved"]
+  expect tab.count(css("dialog .triangle")) == 4
+  for name in ["ABF", "BCD", "BDE", "BEF"] {
+    expect tab.count(css("[data-species=apricot] [data-corners={name}]")) == 1
+  }
+
+  tab.click(css("[data-species=apricot]"))
+  expect tab.texts(css(".habitat")) == ["Rock pool · no. 2"]
+}
+
+test "keys don't reach the frill behind the guide" {
+  tab = open_tab("/")
+  fill(tab, "CF=2")
+  tab.click(css("button", showing: "Field guide"))
+  tab.press("3")
+  tab.press("escape")
+  expect tab.count(css("dialog")) == 0 and tab.texts(css(".cell[aria-pressed=true]")) == ["2"]
+}
