@@ -25,6 +25,7 @@
 .tinted { --middle-hue: calc((var(--hue) + var(--lower-hue)) / 2) }
 
 .sea {
+  isolation: isolate;
   display: flex;
   flex-direction: column;
   min-height: 100dvh;

@@ -6,8 +6,10 @@ import ./controls { Keypad, Tools }
 import ./cutting { Polygon }
 import ./game
 import ./guide { FieldGuide }
+import ./help { Help }
 import ./keys
 import ./lens { Lens }
+import ./scenery { Scenery }
 import ./slug { Slug }
 import ./species { Species }
 import ./status { Status }
@@ -24,6 +26,7 @@ view Page() {
     style.--lower-hue={species.lower_hue}
     on.keydown={keys.press(event)}
   >
+    <Scenery/>
     <Masthead/>
     <main>
       <section class="frill" aria-label="The slug">
@@ -47,14 +50,20 @@ view Page() {
 
 view Masthead() {
   var shows_guide = false
+  var shows_help = false
 
   <header class="masthead">
     <h1>"The Sea Slug’s Frill"</h1>
+    <button class="ghost" on.click={@shows_help = true}>
+      <Icon name={icons.circle_help}/>
+      <span class="words">"How to play"</span>
+    </button>
     <button class="ghost" on.click={@shows_guide = true}>
       <Icon name={icons.book_open}/>
       <span class="words">"Field guide"</span>
       <span class="badge">"{guide.found_count}/{Species.all.size}"</span>
     </button>
   </header>
+  if @shows_help { <Help on.close={@shows_help = false}/> }
   if @shows_guide { <FieldGuide on.close={@shows_guide = false}/> }
 }

@@ -97,3 +97,12 @@ test "the diamonds round the chosen bead are written out as sums" {
   expect tab.texts(css(".lens .sum")) == ["4×2 ≠ 1×3+1", "3×○ ≠ 2×2+1", "2×2 = 1×○+1"]
   expect tab.texts(css(".lens .ready .sum")) == ["2×2 = 1×○+1"]
 }
+
+test "the help gives the rule and the keys" {
+  tab = open_tab("/")
+  tab.click("How to play")
+  expect tab.is_visible("left × right is one more than top × bottom")
+  expect tab.is_visible("Show a hint, or follow it")
+  tab.click("Close")
+  expect tab.count(css("dialog")) == 0
+}
