@@ -1,5 +1,5 @@
 .masthead, main { width: min(100%, 100rem); margin-inline: auto; padding-inline: clamp(0.75rem, 2.5vw, 2rem) }
-.masthead { display: flex; align-items: center; gap: 0.5rem; padding-block: 0.9rem 0 }
+.masthead { display: flex; align-items: center; gap: 0.5rem; padding-block: 0.7rem 0.3rem }
 
 main {
   flex: 1;
@@ -14,12 +14,12 @@ main {
 .frill { grid-area: frill; display: grid; grid-template: auto 1fr / minmax(0, 1fr); align-items: center }
 hgroup { display: flex; flex-wrap: wrap; align-items: baseline; gap: 0 0.75rem }
 hgroup > * { margin: 0 }
-.name { font-size: 1.9rem; font-style: italic; color: oklch(0.9 0.09 var(--hue)) }
+.name { font: italic 700 2rem / 1.2 var(--font-heading); color: oklch(0.9 0.09 var(--hue)) }
 .habitat, .promise { color: #d3e4ea }
 .promise { flex-basis: 100% }
 
 .slices { grid-area: slices; place-self: center; width: min(100%, max(17rem, 100dvh - 18rem)) }
-.talk, .pad { padding: 0.9rem 1rem; border: 1px solid var(--glass-edge); border-radius: 18px; background: var(--glass) }
+.talk, .pad { padding: 0.9rem 1rem; border: 1px solid var(--glass-edge); border-radius: 18px; background: #11202f }
 .talk { grid-area: talk; display: grid; gap: 0.5rem; align-content: space-between; container-type: inline-size }
 .pad { grid-area: pad; display: grid; gap: 0.6rem; align-content: space-between }
 

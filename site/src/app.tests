@@ -15,6 +15,7 @@ test "the first frill shows its givens twice, between rows of ones" {
   expect frill(tab) == opening
   expect tab.count(css(".border", text: "1")) == 10
   expect tab.count(css(".cell.given")) == 8
+  expect tab.texts(css(".chord")).join(" ") == "BF BD DF CF BE CF DF BF BD"
 }
 
 test "a number goes in its bead and the twin, and a diamond that holds takes on color" {
@@ -91,11 +92,11 @@ test "the diamonds round the chosen bead are written out as sums" {
   expect tab.texts(css(".lens .sum")) == ["Left × Right = Top × Bottom + 1"]
   tab.click(bead("BE"))
   expect tab.texts(css(".lens .sum"))
-    == ["3×? = ○×2+1", "○×2 = 1×?+1", "2×○ = ?×1+1", "?×○ = 2×○+1"]
+    == ["3×? = BD×2+1", "BD×2 = 1×?+1", "2×BF = ?×1+1", "?×CF = 2×BF+1"]
 
   fill(tab, "BD=2")
-  expect tab.texts(css(".lens .sum")) == ["4×2 ≠ 1×3+1", "3×○ ≠ 2×2+1", "2×2 = 1×○+1"]
-  expect tab.texts(css(".lens .ready .sum")) == ["2×2 = 1×○+1"]
+  expect tab.texts(css(".lens .sum")) == ["4×2 ≠ 1×3+1", "3×BE ≠ 2×2+1", "2×2 = 1×BE+1"]
+  expect tab.texts(css(".lens .ready .sum")) == ["2×2 = 1×BE+1"]
 }
 
 test "the help gives the rule and the keys" {

@@ -11,7 +11,7 @@
   touch-action: manipulation;
 }
 
-.keypad button:hover { background: var(--glass-edge) }
+.keypad button:enabled:hover { background: var(--glass-edge) }
 .keypad .erase { grid-column: span 2 }
 
 .tools { display: flex; align-items: center; gap: 4px }

@@ -5,9 +5,9 @@ import ./game
 pub view Keypad() {
   <div class="keypad" role="group" aria-label="Keypad">
     for digit in [1, 2, 3, 4, 5, 6, 7, 8, 9, 0] {
-      <button on.click={game.type_digit(digit)}>"{digit}"</button>
+      <button disabled={game.is_solved} on.click={game.type_digit(digit)}>"{digit}"</button>
     }
-    <button class="erase" aria-label="Erase" on.click={game.erase()}>
+    <button class="erase" aria-label="Erase" disabled={game.is_solved} on.click={game.erase()}>
       <Icon name={icons.delete}/>
     </button>
   </div>

@@ -24,6 +24,7 @@ a:hover { background: #0007 }
 a[aria-current] { border-color: var(--chosen) }
 a small { display: block; margin-top: 0.15rem; color: #c9d8e2 }
 svg { flex: none; width: 3.5rem }
+svg :global(.rim) { stroke-width: 10 }
 
 @media (width < 48rem) {
   ul { grid-template-columns: 1fr 1fr }

@@ -26,6 +26,7 @@ polygon { fill: var(--bare) }
 circle { fill: var(--hollow); stroke: var(--hollow-edge); stroke-width: 1.2 }
 circle.asked { stroke: var(--chosen); stroke-width: 2 }
 text { fill: white; font-size: 13px; font-weight: 700; text-anchor: middle; dominant-baseline: central }
+text.blank { fill: var(--hollow-edge); font-size: 10px; font-weight: 500 }
 
 @container (width < 46rem) {
   .lens { gap: 0.25rem }

@@ -42,16 +42,18 @@ view Working(left: Place) {
 
 fn label(number: Entry?, chord: Chord) -> Text {
   if number is some(it) { return "{it}" }
-  if game.selected_chord == chord { "?" } else { "○" }
+  if game.selected_chord == chord { "?" } else { chord.name() }
 }
 
 // A small diamond, with labels for its left, right, top and bottom.
 pub view Figure(labels: [Text; 4]) {
-  <svg viewBox="-36 -36 72 72" aria-hidden="true">
-    <polygon points="-23,0 0,-23 23,0 0,23"/>
-    for i, (x, y) in [(-23, 0), (23, 0), (0, -23), (0, 23)] key i {
-      <circle cx={x} cy={y} r="12" class.asked={labels[i] == "?"}/>
-      if labels[i] != "○" { <text x={x} y={y}>{labels[i]}</text> }
+  <svg viewBox="-38 -38 76 76" aria-hidden="true">
+    <polygon points="-34,0 0,-34 34,0 0,34"/>
+    for i, (x, y) in [(-26, 0), (26, 0), (0, -26), (0, 26)] key i {
+      <circle cx={x} cy={y} r="11" class.asked={labels[i] == "?"}/>
+      <text x={x} y={y} class.blank={labels[i].size == 2 and labels[i].to_int() is none}>
+        {labels[i]}
+      </text>
     }
   </svg>
 }

@@ -1,11 +1,12 @@
-.slug { display: block; width: 100%; max-height: max(20rem, 100dvh - 18rem); user-select: none; -webkit-user-select: none }
+.slug { display: block; width: 100%; max-height: max(20rem, 100dvh - 19rem); user-select: none; -webkit-user-select: none }
 
 text { text-anchor: middle; dominant-baseline: central; font-weight: 700; pointer-events: none }
 
 .border circle { fill: oklch(0.95 0.05 var(--hue)) }
 .border.lower circle { fill: oklch(0.95 0.05 var(--lower-hue)) }
 .border text { font-size: 17px; fill: var(--ink) }
-.letter { font-size: 12px; fill: white }
+.letter { font-size: 14px; fill: white; stroke: var(--skin); stroke-width: 4; stroke-linejoin: round; paint-order: stroke }
+.chord { font-size: 12px; font-weight: 500; fill: var(--hollow-edge) }
 
 .tile polygon {
   --tile-hue: calc(var(--hue) + (var(--lower-hue) - var(--hue)) * var(--depth));

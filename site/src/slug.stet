@@ -28,15 +28,6 @@ pub view Slug() {
     if game.hint?.tile() is some(place) {
       <polygon class="outline" points={diamond_outline(sides, place)}/>
     }
-    for corner in 0..sides {
-      <text
-        class="letter"
-        aria-hidden="true"
-        transform="translate({on_slug(sides, 2 * corner, 2).plus(0.0, -26.0).text()})"
-      >
-        {letter(corner)}
-      </text>
-    }
     for place in places(sides) key (place.start, place.span) {
       <g transform="translate({place_point(sides, place).text()})" style.--column={place.column()}>
         if place.is_inner(sides) {
@@ -47,6 +38,15 @@ pub view Slug() {
           </g>
         }
       </g>
+    }
+    for corner in 0..sides {
+      <text
+        class="letter"
+        aria-hidden="true"
+        transform="translate({on_slug(sides, 2 * corner, 2).plus(0.0, -29.0).text()})"
+      >
+        {letter(corner)}
+      </text>
     }
   </svg>
 }
@@ -99,6 +99,9 @@ view Cell(place: Place) {
       if number is some(it) { "{it}" }
     </text>
   </g>
+  if number is none {
+    <text class="chord" aria-hidden="true">{chord.name()}</text>
+  }
 }
 
 fn describe(number: Entry?, is_given: Bool) -> Text {
