@@ -25,6 +25,7 @@
 .tinted { --middle-hue: calc((var(--hue) + var(--lower-hue)) / 2) }
 
 .sea {
+  overflow-x: clip;
   isolation: isolate;
   display: flex;
   flex-direction: column;

@@ -26,3 +26,24 @@ hgroup > * { margin: 0 }
 h1 { margin: 0 auto 0 0; font-size: 1.2rem; letter-spacing: 0.02em }
 .masthead button { color: var(--pearl) }
 .badge { background: #0005; color: var(--cut) }
+
+.portrait { display: none }
+
+@media (width < 56rem), (orientation: portrait) {
+  main { grid-template: "frill frill" auto "talk talk" auto "slices pad" 1fr / minmax(0, 1fr) minmax(0, 1fr); max-height: none }
+  .pad { align-self: center }
+}
+
+/* On a phone, the keypad stays at the bottom of the screen while the pictures scroll. */
+@media (width < 36rem) {
+  main { display: flex; flex-direction: column; padding-bottom: 0 }
+  .masthead { gap: 0 }
+  .words { position: absolute; width: 1px; height: 1px; overflow: hidden; clip-path: inset(50%) }
+  .frill { position: relative }
+  .portrait { display: block; position: absolute; top: 0; width: 3.2rem }
+  hgroup { min-height: 4.2rem; padding-left: 4rem; align-content: center; font-size: 0.85rem }
+  .name { font-size: 1.35rem }
+  .slices { order: 1; width: 18.5rem }
+  .talk { padding: 0.5rem }
+  .pad { order: 2; position: sticky; bottom: 0; align-self: stretch; gap: 0.3rem; margin: auto -0.75rem 0; padding: 0.5rem; border-radius: 18px 18px 0 0 }
+}

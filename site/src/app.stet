@@ -3,6 +3,7 @@ import site
 import widgets/toasts { ToastList }
 import widgets/tooltips { Tooltips }
 import ./controls { Keypad, Tools }
+import ./creature { Portrait }
 import ./cutting { Polygon }
 import ./game
 import ./guide { FieldGuide }
@@ -30,6 +31,7 @@ view Page() {
     <Masthead/>
     <main>
       <section class="frill" aria-label="The slug">
+        <div class="portrait"><Portrait is_happy={game.is_solved}/></div>
         <hgroup>
           <h2 class="name">{species.title}</h2>
           <p class="habitat">"{species.depth.title} · no. {game.puzzle.id.serial}"</p>

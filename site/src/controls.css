@@ -16,3 +16,9 @@
 
 .tools { display: flex; align-items: center; gap: 4px }
 .hint { margin-left: auto; border-color: var(--glass-edge); background: var(--glass) }
+
+@media (width < 36rem) {
+  .keypad { grid-template-columns: repeat(11, 1fr); gap: 3px }
+  .keypad button { border-radius: 8px }
+  .keypad .erase { grid-column: auto }
+}

@@ -17,6 +17,11 @@ pub view Creature(sides: Sides, is_happy: Bool) {
   </g>
 }
 
+// The face by itself, for a screen that's too narrow for the whole slug.
+pub view Portrait(is_happy: Bool) {
+  <svg viewBox="-66 -108 122 160" aria-hidden="true"><Head is_happy={is_happy}/></svg>
+}
+
 // The front lobes carry the borders' ones, and the back ones fill the gaps between them.
 view Lobes(sides: Sides, is_front: Bool) {
   for span in [1, sides - 1] {

@@ -41,6 +41,11 @@ pub fn slug_reach(sides: Sides) -> Point {
   Point { x: band + 150.0 * slug_scale(sides), y: F64(sides - 2) / 2.0 * row_height + 82.0 }
 }
 
+// How many times wider the whole slug is than its band, which is all that a phone has room for.
+pub fn slug_overhang(sides: Sides) -> F64 {
+  slug_reach(sides).x / (on_slug(sides, last_column(sides), 1).x + 30.0)
+}
+
 // The path round the body: along the top border, round the tail, back, and round the shoulders.
 pub fn body_path(sides: Sides) -> Text {
   last = last_column(sides)

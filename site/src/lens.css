@@ -28,9 +28,16 @@ circle.asked { stroke: var(--chosen); stroke-width: 2 }
 text { fill: white; font-size: 13px; font-weight: 700; text-anchor: middle; dominant-baseline: central }
 text.blank { fill: var(--hollow-edge); font-size: 10px; font-weight: 500 }
 
-@container (width < 46rem) {
-  .lens { gap: 0.25rem }
-  li { flex-direction: column; gap: 0; padding-inline: 0; font-size: clamp(0.68rem, 3cqi, 0.95rem) }
-  li.rule { gap: 0; font-size: clamp(0.68rem, 3cqi, 0.95rem) }
-  svg { width: 3.5rem }
+@container (width < 50rem) {
+  li:not(.rule) { flex-direction: column; gap: 0; padding-inline: 0 }
+  li.rule { min-height: 5.6rem }
+  svg { width: 3.7rem }
+}
+
+@container (width < 32rem) {
+  .lens { grid-template: 1.6rem 1.6rem / 1fr 1fr; gap: 0.25rem }
+  li { padding: 0; border-radius: 8px; font-size: 0.9rem }
+  li.rule { grid-row: span 2; min-height: 0; gap: 0.5rem; font-size: 0.95rem }
+  li:not(.rule) svg { display: none }
+  .rule svg { width: 3.2rem }
 }

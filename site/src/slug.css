@@ -50,3 +50,11 @@ text { text-anchor: middle; dominant-baseline: central; font-weight: 700; pointe
 }
 
 @keyframes ripple { 30% { transform: translateY(-9px) } 70% { transform: translateY(5px) } }
+
+@media (width < 36rem) {
+  .slug { justify-self: center; width: calc(100vw * var(--overhang)); max-width: none; max-height: none }
+  .cell text { font-size: 23px }
+  .chord { font-size: 15px }
+  .bead { r: 21px }
+  .halo { r: 27px }
+}

@@ -4,7 +4,7 @@ import ./board { Entry }
 import ./creature { Creature }
 import ./diamonds { verdict }
 import ./game
-import ./layout { diamond_outline, on_slug, place_point, slug_reach }
+import ./layout { diamond_outline, on_slug, place_point, slug_overhang, slug_reach }
 import ./polygon { letter }
 import ./slices { known }
 
@@ -16,6 +16,7 @@ pub view Slug() {
     class="slug"
     class.solved={game.is_solved}
     viewBox="{-reach.x} {-reach.y} {2.0 * reach.x} {2.0 * reach.y}"
+    style.--overhang={slug_overhang(sides)}
     role="group"
     aria-label="The frill"
   >

@@ -1,6 +1,11 @@
-/* There's room for two lines, so that the page doesn't jump as the advice changes. */
+/* There's room for the longest advice, so that the page doesn't jump as the advice changes. */
 .saying { display: flex; align-items: center; gap: 0.75rem; min-height: 3rem; outline: none }
 .saying :is(button, a) { flex: none }
 
 .advice { flex: 1; margin: 0; font-size: 1.05rem; line-height: 1.4; color: var(--pearl) }
 .advice.warning { color: #ffb9b0 }
+
+@media (width < 36rem) {
+  .saying { min-height: 4.7rem }
+  .advice { font-size: 0.9rem; line-height: 1.3 }
+}
