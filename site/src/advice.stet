@@ -8,6 +8,7 @@ import ./slices { count_at, is_sliced, tally }
 pub type Notice =
   | refused(chord: Chord, why: Refusal)
   | not_a_cut(chord: Chord, given: Entry)
+  | counted(corner: Corner)
   | nothing_selected
   | zero
 
@@ -15,13 +16,18 @@ pub data Advice { text: Text, is_warning: Bool = false }
 
 fn warning(text: Str) -> Advice { Advice { text, is_warning: true } }
 
-pub fn Notice.advice(self) -> Advice {
+pub fn Notice.advice(self, awaits_digit: Bool) -> Advice {
+  // The 1 that was refused may have been the start of a 12.
+  go_on = if awaits_digit { " For 10 or more, just type the second digit." } else { "" }
+
   warning(match self {
     :refused(chord, :fixed) => "{chord.name()} is a given, so it stays as it is."
     :refused(chord, :crossing(cut)) =>
-      "A 1 in {chord.name()} is a cut, and it would cross the cut {cut.name()}."
+      "A 1 in {chord.name()} is a cut, and it would cross the cut {cut.name()}.{go_on}"
     :not_a_cut(chord, given) =>
       "{chord.name()} is given as {given}, and only a diagonal whose number is 1 can be cut."
+    :counted(corner) =>
+      "That’s the count of the triangles at {letter(corner)}. To change it, mend a cut there."
     :nothing_selected => "Choose a bead on the frill first."
     :zero => "Every number in a frill is at least 1."
   })

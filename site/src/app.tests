@@ -45,6 +45,24 @@ test "the keypad types too, and a second digit replaces the first on a small fri
   expect frill(tab) == ".4.2.2" + "33.33" + "2.2.4."
 }
 
+test "two digits make one number and one step, even if the first is refused" {
+  tab = open_tab("/?slug=empress-2")
+  fill(tab, "AD=12")
+  expect tab.texts(bead("AD")) == ["12"] and tab.count(css(".polygon .cut")) == 0
+  tab.click("Undo")
+  expect tab.texts(bead("AD")) == [""] and tab.is_disabled("Undo")
+
+  fill(tab, "BE=1 AD=1")
+  expect advice(tab).ends_with("cross the cut BE. For 10 or more, just type the second digit.")
+  tab.press("0")
+  expect tab.texts(bead("AD")) == ["10"]
+  tab.press("7")
+  expect tab.texts(bead("AD")) == ["7"]
+  tab.click("Undo")
+  tab.click("Undo")
+  expect tab.texts(bead("AD")) == [""] and tab.texts(bead("BE")) == ["1"]
+}
+
 test "moves that aren't allowed change nothing, and say why" {
   tab = open_tab("/")
   tab.press("3")

@@ -43,6 +43,7 @@ pub view Polygon() {
     on.pointermove={follow(event)}
     on.pointerup={drop(event)}
     on.pointercancel={@drag = none}
+    on.keydown.escape={@drag = none}
   >
     <Pieces sides={sides} triangles={triangles(game.board)}/>
     <Lines from={@drag?.from else game.picked}/>

@@ -82,3 +82,22 @@ test "a drag between corners cuts, one that ends elsewhere doesn't, and a click 
   tab.pointer_up()
   expect tab.texts(bead("BE")) == [""]
 }
+
+test "Escape calls off a drag" {
+  tab = open_tab("/")
+  tab.point_at(css(".polygon"), 128.0, -74.0)
+  tab.pointer_down()
+  tab.point_at(css(".polygon"), -128.0, 74.0)
+  tab.press("escape")
+  tab.pointer_up()
+  expect tab.count(css(".knife, .polygon .cut, .knob[aria-pressed=true]")) == 0
+}
+
+test "a count that came from the polygon can't be erased, and the page says why" {
+  tab = open_tab("/")
+  cut(tab, "BD BE BF")
+  tab.click(bead("DF"))
+  tab.press("backspace")
+  expect tab.texts(bead("DF")) == ["2"]
+  expect advice(tab) == "That’s the count of the triangles at E. To change it, mend a cut there."
+}

@@ -11,6 +11,7 @@ import ./hints { Hint, hint_for }
 import ./logbook { Logbook }
 import ./polygon { Chord, Corner }
 import ./puzzle { Puzzle, PuzzleId }
+import ./slices { is_counted }
 
 // A digit that was just typed, and that the next one may join.
 data Typing { digit: Digit, changed_board: Bool }
@@ -30,6 +31,7 @@ var history = History<Board>.new()
 pub live species = @puzzle.id.species
 pub live sides = @board.sides
 pub live selected_chord = @selected.map(place => place.chord(@board.sides))
+pub live awaits_digit = @typing is some(first) and join_digits(first.digit, 0, @sides) is not none
 pub live is_solved = diamonds.is_solved(@board)
 pub live can_ripple = not @is_solved and @puzzle.is_uncovered(@board)
 
@@ -130,7 +132,9 @@ pub fn erase() {
     return
   }
 
+  was_counted = is_counted(@board, chord)
   put(chord, none)
+  if was_counted and chord.skipped_corner(@sides) is some(corner) { @notice = :counted(corner) }
 }
 
 // The first corner that's picked begins a cut, and the second ends it. A neighbor can't, so it

@@ -69,19 +69,3 @@ test "play goes on when nothing can be saved" with test_tabs {
   tab.click("Next slug")
   expect tab.texts(css(".name")) == ["Lemon Skirt"]
 }
-
-test "two digits make one number and one step, even if the first is refused" with test_tabs {
-  tab = open_tab("/?slug=empress-2")
-  fill(tab, "AD=12")
-  expect tab.texts(bead("AD")) == ["12"] and tab.count(css(".polygon .cut")) == 0
-  tab.click("Undo")
-  expect tab.texts(bead("AD")) == [""] and tab.is_disabled("Undo")
-
-  fill(tab, "BE=1 AD=10")
-  expect tab.texts(bead("AD")) == ["10"]
-  tab.press("7")
-  expect tab.texts(bead("AD")) == ["7"]
-  tab.click("Undo")
-  tab.click("Undo")
-  expect tab.texts(bead("AD")) == [""] and tab.texts(bead("BE")) == ["1"]
-}

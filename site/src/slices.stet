@@ -54,6 +54,10 @@ pub fn known(board: Board, chord: Chord) -> Entry? {
   if is_closed(board, corner) { pieces_at(board, corner) } else { none }
 }
 
+pub fn is_counted(board: Board, chord: Chord) -> Bool {
+  board.number(chord) is none and known(board, chord) is not none
+}
+
 // How many triangles the frill says there are at a corner.
 pub fn count_at(board: Board, corner: Corner) -> Entry? {
   known(board, Place.of_corner(corner).chord(board.sides))

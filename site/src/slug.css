@@ -34,6 +34,7 @@ text { text-anchor: middle; dominant-baseline: central; font-weight: 700; pointe
 
 .cell { cursor: pointer; outline: none; -webkit-tap-highlight-color: transparent }
 .halo { fill: transparent; stroke: transparent; stroke-width: 3.5; transition: stroke 0.15s }
+.cell:focus-visible .halo { stroke: white }
 .cell[aria-pressed=true] .halo { fill: var(--ink); stroke: var(--chosen) }
 .cell:is(.twin, .linked) .halo { fill: var(--ink); stroke: var(--chosen); stroke-width: 2.5; stroke-dasharray: 5 4.4 }
 

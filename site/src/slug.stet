@@ -6,7 +6,7 @@ import ./diamonds { verdict }
 import ./game
 import ./layout { diamond_outline, on_slug, place_point, slug_overhang, slug_reach }
 import ./polygon { letter }
-import ./slices { known }
+import ./slices { is_counted, known }
 
 pub view Slug() {
   sides = game.sides
@@ -87,7 +87,7 @@ view Cell(place: Place) {
     class.given={is_given}
     class.blank={number is none}
     class.cut={number == 1}
-    class.counted={number is not none and game.board.number(chord) is none}
+    class.counted={is_counted(game.board, chord)}
     class.twin={game.selected_chord == chord and game.selected != place}
     class.linked={game.picked is some(corner) and chord.touches(corner)}
     on.click={game.select(place)}

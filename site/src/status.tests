@@ -60,3 +60,9 @@ test "a finished polygon counts out the numbers from a corner" {
   tab.click(corner("D"))
   expect tab.texts(css(".knob")) == ["3", "1", "1", "0", "1", "2"]
 }
+
+test "a wrong slicing is pointed out even when no diamond shows it yet" {
+  tab = open_tab("/?slug=aurora-1")
+  cut(tab, "BI CI DI EG EI GI")
+  expect advice(tab).starts_with("The polygon is all triangles, but no frill")
+}
