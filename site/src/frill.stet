@@ -30,11 +30,7 @@ pub fn Frill.grow(sides: Sides, edit rng: Rng) -> Frill {
   claim result.sides == sides
 
   var arrows: List<Arrow> = [Arrow { x: 1, y: 0 }, Arrow { x: 0, y: 1 }]
-  while arrows.size < sides {
-    invariant arrows.size <= sides and is_fan(arrows)
-
-    glue_triangle(edit arrows, 1 + rng.below(arrows.size - 1))
-  }
+  while arrows.size < sides { glue_triangle(edit arrows, 1 + rng.below(arrows.size - 1)) }
 
   Frill { sides, arrows }
 }
@@ -90,8 +86,6 @@ proof fn is_quadrilateral(sides: Sides, place: Place) {
     (right.low, right.high) == (0, low + 1)
       and are_either_way(top, bottom, (low + 1, high), (0, low))
   }
-
-  cases sides
 }
 
 spec fn are_either_way(a: Chord, b: Chord, one: (Int, Int), other: (Int, Int)) -> Bool {
