@@ -39,7 +39,9 @@ test "each kind of step is put into words" {
     == "In the outlined diamond, 2 × 3 = 1 × AD + 1. So what is AD?"
   expect explain_next(7, "BG=5")
     == "5 triangles meet at A, and it has only just enough threads left. So cut AC."
-  expect explain_next(7, "AD=5 AE=3 BG=2").starts_with("In the outlined diamond, ")
+
+  // EG and AF face each other between AE = 3 and the side FG, so their product is 3 × 1 + 1.
+  expect explain_next(7, "AD=5 AE=3 BG=2").starts_with("In the outlined diamond, EG × AF = 4.")
 }
 
 test "a hint outlines a diamond, and stays until the board changes" with test_tabs {

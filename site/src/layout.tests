@@ -1,0 +1,37 @@
+import test_tabs { BrowserTab, css, open_tab }
+import ./play { bead }
+
+fn middle(tab: BrowserTab, target: Str) -> Point {
+  box = tab.bounding_box(target)
+  Point { x: box.x + box.width / 2.0, y: box.y + box.height / 2.0 }
+}
+
+test "a diamond's outline goes round its left, top, right and bottom" {
+  expected = [on_slug(7, 3, 3), on_slug(7, 4, 2), on_slug(7, 5, 3), on_slug(7, 4, 4)]
+  expect diamond_outline(7, Place { start: 0, span: 3 }) == outline(expected)
+}
+
+test "each letter is over its corner's count, and the rows are staggered" with test_tabs {
+  tab = open_tab("/")
+  for (letter, name) in [("A", "FB"), ("B", "AC"), ("F", "EA")] {
+    (label, count) = (middle(tab, css(".slug .letter", text: letter)), middle(tab, bead(name)))
+    expect (label.x - count.x).abs() < 2.0 and label.y < count.y
+  }
+
+  (left, right) = (middle(tab, bead("AD")), middle(tab, bead("BE")))
+  (top, bottom) = (middle(tab, bead("BD")), middle(tab, bead("AE")))
+  expect left.x < top.x < right.x and (top.x - bottom.x).abs() < 1.0
+  expect top.y < left.y < bottom.y and top.y < right.y < bottom.y
+}
+
+test "a chosen bead shows its diagonal, its corner and its diamonds' numbers" with test_tabs {
+  tab = open_tab("/")
+  tab.click(bead("BD"))
+  expect tab.attribute(css(".chosen"), "d") == "M128.2,-74.0 0.0,148.0"
+  expect tab.count(css(".knob.linked")) == 1
+  expect tab.attribute(css(".knob.linked"), "aria-label") == "Corner C, has 1 piece"
+
+  spots = ["[x='-26']", "[x='26']", "[y='-26']", "[y='26']"]
+  expect spots.flat_map(spot => tab.texts(css(".lens li:first-child text{spot}")))
+    == ["4", "?", "1", "3"]
+}
