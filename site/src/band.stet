@@ -3,7 +3,7 @@ import ./polygon { Chord, Corner, Sides, corner_at, letter }
 
 // A place's chord leaves the corner `start`, and ends `span` corners further on. Each row has one
 // span, so the top and bottom rows are the polygon's sides. A chord can be walked from either end,
-// which is why every number appears twice.
+// which is why the frill repeats upside down.
 pub data Place { start: Int, span: Int } where -10 <= start <= 20 and 0 <= span <= 10
 
 // Four chords whose places touch.

@@ -28,7 +28,7 @@ circle.asked { stroke: var(--chosen); stroke-width: 2 }
 text { fill: white; font-size: 13px; font-weight: 700; text-anchor: middle; dominant-baseline: central }
 text.blank { fill: var(--hollow-edge); font-size: 10px; font-weight: 500 }
 
-@container (width < 50rem) {
+@container (width < 57rem) {
   li:not(.rule) { flex-direction: column; gap: 0; padding-inline: 0 }
   li.rule { min-height: 5.6rem }
   svg { width: 3.7rem }
