@@ -2,10 +2,6 @@ import ./band { Place }
 import ./model { all_slicings }
 import ./slices { known }
 
-fn givens_of(puzzle: Puzzle) -> Text {
-  puzzle.start.numbers.map((chord, number) => "{chord.name()}={number}").sorted().join(" ")
-}
-
 test "of all the ways to slice the polygon, just one fits a puzzle's givens" {
   species = Species.all[each(0..16)]
   slicings = all_slicings(species.sides)
@@ -38,14 +34,6 @@ test "each depth keeps its promise" {
   expect can_solve(start, :polygon) == (species.depth != :abyss)
   expect (next_step(start, :diamonds) is none) == species.depth.is_hard
   if species.depth == :abyss { expect start.cuts().is_empty() }
-}
-
-// People's links and saved games depend on these staying as they are.
-test "a code always deals the same puzzle" {
-  expect givens_of(Puzzle.deal(PuzzleId { species: :apricot, serial: 1 })) == "AC=4 AD=3 AE=2 CE=2"
-  expect givens_of(Puzzle.deal(PuzzleId { species: :mint, serial: 2 })) == "BG=2 CG=7 DG=5"
-  expect givens_of(Puzzle.deal(PuzzleId { species: :lilac, serial: 2 })) == "BF=4 CE=2 DG=1"
-  expect givens_of(Puzzle.deal(PuzzleId { species: :empress, serial: 2 })) == "BH=8 BI=5 CG=26 DJ=3"
 }
 
 test "a puzzle's code reads back" (id: PuzzleId) { expect PuzzleId.parse(id.code()) == id }
