@@ -32,9 +32,17 @@ pub fn Place.of_chord(chord: Chord) -> Place {
 // The place in the first inner row that counts the triangles at this corner.
 pub fn Place.of_corner(corner: Corner) -> Place { Place { start: corner - 1, span: 2 } }
 
+// Whether there's a diamond to the right of this place. These go more than once round the polygon,
+// so they're all the diamonds that a frill has.
+pub spec fn Place.begins_diamond(self, sides: Sides) -> Bool { @is_inner(sides) and @start < 20 }
+
 // The left, right, top and bottom of the diamond that has this place on its left.
 pub fn Place.around(self) -> [Place; 4] {
   require 1 <= @span <= 9 and @start < 20
+  claim result[0] == self
+  claim (result[1].column(), result[1].span) == (@column() + 2, @span)
+  claim (result[2].column(), result[2].span) == (@column() + 1, @span - 1)
+  claim (result[3].column(), result[3].span) == (@column() + 1, @span + 1)
 
   [
     self,
@@ -46,6 +54,8 @@ pub fn Place.around(self) -> [Place; 4] {
 
 pub fn Place.diamond(self, sides: Sides) -> Diamond {
   require @is_inner(sides) and @start < 20
+  claim result.left == @around()[0].chord(sides) and result.right == @around()[1].chord(sides)
+  claim result.top == @around()[2].chord(sides) and result.bottom == @around()[3].chord(sides)
 
   [left, right, top, bottom] = @around()
   Diamond {
@@ -71,6 +81,18 @@ pub fn Place.diamonds_touching(self, sides: Sides) -> List<Place> {
 }
 
 pub fn Diamond.chords(self) -> [Chord; 4] { [@left, @right, @top, @bottom] }
+
+pub spec fn Diamond.upside_down(self) -> Diamond { Diamond { ..self, top: @bottom, bottom: @top } }
+
+// A diamond's left chord settles the other three, apart from which way up they are.
+pub proof fn diamonds_repeat(sides: Sides, place: Place) {
+  require place.begins_diamond(sides)
+
+  spec diamond = place.diamond(sides)
+  spec first = Place.of_chord(diamond.left)
+  claim diamond.left.is_diagonal(sides) and first.begins_diamond(sides)
+  claim first.diamond(sides) == diamond or first.diamond(sides) == diamond.upside_down()
+}
 
 // The band shows one whole repeat of the frill, from the first corner's count to the last one's.
 pub fn last_column(sides: Sides) -> Int { 2 * sides - 2 }

@@ -14,6 +14,8 @@ pub type Board {
   givens: List<Chord>,
 }
   claim every chord, _ in @numbers { chord.is_diagonal(@sides) }
+  // Every given is on show.
+  claim every chord in @givens { @numbers.has(chord) }
   // No two cuts ever cross.
   claim every a, first in @numbers {
     every b, second in @numbers { not (first == 1 and second == 1 and a.crosses(b)) }
@@ -30,6 +32,9 @@ pub fn Board.new(frill: Frill, givens: [Chord]) -> Board {
   require every chord in givens { chord.is_diagonal(frill.sides) }
   claim result.sides == frill.sides
   claim every chord, number in result.numbers { number == frill.number(chord) }
+  claim every chord: Chord { result.numbers.has(chord) == givens.has(chord) }
+  claim every chord: Chord { result.is_given(chord) == givens.has(chord) }
+  claim every chord in givens { result.is_fixed(chord) }
 
   var numbers = Map<Chord, Entry>()
   for chord in givens {

@@ -1,5 +1,5 @@
 // The diamond rule: left times right is one more than top times bottom.
-import ./band { Diamond, Place }
+import ./band { Diamond, Place, diamonds_repeat }
 import ./board { Board, Entry }
 import ./polygon { Chord, Sides, diagonals }
 import ./slices { known }
@@ -16,6 +16,18 @@ pub type Verdict =
 
 // Each diamond of the frill once, although the band shows most of them twice.
 pub fn all_diamonds(sides: Sides) -> List<Diamond> {
+  claim every place: Place {
+    if place.begins_diamond(sides) {
+      result.has(place.diamond(sides)) or result.has(place.diamond(sides).upside_down())
+    }
+  } by {
+    diamonds_repeat(sides, place)
+  }
+
+  claim every diamond in result {
+    diamond.left.is_diagonal(sides) and diamond == Place.of_chord(diamond.left).diamond(sides)
+  }
+
   diagonals(sides).map(chord => Place.of_chord(chord).diamond(sides))
 }
 
@@ -28,7 +40,15 @@ pub fn Sum.of(board: Board, diamond: Diamond) -> Sum {
   }
 }
 
-pub fn Sum.known_count(self) -> Int { [@left, @right, @top, @bottom].count(it => it is not none) }
+pub fn Sum.known_count(self) -> Int {
+  claim result
+    == Int(@left is not none)
+      + Int(@right is not none)
+      + Int(@top is not none)
+      + Int(@bottom is not none)
+
+  [@left, @right, @top, @bottom].count(it => it is not none)
+}
 
 // Whether the rule holds with `filler` in each blank.
 spec fn holds_with(sum: Sum, filler: Entry) -> Bool {
@@ -78,6 +98,14 @@ pub fn is_solved(board: Board) -> Bool {
     is_true_diamond(board, Place.of_chord(chord).diamond(board.sides))
   }
 
+  claim every place: Place {
+    if result and place.begins_diamond(board.sides) {
+      is_true_diamond(board, place.diamond(board.sides))
+    }
+  } by {
+    diamonds_repeat(board.sides, place)
+  }
+
   diagonals(board.sides)
     .all(chord => verdict(board, Place.of_chord(chord).diamond(board.sides)) is :holds)
 }
@@ -90,8 +118,20 @@ spec fn is_true_diamond(board: Board, diamond: Diamond) -> Bool {
   left * right == top * bottom + 1
 }
 
+// How many of a diamond's numbers the player can see, with the borders' ones and corners' counts.
+pub spec fn numbers_seen(board: Board, diamond: Diamond) -> Int {
+  Int(known(board, diamond.left) is not none)
+    + Int(known(board, diamond.right) is not none)
+    + Int(known(board, diamond.top) is not none)
+    + Int(known(board, diamond.bottom) is not none)
+}
+
 // Whether some diamond has three known numbers or more, so that the rule can be used at once.
 pub fn has_foothold(board: Board) -> Bool {
+  claim result == any place: Place {
+    place.begins_diamond(board.sides) and numbers_seen(board, place.diamond(board.sides)) >= 3
+  }
+
   all_diamonds(board.sides).any(diamond => Sum.of(board, diamond).known_count() >= 3)
 }
 

@@ -1,9 +1,10 @@
 // Deals puzzles. A species and a number always give the same one, so a link or a saved game only
 // has to name it.
 import random { Rng }
+import ./band { Place }
 import ./board { Board }
 import ./deduce { Method, can_solve, next_step }
-import ./diamonds { has_foothold }
+import ./diamonds { has_foothold, numbers_seen }
 import ./frill { Frill }
 import ./polygon { Chord, diagonals }
 import ./species { Depth, Species }
@@ -17,7 +18,13 @@ pub type Puzzle { pub readonly id: PuzzleId, pub readonly answer: Frill, pub rea
   claim @start.sides == @answer.sides
   claim every chord, number in @start.numbers { number == @answer.number(chord) }
   // A hard puzzle starts with no diamond that has three known numbers.
-  claim not (@id.species.depth.is_hard and has_foothold(@start))
+  claim if @id.species.depth.is_hard {
+    every place: Place {
+      if place.begins_diamond(@start.sides) {
+        numbers_seen(@start, place.diamond(@start.sides)) <= 2
+      }
+    }
+  }
 
 table method_for(depth: Depth) -> Method {
   :pool              => :diamonds

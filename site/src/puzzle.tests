@@ -1,4 +1,3 @@
-import ./band { Place }
 import ./model { all_slicings }
 import ./slices { known }
 
