@@ -1,7 +1,9 @@
 // How the keys move about the band, and how digits make up a number.
 import ./band { Place, last_column }
 import ./board { Entry }
-import ./polygon { Sides }
+import ./frill { Frill }
+import ./polygon { Chord, Sides }
+import ./triangulation { numbers_are_small }
 
 pub type Digit = Int where 0 <= it <= 9
 pub type Direction = left | right | up | down
@@ -20,6 +22,17 @@ pub table largest_number(sides: Sides) -> Entry {
 pub fn join_digits(first: Digit, second: Digit, sides: Sides) -> Entry? {
   number = first * 10 + second
   if 10 <= number <= largest_number(sides) { number } else { none }
+}
+
+// No number that a frill needs is out of the keypad's reach.
+pub proof fn every_number_can_be_typed(frill: Frill, chord: Chord) {
+  require chord.high < frill.sides
+
+  spec number = frill.number(chord)
+  claim number <= 9
+    or (number <= 99 and join_digits(number / 10, number % 10, frill.sides) == number)
+
+  numbers_are_small(frill, chord)
 }
 
 // The next inner place in a direction, or the same one at an edge. Up and down zigzag between two

@@ -5,7 +5,7 @@
 // of its neighbors'. The diamond rule is then an identity about areas.
 import random { Rng }
 import ./band { Place }
-import ./polygon { Chord, Sides }
+import ./polygon { Chord, Sides, corner_at }
 
 data Arrow { x: u16, y: u16 }
 
@@ -115,4 +115,67 @@ proof fn ptolemy(frill: Frill, a: Chord, b: Chord) {
     == between(frill, a.low, b.low) * between(frill, a.high, b.high)
       + between(frill, b.low, a.high) * between(frill, a.low, b.high)
   claim frill.number(a) * frill.number(b) >= 2
+}
+
+// The number on the chord between two positions, or 0 if they're the same corner. Positions go
+// twice round the polygon, so that a walk can start from any corner.
+pub spec fn Frill.across(self, from: Int, to: Int) -> Int {
+  opaque
+
+  if not (0 <= from < 2 * @sides and 0 <= to < 2 * @sides) { return 0 }
+  a = if from < @sides { from } else { from - @sides }
+  b = if to < @sides { to } else { to - @sides }
+  between(self, min(a, b), max(a, b))
+}
+
+// Whether a walk from one position to another goes forward, and less than once round.
+pub spec fn Frill.is_arc(self, from: Int, to: Int) -> Bool {
+  0 <= from <= to < 2 * @sides and to - from < @sides
+}
+
+// Whether two positions are joined by a cut or by a side.
+pub spec fn Frill.joins(self, from: Int, to: Int) -> Bool { @across(from, to) == 1 }
+
+pub proof fn across_is_number(frill: Frill, from: Int, to: Int) {
+  require frill.is_arc(from, to)
+
+  spec sides = frill.sides
+  claim if from == to {
+    frill.across(from, to) == 0
+  } else {
+    frill.across(from, to)
+      == frill.number(Chord.between(corner_at(sides, from), corner_at(sides, to)))
+  }
+}
+
+pub proof fn across_is_positive(frill: Frill, from: Int, to: Int) {
+  require frill.is_arc(from, to)
+  claim if from == to { frill.across(from, to) == 0 } else { frill.across(from, to) >= 1 }
+  claim if to - from == 1 or to - from == frill.sides - 1 { frill.across(from, to) == 1 }
+}
+
+// Ptolemy's rule, for any four positions in clockwise order.
+pub proof fn ptolemy_round(frill: Frill, a: Int, b: Int, c: Int, d: Int) {
+  require frill.is_arc(a, d) and a <= b <= c <= d
+  claim frill.across(a, c) * frill.across(b, d)
+    == frill.across(a, b) * frill.across(c, d) + frill.across(b, c) * frill.across(a, d)
+
+  spec n = frill.sides
+  if d < n {
+    ptolemy_in_order(frill, a, b, c, d)
+  } else if c < n {
+    ptolemy_in_order(frill, d - n, a, b, c)
+  } else if b < n {
+    ptolemy_in_order(frill, c - n, d - n, a, b)
+  } else if a < n {
+    ptolemy_in_order(frill, b - n, c - n, d - n, a)
+  } else {
+    ptolemy_in_order(frill, a - n, b - n, c - n, d - n)
+  }
+}
+
+proof fn ptolemy_in_order(frill: Frill, a: Int, b: Int, c: Int, d: Int) {
+  require 0 <= a <= b <= c <= d < frill.sides
+  claim between(frill, a, c) * between(frill, b, d)
+    == between(frill, a, b) * between(frill, c, d) + between(frill, b, c) * between(frill, a, d)
 }

@@ -11,7 +11,14 @@ pub data Chord { low: Corner, high: Corner } where low < high
 pub fn letter(corner: Corner) -> Text { "{Char(u8(65 + corner))}" }
 
 // Counts round the polygon, so that the corner after the last is the first again.
-pub fn corner_at(sides: Sides, position: Int) -> Corner { position.floor_mod(sides) }
+pub fn corner_at(sides: Sides, position: Int) -> Corner {
+  claim result < sides
+  claim if -sides <= position < 0 { result == position + sides }
+  claim if 0 <= position < sides { result == position }
+  claim if sides <= position < 2 * sides { result == position - sides }
+
+  position.floor_mod(sides)
+}
 
 pub fn Chord.between(a: Corner, b: Corner) -> Chord {
   require a != b
