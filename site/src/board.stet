@@ -54,6 +54,11 @@ pub fn Board.new(frill: Frill, givens: [Chord]) -> Board {
   Board { sides: frill.sides, numbers, givens }
 }
 
+// Whether every number on the board is this frill's, so that the frill could be its answer.
+pub spec fn Board.fits(self, frill: Frill) -> Bool {
+  @sides == frill.sides and every chord, number in @numbers { number == frill.number(chord) }
+}
+
 // The number that's written on a chord, which on a side is always 1.
 pub fn Board.number(self, chord: Chord) -> Entry? {
   if chord.is_side(@sides) { 1 } else { @numbers.get(chord) }

@@ -2,7 +2,11 @@
 import json { Json }
 import ./band { Place }
 import ./board { Board, Entry }
-import ./polygon { Chord, Corner, corner_at, diagonals, letter }
+import ./frill { Frill, across_is_number, across_is_positive, ptolemy_round }
+import ./polygon { Chord, Corner, Sides, corner_at, diagonals, letter }
+import ./triangulation { first_row_counts_triangles, joined_up_to }
+
+part proofs/slices
 
 pub data Triangle { a: Corner, b: Corner, c: Corner }
 Triangle is Json
@@ -10,6 +14,19 @@ Triangle is Json
 pub fn Triangle.name(self) -> Text { letter(@a) + letter(@b) + letter(@c) }
 
 fn are_joined(board: Board, a: Corner, b: Corner) -> Bool { board.number(Chord.between(a, b)) == 1 }
+
+// The same for two positions, which go on counting round the polygon past its last corner.
+pub spec fn joins(board: Board, from: Int, to: Int) -> Bool {
+  (a, b) = (corner_at(board.sides, from), corner_at(board.sides, to))
+  a != b and are_joined(board, a, b)
+}
+
+// Whether the lines from a corner to `near` and to `far` are the two edges of one piece.
+pub spec fn bound_a_piece(board: Board, corner: Corner, near: Int, far: Int) -> Bool {
+  joins(board, corner, near)
+    and joins(board, corner, far)
+    and every between in near + 1..far { not joins(board, corner, between) }
+}
 
 // The pieces of the polygon that have been cut down to three sides.
 pub fn triangles(board: Board) -> List<Triangle> {
@@ -28,17 +45,47 @@ pub fn triangles(board: Board) -> List<Triangle> {
 
 // How many pieces meet at a corner, whatever their shapes.
 pub fn pieces_at(board: Board, corner: Corner) -> Int {
+  claim if corner < board.sides {
+    result == range_list(corner + 2, corner + board.sides).count(far => joins(board, corner, far))
+  }
+
+  proof if corner < board.sides { count_cuts_round(board, corner) }
   1 + board.numbers.count((chord, number) => number == 1 and chord.touches(corner))
 }
 
 // A corner is closed once every piece that meets there is a triangle.
 pub fn is_closed(board: Board, corner: Corner) -> Bool {
+  claim if corner < board.sides {
+    result == every far in corner + 2..corner + board.sides {
+      every near in corner + 1..far {
+        if bound_a_piece(board, corner, near, far) { joins(board, near, far) }
+      }
+    }
+  }
+
   var previous = corner_at(board.sides, corner + 1)
+  spec var last = corner + 1
   for step in 2..board.sides {
+    invariant corner < last < corner + step and previous == corner_at(board.sides, last)
+    invariant if corner < board.sides {
+      joins(board, corner, last)
+        and every between in last + 1..corner + step { not joins(board, corner, between) }
+    }
+
+    invariant if corner < board.sides {
+      every far in corner + 2..corner + step {
+        every near in corner + 1..far {
+          if bound_a_piece(board, corner, near, far) { joins(board, near, far) }
+        }
+      }
+    }
+
     next = corner_at(board.sides, corner + step)
     if not are_joined(board, corner, next) { continue }
+    prove if corner < board.sides { bound_a_piece(board, corner, last, corner + step) }
     if not are_joined(board, previous, next) { return false }
     previous = next
+    spec last = corner + step
   }
 
   true
@@ -48,6 +95,17 @@ pub fn is_closed(board: Board, corner: Corner) -> Bool {
 // closed corner supplies its count of triangles.
 pub fn known(board: Board, chord: Chord) -> Entry? {
   claim if board.number(chord) is some(number) { result == number }
+
+  // While the board has no mistake, a count that a corner supplies is right too.
+  claim every frill: Frill {
+    if board.fits(frill) and chord.high < board.sides and result is some(number) {
+      number == frill.number(chord)
+    }
+  } by {
+    if chord.skipped_corner(board.sides) is some(corner) and is_closed(board, corner) {
+      closed_corner_is_right(board, frill, corner)
+    }
+  }
 
   if board.number(chord) is some(number) { return number }
   corner = try chord.skipped_corner(board.sides)

@@ -1,0 +1,107 @@
+// The lemmas behind the claims in slices.stet.
+part of slices
+
+// The chord from a corner to a position further round.
+spec fn spoke(sides: Sides, corner: Corner, far: Int) -> Chord {
+  require corner < sides and corner < far < corner + sides
+
+  Chord.between(corner, corner_at(sides, far))
+}
+
+// Counting a list's diagonals at a corner is the same as walking round and looking for each.
+proof fn count_round(chords: [Chord], sides: Sides, corner: Corner) {
+  require corner < sides and chords.all_distinct(chord => chord)
+  require every chord in chords { chord.is_diagonal(sides) }
+  decreases chords.size
+  claim chords.count(chord => chord.touches(corner))
+    == range_list(corner + 2, corner + sides - 1).count(far => leads_to(chords, sides, corner, far))
+
+  spec round = range_list(corner + 2, corner + sides - 1)
+  if chords.size == 0 { return }
+  spec (rest, last) = (chords[..chords.size - 1], chords[chords.size - 1])
+  count_round(rest, sides, corner)
+  prove not rest.has(last)
+  prove every chord: Chord { chords.has(chord) == (rest.has(chord) or chord == last) }
+  if last.touches(corner) {
+    spec end = if last.low == corner { last.high } else { last.low + sides }
+    count_differs_at(
+      round,
+      end - corner - 2,
+      far => leads_to(chords, sides, corner, far),
+      far => leads_to(rest, sides, corner, far),
+    )
+  } else {
+    count_same(
+      round,
+      far => leads_to(chords, sides, corner, far),
+      far => leads_to(rest, sides, corner, far),
+    )
+  }
+}
+
+spec fn leads_to(chords: [Chord], sides: Sides, corner: Corner, far: Int) -> Bool {
+  corner < sides and corner < far < corner + sides and chords.has(spoke(sides, corner, far))
+}
+
+proof fn count_cuts_round(board: Board, corner: Corner) {
+  require corner < board.sides
+  claim 1 + board.numbers.count((chord, number) => number == 1 and chord.touches(corner))
+    == range_list(corner + 2, corner + board.sides).count(far => joins(board, corner, far))
+
+  spec last = corner + board.sides - 1
+  spec cuts = board.numbers.entry_list().filter(entry => entry.value == 1).map(entry => entry.key)
+  prove every chord: Chord { cuts.has(chord) == board.is_cut(chord) }
+  prove cuts.count(chord => chord.touches(corner))
+    == board.numbers.count((chord, number) => number == 1 and chord.touches(corner))
+  count_round(cuts, board.sides, corner)
+  count_same(
+    range_list(corner + 2, last),
+    far => leads_to(cuts, board.sides, corner, far),
+    far => joins(board, corner, far),
+  )
+  range_list_join(corner + 2, last, last + 1)
+  prove joins(board, corner, last)
+}
+
+proof fn board_joins_are_right(board: Board, frill: Frill, from: Int, to: Int) {
+  require board.fits(frill) and frill.is_arc(from, to)
+  claim if joins(board, from, to) { frill.joins(from, to) }
+
+  across_is_number(frill, from, to)
+}
+
+proof fn closed_corner_is_right(board: Board, frill: Frill, corner: Corner) {
+  require board.fits(frill) and corner < board.sides and is_closed(board, corner)
+  claim pieces_at(board, corner) == frill.number(Place.of_corner(corner).chord(board.sides))
+
+  across_is_positive(frill, corner + 1, corner + 1)
+  across_is_number(frill, corner + 1, corner + board.sides - 1)
+  walk_round(board, frill, corner, corner + 1, corner + 2)
+}
+
+// Each triangle at a closed corner adds 1 to the number that's measured from its neighbor.
+proof fn walk_round(board: Board, frill: Frill, corner: Corner, near: Int, far: Int) {
+  require board.fits(frill) and corner < board.sides and is_closed(board, corner)
+  require corner < near < far <= corner + board.sides and joins(board, corner, near)
+  require every between in near + 1..far { not joins(board, corner, between) }
+  require frill.across(corner + 1, near)
+    == range_list(corner + 2, far).count(it => joins(board, corner, it))
+  decreases corner + board.sides - far
+  claim frill.across(corner + 1, corner + board.sides - 1) == pieces_at(board, corner)
+
+  prove joins(board, corner, corner + board.sides - 1)
+
+  if far == corner + board.sides { return }
+  range_list_join(corner + 2, far, far + 1)
+  if joins(board, corner, far) {
+    prove bound_a_piece(board, corner, near, far)
+    board_joins_are_right(board, frill, corner, near)
+    board_joins_are_right(board, frill, corner, far)
+    board_joins_are_right(board, frill, near, far)
+    across_is_positive(frill, corner, corner + 1)
+    ptolemy_round(frill, corner, corner + 1, near, far)
+    walk_round(board, frill, corner, far, far + 1)
+  } else {
+    walk_round(board, frill, corner, near, far + 1)
+  }
+}
