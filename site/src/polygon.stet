@@ -54,11 +54,23 @@ pub fn Chord.crosses(self, other: Chord) -> Bool {
 
 pub fn diagonals(sides: Sides) -> List<Chord> {
   claim every chord: Chord { result.has(chord) == chord.is_diagonal(sides) }
+  claim result.all_distinct(chord => chord)
 
+  proof all_chords_are_listed_once()
   all_chords.filter(chord => chord.is_diagonal(sides))
 }
 
 const all_chords: List<Chord> = list_chords()
+
+proof fn all_chords_are_listed_once() {
+  claim all_chords.all_distinct(chord => chord)
+
+  prove every i, chord in all_chords { position_of(chord) == i }
+}
+
+spec fn position_of(chord: Chord) -> Int {
+  [0, 8, 15, 21, 26, 30, 33, 35, 36, 36][chord.low] + chord.high - 1
+}
 
 fn list_chords() -> List<Chord> {
   var chords = List<Chord>()

@@ -2,9 +2,9 @@
 import json { Json }
 import ./band { Place }
 import ./board { Board, Entry }
-import ./frill { Frill, across_is_number, across_is_positive, ptolemy_round }
+import ./frill { Frill, across_is_number, across_is_positive, cuts_never_cross, ptolemy_round }
 import ./polygon { Chord, Corner, Sides, corner_at, diagonals, letter }
-import ./triangulation { first_row_counts_triangles, joined_up_to }
+import ./triangulation { first_row_counts_triangles, nothing_is_left_to_cut }
 
 part proofs/slices
 
@@ -28,13 +28,32 @@ pub spec fn bound_a_piece(board: Board, corner: Corner, near: Int, far: Int) -> 
     and every between in near + 1..far { not joins(board, corner, between) }
 }
 
+spec fn is_triangle(board: Board, it: Triangle) -> Bool {
+  it.a < it.b < it.c < board.sides
+    and are_joined(board, it.a, it.b)
+    and are_joined(board, it.b, it.c)
+    and are_joined(board, it.a, it.c)
+}
+
 // The pieces of the polygon that have been cut down to three sides.
 pub fn triangles(board: Board) -> List<Triangle> {
+  claim every it: Triangle { result.has(it) == is_triangle(board, it) }
+
   var found = List<Triangle>()
   for a in 0..board.sides {
+    invariant every it: Triangle { found.has(it) == (is_triangle(board, it) and it.a < a) }
+
     for b in a + 1..board.sides {
+      invariant every it: Triangle {
+        found.has(it) == (is_triangle(board, it) and (it.a, it.b) < (a, b))
+      }
+
       if not are_joined(board, a, b) { continue }
       for c in b + 1..board.sides {
+        invariant every it: Triangle {
+          found.has(it) == (is_triangle(board, it) and (it.a, it.b, it.c) < (a, b, c))
+        }
+
         if are_joined(board, b, c) and are_joined(board, a, c) { found.push(Triangle { a, b, c }) }
       }
     }
@@ -125,6 +144,13 @@ pub type Tally = unknown | short | met | wrong
 
 // How a corner's pieces compare with its count.
 pub fn tally(board: Board, corner: Corner) -> Tally {
+  // A corner is never marked wrong unless the board has a mistake.
+  claim every frill: Frill {
+    if board.fits(frill) and corner < board.sides { result != :wrong }
+  } by {
+    pieces_never_exceed_count(board, frill, corner)
+  }
+
   count = count_at(board, corner) else return :unknown
   pieces = pieces_at(board, corner)
   if pieces == count { return :met }
@@ -134,6 +160,16 @@ pub fn tally(board: Board, corner: Corner) -> Tally {
 // The diagonals that could still be cut. Each is blank, crosses no cut, and ends at corners that
 // have room for another triangle.
 pub fn threads(board: Board) -> List<Chord> {
+  claim result.all_distinct(chord => chord)
+  claim every chord: Chord {
+    result.has(chord)
+      == (chord.is_diagonal(board.sides)
+        and known(board, chord) is none
+        and board.cut_across(chord) is none
+        and tally(board, chord.low) is :unknown | :short
+        and tally(board, chord.high) is :unknown | :short)
+  }
+
   has_room = List.filled_by(board.sides, corner => tally(board, corner) is :unknown | :short)
   diagonals(board.sides).filter(chord => {
     has_room[chord.low]
@@ -141,6 +177,41 @@ pub fn threads(board: Board) -> List<Chord> {
       and known(board, chord) is none
       and board.cut_across(chord) is none
   })
+}
+
+// While the board has no mistake, every cut that's still to be made has a thread.
+pub proof fn right_cut_keeps_its_thread(board: Board, frill: Frill, chord: Chord) {
+  require board.fits(frill) and chord.is_diagonal(board.sides)
+  require frill.number(chord) == 1 and not board.is_cut(chord)
+  claim threads(board).has(chord)
+
+  if known(board, chord) is not none { count_of_one_is_written(board, chord) }
+  if board.cut_across(chord) is some(cut) { cuts_never_cross(frill, cut, chord) }
+  missing_cut_leaves_room(board, frill, chord, chord.low)
+  missing_cut_leaves_room(board, frill, chord, chord.high)
+}
+
+// If a corner has just as many threads as it lacks pieces, each of them is a cut.
+pub proof fn needed_thread_is_cut(board: Board, frill: Frill, corner: Corner, chord: Chord) {
+  require board.fits(frill) and threads(board).has(chord) and chord.touches(corner)
+  require count_at(board, corner) is some(count)
+    and count == pieces_at(board, corner) + threads(board).count(it => it.touches(corner))
+  claim frill.number(chord) == 1
+
+  if frill.number(chord) != 1 { spare_thread_is_one_too_many(board, frill, corner, chord) }
+}
+
+pub proof fn uncrossed_thread_is_cut(board: Board, frill: Frill, chord: Chord) {
+  require board.fits(frill) and threads(board).has(chord)
+  require every other in threads(board) { not other.crosses(chord) }
+  claim frill.number(chord) == 1
+
+  if frill.number(chord) != 1 { nothing_is_left_to_cut(frill, chord) }
+  prove every cut: Chord {
+    if cut.is_diagonal(board.sides) and frill.number(cut) == 1 { not cut.crosses(chord) }
+  } by {
+    if not board.is_cut(cut) { right_cut_keeps_its_thread(board, frill, cut) }
+  }
 }
 
 pub fn is_sliced(board: Board) -> Bool { board.cuts().size == board.sides - 3 }
