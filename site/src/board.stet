@@ -95,6 +95,19 @@ pub fn Board.write(edit self, chord: Chord, number: Entry) fails Refusal {
     other == chord or @numbers.get(other) == (old @numbers).get(other)
   }
 
+  // While the board has no mistake, a right number is never refused.
+  claim every frill: Frill {
+    if old @fits(frill) and not old @is_fixed(chord) and number == frill.number(chord) {
+      succeeds and @fits(frill)
+    }
+  } by {
+    prove every cut, it in old @numbers {
+      not (it == 1 and number == 1 and cut.crosses(chord))
+    } by {
+      cuts_never_cross(frill, cut, chord)
+    }
+  }
+
   if @is_fixed(chord) { fail Refusal.fixed }
   if number == 1 and @cut_across(chord) is some(cut) { fail Refusal.crossing(cut) }
   @numbers[chord] = number

@@ -2,9 +2,16 @@
 // puzzles and gives the hints, so a hint is always a step that the player could have found.
 import ./band { Diamond }
 import ./board { Board, Entry }
-import ./diamonds { Sum, all_diamonds, is_solved, verdict }
+import ./diamonds {
+  Sum, all_diamonds, is_listed, is_solved, listed_diamond_holds, verdict, verdict_is_right,
+}
+import ./frill { Frill }
 import ./polygon { Chord, Corner }
-import ./slices { count_at, known, pieces_at, threads }
+import ./slices {
+  count_at, known, needed_thread_is_cut, pieces_at, right_cut_keeps_its_thread, threads,
+  uncrossed_thread_is_cut,
+}
+import ./triangulation { numbers_are_small }
 
 // Nobody wants to follow up more pairs of factors than this.
 const most_pairs_to_try = 4
@@ -23,7 +30,20 @@ pub data Step { chord: Chord, number: Entry, reason: Reason }
 // Two blanks that face each other across a diamond, whose other two numbers are known.
 pub data Pair { diamond: Diamond, first: Chord, second: Chord, product: Int }
 
+pub spec fn is_blank(board: Board, chord: Chord) -> Bool {
+  chord.is_diagonal(board.sides) and known(board, chord) is none
+}
+
+// Whether a step fills a blank with the number that it has in every frill that fits the board.
+pub spec fn is_forced(board: Board, step: Step) -> Bool {
+  is_blank(board, step.chord) and every frill: Frill {
+    if board.fits(frill) { step.number == frill.number(step.chord) }
+  }
+}
+
 pub fn next_step(board: Board, method: Method) -> Step? {
+  claim if result is some(step) { is_forced(board, step) }
+
   if diamond_step(board) is some(step) { return step }
   if method == :diamonds { return none }
   open = threads(board)
@@ -41,9 +61,17 @@ pub fn can_solve(start: Board, method: Method) -> Bool {
 }
 
 fn diamond_step(board: Board) -> Step? {
+  claim if result is some(step) { is_forced(board, step) }
+
   for diamond in all_diamonds(board.sides) {
     :needs(number) = verdict(board, diamond) else continue
     chord = try diamond.chords().first_where(it => known(board, it) is none)
+    prove every frill: Frill {
+      if board.fits(frill) { number == frill.number(chord) }
+    } by {
+      verdict_is_right(board, frill, diamond)
+    }
+
     return Step { chord, number, reason: :diamond(diamond) }
   }
 
@@ -51,24 +79,50 @@ fn diamond_step(board: Board) -> Step? {
 }
 
 fn polygon_step(board: Board, open: [Chord]) -> Step? {
+  proved require open == threads(board)
+  claim if result is some(step) { is_forced(board, step) }
+
   for corner in 0..board.sides {
     count = count_at(board, corner) else continue
     left = open.filter(chord => chord.touches(corner))
     if left.first() is some(chord) and left.size == count - pieces_at(board, corner) {
+      prove every frill: Frill {
+        if board.fits(frill) { frill.number(chord) == 1 }
+      } by {
+        needed_thread_is_cut(board, frill, corner, chord)
+      }
+
       return Step { chord, number: 1, reason: :corner(corner) }
     }
   }
 
   chord = try open.first_where(it => not open.any(other => other.crosses(it)))
+  prove every frill: Frill {
+    if board.fits(frill) { frill.number(chord) == 1 }
+  } by {
+    uncrossed_thread_is_cut(board, frill, chord)
+  }
+
   Step { chord, number: 1, reason: :uncrossed }
 }
 
 // The pairs that have the fewest factors are tried first, since they're the least work.
 fn trial_step(board: Board, open: [Chord]) -> Step? {
+  proved require open == threads(board)
+  claim if result is some(step) { is_forced(board, step) }
+
   trials = pairs(board).map(pair => (pair, factors(pair, open)))
   for (pair, choices) in trials.sorted_by(((_, choices)) => choices.size) {
     if choices.size > most_pairs_to_try { break }
+    prove is_pair(board, pair) and choices == factors(pair, open)
     if choices.filter(choice => survives(board, pair, choice)) is [(number, _)] {
+      prove every frill: Frill {
+        if board.fits(frill) { number == frill.number(pair.first) }
+      } by {
+        right_factors_are_tried(board, frill, pair)
+        prove survives(board, pair, (frill.number(pair.first), frill.number(pair.second)))
+      }
+
       return Step { chord: pair.first, number, reason: :trial(pair) }
     }
   }
@@ -76,9 +130,43 @@ fn trial_step(board: Board, open: [Chord]) -> Step? {
   none
 }
 
+proof fn right_factors_are_tried(board: Board, frill: Frill, pair: Pair) {
+  require board.fits(frill) and is_pair(board, pair)
+
+  spec (first, second) = (frill.number(pair.first), frill.number(pair.second))
+  claim first <= 99 and second <= 99 and factors(pair, threads(board)).has((first, second))
+
+  numbers_are_small(frill, pair.first)
+  numbers_are_small(frill, pair.second)
+  if first == 1 { right_cut_keeps_its_thread(board, frill, pair.first) }
+  if second == 1 { right_cut_keeps_its_thread(board, frill, pair.second) }
+}
+
+// Whether a pair is two blanks, whose numbers have its product in every frill that fits the board.
+spec fn is_pair(board: Board, pair: Pair) -> Bool {
+  is_blank(board, pair.first) and is_blank(board, pair.second) and every frill: Frill {
+    if board.fits(frill) {
+      frill.number(pair.first) * frill.number(pair.second) == pair.product
+    }
+  }
+}
+
 fn pairs(board: Board) -> List<Pair> {
+  claim every pair in result { is_pair(board, pair) }
+
   var found = List<Pair>()
   for diamond in all_diamonds(board.sides) {
+    invariant every pair in found { is_pair(board, pair) }
+
+    prove every frill: Frill {
+      if board.fits(frill) {
+        frill.number(diamond.left) * frill.number(diamond.right)
+          == frill.number(diamond.top) * frill.number(diamond.bottom) + 1
+      }
+    } by {
+      listed_diamond_holds(frill, diamond)
+    }
+
     match Sum.of(board, diamond) {
       Sum { left: none, right: none, top: some(top), bottom: some(bottom) } => {
         found.push(Pair {
@@ -103,10 +191,23 @@ fn pairs(board: Board) -> List<Pair> {
   found
 }
 
+spec fn could_fill(pair: Pair, open: [Chord], numbers: (Entry, Entry)) -> Bool {
+  (first, second) = numbers
+  first * second == pair.product
+    and (first != 1 or open.has(pair.first))
+    and (second != 1 or open.has(pair.second))
+}
+
 // The ways to fill a pair's two blanks. A 1 is a cut, so it can only go on an open thread.
 fn factors(pair: Pair, open: [Chord]) -> List<(Entry, Entry)> {
+  claim every it: (Entry, Entry) { result.has(it) == could_fill(pair, open, it) }
+
   var found = List<(Entry, Entry)>()
-  for first in 1..=min(pair.product, 99) {
+  for first in 1..min(pair.product, 99) + 1 {
+    invariant every it: (Entry, Entry) {
+      found.has(it) == (could_fill(pair, open, it) and it.0 < first)
+    }
+
     if pair.product % first != 0 { continue }
     second = Entry.of(pair.product / first) else continue
     if (first > 1 or open.has(pair.first)) and (second > 1 or open.has(pair.second)) {
@@ -117,15 +218,42 @@ fn factors(pair: Pair, open: [Chord]) -> List<(Entry, Entry)> {
   found
 }
 
+spec fn is_right(board: Board, frill: Frill, pair: Pair, choice: (Entry, Entry)) -> Bool {
+  board.fits(frill)
+    and is_blank(board, pair.first)
+    and is_blank(board, pair.second)
+    and choice.0 == frill.number(pair.first)
+    and choice.1 == frill.number(pair.second)
+}
+
 // Pencils in the two numbers and follows the diamonds, to see whether anything goes wrong.
 fn survives(start: Board, pair: Pair, choice: (Entry, Entry)) -> Bool {
+  // The right numbers never come to a dead end.
+  claim every frill: Frill {
+    if is_right(start, frill, pair, choice) { result }
+  }
+
   var board = copy start
   {
     board.write(pair.first, choice.0)
     board.write(pair.second, choice.1)
-    while diamond_step(board) is some(step) { board.write(step.chord, step.number) }
+    while diamond_step(board) is some(step) {
+      invariant every frill: Frill {
+        if is_right(start, frill, pair, choice) { board.fits(frill) }
+      }
+
+      board.write(step.chord, step.number)
+    }
   } catch _ {
     return false
+  }
+
+  prove every frill: Frill {
+    every diamond in all_diamonds(board.sides) {
+      if board.fits(frill) { not verdict(board, diamond).is_wrong() }
+    }
+  } by {
+    verdict_is_right(board, frill, diamond)
   }
 
   not all_diamonds(board.sides).any(diamond => verdict(board, diamond).is_wrong())

@@ -1,8 +1,10 @@
 // The diamond rule: left times right is one more than top times bottom.
 import ./band { Diamond, Place, diamonds_repeat }
 import ./board { Board, Entry }
+import ./frill { Frill, every_diamond_holds }
 import ./polygon { Chord, Sides, diagonals }
 import ./slices { known }
+import ./triangulation { numbers_are_small }
 
 // As many of a diamond's four numbers as are known.
 pub data Sum { left: Entry?, right: Entry?, top: Entry?, bottom: Entry? }
@@ -14,6 +16,20 @@ pub type Verdict =
   | holds
   | broken
 
+// Whether a diamond is one of a frill's, and is the way up that `all_diamonds` has it.
+pub spec fn is_listed(sides: Sides, diamond: Diamond) -> Bool {
+  opaque
+
+  claim if result {
+    diamond.left.high < sides
+      and diamond.right.high < sides
+      and diamond.top.high < sides
+      and diamond.bottom.high < sides
+  }
+
+  diamond.left.is_diagonal(sides) and diamond == Place.of_chord(diamond.left).diamond(sides)
+}
+
 // Each diamond of the frill once, although the band shows most of them twice.
 pub fn all_diamonds(sides: Sides) -> List<Diamond> {
   claim every place: Place {
@@ -24,9 +40,7 @@ pub fn all_diamonds(sides: Sides) -> List<Diamond> {
     diamonds_repeat(sides, place)
   }
 
-  claim every diamond in result {
-    diamond.left.is_diagonal(sides) and diamond == Place.of_chord(diamond.left).diamond(sides)
-  }
+  claim every diamond in result { is_listed(sides, diamond) }
 
   diagonals(sides).map(chord => Place.of_chord(chord).diamond(sides))
 }
@@ -91,6 +105,43 @@ fn missing_factor(product: Size, factor: Entry) -> Verdict {
 pub fn Verdict.is_wrong(self) -> Bool { self is :broken | :impossible }
 
 pub fn verdict(board: Board, diamond: Diamond) -> Verdict { Sum.of(board, diamond).verdict() }
+
+// While the board has no mistake, no diamond is marked wrong, and what one needs is right.
+pub proof fn verdict_is_right(board: Board, frill: Frill, diamond: Diamond) {
+  require board.fits(frill) and is_listed(board.sides, diamond)
+  claim not verdict(board, diamond).is_wrong()
+  claim every chord in diamond.chords() {
+    if known(board, chord) is none and verdict(board, diamond) is :needs(number) {
+      number == frill.number(chord)
+    }
+  }
+
+  listed_diamond_holds(frill, diamond)
+  spec sum = Sum.of(board, diamond)
+  if sum.known_count() == 3 {
+    spec blank = if sum.left is none {
+      diamond.left
+    } else if sum.right is none {
+      diamond.right
+    } else if sum.top is none {
+      diamond.top
+    } else {
+      diamond.bottom
+    }
+
+    numbers_are_small(frill, blank)
+    prove holds_with(sum, frill.number(blank))
+    prove sum.verdict() == :needs(frill.number(blank))
+  }
+}
+
+pub proof fn listed_diamond_holds(frill: Frill, diamond: Diamond) {
+  require is_listed(frill.sides, diamond)
+  claim frill.number(diamond.left) * frill.number(diamond.right)
+    == frill.number(diamond.top) * frill.number(diamond.bottom) + 1
+
+  every_diamond_holds(frill, Place.of_chord(diamond.left))
+}
 
 // A board is judged by the rule alone, and never by comparing it with the hidden frill.
 pub fn is_solved(board: Board) -> Bool {
