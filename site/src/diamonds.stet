@@ -1,10 +1,12 @@
 // The diamond rule: left times right is one more than top times bottom.
 import ./band { Diamond, Place, diamonds_repeat }
 import ./board { Board, Entry }
-import ./frill { Frill, every_diamond_holds }
+import ./frill { Frill, every_diamond_holds, every_frieze_is_a_frill, is_frieze }
 import ./polygon { Chord, Sides, diagonals }
 import ./slices { known }
 import ./triangulation { numbers_are_small }
+
+part proofs/diamonds
 
 // As many of a diamond's four numbers as are known.
 pub data Sum { left: Entry?, right: Entry?, top: Entry?, bottom: Entry? }
@@ -167,6 +169,51 @@ spec fn is_true_diamond(board: Board, diamond: Diamond) -> Bool {
   top = known(board, diamond.top) else return false
   bottom = known(board, diamond.bottom) else return false
   left * right == top * bottom + 1
+}
+
+// Whether every bead shows this frill's number, whether it's written or a corner supplies it.
+pub spec fn shows(board: Board, frill: Frill) -> Bool {
+  board.sides == frill.sides and every chord: Chord {
+    if chord.is_diagonal(board.sides) {
+      known(board, chord) is some(number) and number == frill.number(chord)
+    }
+  }
+}
+
+// However a board came to be solved, it's the frill of some sliced polygon.
+pub proof fn solved_board_is_a_frill(board: Board) {
+  require is_solved(board)
+  claim any frill: Frill { shows(board, frill) and board.fits(frill) }
+
+  solved_board_is_a_frieze(board)
+  every_frieze_is_a_frill(board.sides, (low, high) => reading(board, low, high))
+  prove every frill: Frill {
+    if frill.sides == board.sides and every chord: Chord {
+      if chord.high < board.sides { frill.number(chord) == reading(board, chord.low, chord.high) }
+    } {
+      shows(board, frill) and board.fits(frill)
+    }
+  } by {
+    prove every chord: Chord {
+      if chord.is_diagonal(board.sides) {
+        known(board, chord) is some(number) and number == reading(board, chord.low, chord.high)
+      }
+    } by {
+      diamond_is_read(board, chord)
+    }
+  }
+}
+
+// A right answer is never turned down.
+pub proof fn shown_frill_is_solved(board: Board, frill: Frill) {
+  require shows(board, frill)
+  claim is_solved(board)
+
+  prove every chord in diagonals(board.sides) {
+    is_true_diamond(board, Place.of_chord(chord).diamond(board.sides))
+  } by {
+    listed_diamond_holds(frill, Place.of_chord(chord).diamond(board.sides))
+  }
 }
 
 // How many of a diamond's numbers the player can see, with the borders' ones and corners' counts.

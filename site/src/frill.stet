@@ -7,6 +7,8 @@ import random { Rng }
 import ./band { Place }
 import ./polygon { Chord, Sides, corner_at }
 
+part proofs/frill
+
 data Arrow { x: u16, y: u16 }
 
 fn area(a: Arrow, b: Arrow) -> Int { Int(a.x) * b.y - Int(a.y) * b.x }
@@ -178,4 +180,45 @@ proof fn ptolemy_in_order(frill: Frill, a: Int, b: Int, c: Int, d: Int) {
   require 0 <= a <= b <= c <= d < frill.sides
   claim between(frill, a, c) * between(frill, b, d)
     == between(frill, a, b) * between(frill, c, d) + between(frill, b, c) * between(frill, a, d)
+}
+
+// Whether a table of numbers, one for each two corners in order, obeys the rules of a frieze. The
+// last line is for the diamonds that go round the end of the polygon.
+pub spec fn is_frieze(sides: Sides, number: fn(Int, Int) -> Int) -> Bool {
+  number(0, sides - 1) == 1
+    and (every j in 0..sides {
+      number(j, j) == 0 and every i in 0..j { 1 <= number(i, j) <= 99 }
+    })
+    and (every j in 0..sides - 1 {
+      every i in 0..j {
+        number(i, j) * number(i + 1, j + 1) == number(i + 1, j) * number(i, j + 1) + 1
+      }
+    })
+    and (every i in 0..sides - 1 {
+      number(i, i + 1) == 1
+        and number(i, sides - 1) * number(0, i + 1) == number(i + 1, sides - 1) * number(0, i) + 1
+    })
+}
+
+// Conway and Coxeter's theorem. With it, what's proved of every Frill is true of every way to fill
+// in the band by the rule.
+pub proof fn every_frieze_is_a_frill(sides: Sides, number: fn(Int, Int) -> Int) {
+  require is_frieze(sides, number)
+  claim any frill: Frill {
+    frill.sides == sides and every chord: Chord {
+      if chord.high < sides { frill.number(chord) == number(chord.low, chord.high) }
+    }
+  }
+
+  spec arrows = range_list(0, sides).map(corner => arrow_for(sides, number, corner))
+  prove every j in 0..sides {
+    every i in 0..j { area(arrows[i], arrows[j]) == number(i, j) }
+  } by {
+    areas_match(sides, number, i, j)
+  }
+
+  spec frill = Frill { sides, arrows }
+  prove every chord: Chord {
+    if chord.high < sides { frill.number(chord) == number(chord.low, chord.high) }
+  }
 }
