@@ -59,6 +59,13 @@ pub spec fn Board.fits(self, frill: Frill) -> Bool {
   @sides == frill.sides and every chord, number in @numbers { number == frill.number(chord) }
 }
 
+// Whether this board could have come from `start`: it has the same givens, with the same numbers.
+pub fn Board.continues(self, start: Board) -> Bool {
+  @sides == start.sides
+    and @givens == start.givens
+    and @givens.all(chord => @numbers.get(chord) == start.numbers.get(chord))
+}
+
 // The number that's written on a chord, which on a side is always 1.
 pub fn Board.number(self, chord: Chord) -> Entry? {
   if chord.is_side(@sides) { 1 } else { @numbers.get(chord) }

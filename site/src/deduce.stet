@@ -3,7 +3,8 @@
 import ./band { Diamond }
 import ./board { Board, Entry }
 import ./diamonds {
-  Sum, all_diamonds, is_listed, is_solved, listed_diamond_holds, verdict, verdict_is_right,
+  Sum, all_diamonds, is_listed, is_solved, listed_diamond_holds, shows,
+  solved_board_shows_its_frill, verdict, verdict_is_right,
 }
 import ./frill { Frill }
 import ./polygon { Chord, Corner }
@@ -51,10 +52,36 @@ pub fn next_step(board: Board, method: Method) -> Step? {
   if method == :polygon { none } else { trial_step(board, open) }
 }
 
+// Whether all the frills that fit a board have the same numbers as this one.
+pub spec fn is_only_answer(board: Board, answer: Frill) -> Bool {
+  board.fits(answer) and every other: Frill {
+    every chord: Chord {
+      if board.fits(other) and chord.is_diagonal(board.sides) {
+        other.number(chord) == answer.number(chord)
+      }
+    }
+  }
+}
+
 pub fn can_solve(start: Board, method: Method) -> Bool {
+  claim every frill: Frill {
+    if result and start.fits(frill) { is_only_answer(start, frill) }
+  }
+
   var board = copy start
   while next_step(board, method) is some(step) {
+    invariant board.sides == start.sides
+    invariant every frill: Frill {
+      if start.fits(frill) { board.fits(frill) }
+    }
+
     board.write(step.chord, step.number) catch _ { return false }
+  }
+
+  prove every frill: Frill {
+    if is_solved(board) and start.fits(frill) { shows(board, frill) }
+  } by {
+    solved_board_shows_its_frill(board, frill)
   }
 
   is_solved(board)

@@ -204,6 +204,17 @@ pub proof fn solved_board_is_a_frill(board: Board) {
   }
 }
 
+pub proof fn solved_board_shows_its_frill(board: Board, frill: Frill) {
+  require is_solved(board) and board.fits(frill)
+  claim shows(board, frill)
+
+  prove every chord: Chord {
+    if chord.is_diagonal(board.sides) { known(board, chord) is not none }
+  } by {
+    diamond_is_read(board, chord)
+  }
+}
+
 // A right answer is never turned down.
 pub proof fn shown_frill_is_solved(board: Board, frill: Frill) {
   require shows(board, frill)

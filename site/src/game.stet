@@ -28,6 +28,9 @@ pub var hint: Hint? = none  // It lasts until the board changes.
 var typing: Typing? = none
 var history = History<Board>.new()
 
+// The claims about hints and answers are for a board that has come from the puzzle's start.
+tested claim @board.continues(@puzzle.start)
+
 pub live species = @puzzle.id.species
 pub live sides = @board.sides
 pub live selected_chord = @selected.map(place => place.chord(@board.sides))

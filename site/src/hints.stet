@@ -1,7 +1,7 @@
 // A hint points out a mistake if there is one, and otherwise explains the next step.
 import ./band { Diamond, Place }
 import ./board { Board, Entry }
-import ./deduce { Step, next_step }
+import ./deduce { Step, is_forced, next_step }
 import ./polygon { Chord, Sides, letter }
 import ./puzzle { Puzzle }
 import ./slices { count_at, known }
@@ -9,6 +9,22 @@ import ./slices { count_at, known }
 pub type Hint = mistake(Chord) | step(Step)
 
 pub fn hint_for(puzzle: Puzzle, board: Board) -> Hint? {
+  spec is_its_board = board.continues(puzzle.start)
+  claim if is_its_board {
+    (result is some(:mistake(_))) == not board.fits(puzzle.answer)
+  }
+
+  // A mistake is one of the player's own numbers, and it really is wrong.
+  claim if is_its_board and result is some(:mistake(chord)) {
+    not board.is_fixed(chord)
+      and board.numbers.get(chord) is some(number)
+      and number != puzzle.answer.number(chord)
+  }
+
+  claim if is_its_board and result is some(:step(step)) {
+    is_forced(board, step) and step.number == puzzle.answer.number(step.chord)
+  }
+
   for chord, number in board.numbers {
     if number != puzzle.answer.number(chord) { return :mistake(chord) }
   }

@@ -38,9 +38,13 @@ pub fn Logbook.record(edit self, id: PuzzleId, board: Board) {
 // Saved text could say anything, so each number is played as a move, and is left out if it's
 // refused.
 pub fn Logbook.board_for(self, puzzle: Puzzle) -> Board {
+  claim result.continues(puzzle.start)
+
   var board = copy puzzle.start
   sheet = @sheets.get(puzzle.id.code()) else return board
   for chord in diagonals(board.sides) {
+    invariant board.continues(puzzle.start)
+
     saved = sheet.get(chord.name()) else continue
     number = Entry.of(saved) else continue
     board.write(chord, number) catch _ { continue }

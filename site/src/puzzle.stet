@@ -3,11 +3,14 @@
 import random { Rng }
 import ./band { Place }
 import ./board { Board }
-import ./deduce { Method, can_solve, next_step }
-import ./diamonds { has_foothold, numbers_seen }
+import ./deduce { Method, can_solve, is_only_answer, next_step }
+import ./diamonds {
+  has_foothold, is_solved, numbers_seen, shown_frill_is_solved, shows, solved_board_is_a_frill,
+}
 import ./frill { Frill }
 import ./polygon { Chord, diagonals }
 import ./species { Depth, Species }
+import ./triangulation { numbers_are_small }
 
 pub type Serial = Int where 1 <= it <= 999_999
 
@@ -17,6 +20,9 @@ pub type Puzzle { pub readonly id: PuzzleId, pub readonly answer: Frill, pub rea
   // Every given comes from the answer.
   claim @start.sides == @answer.sides
   claim every chord, number in @start.numbers { number == @answer.number(chord) }
+  // All that's on the board at the start is fixed, and no other frill has those numbers.
+  claim every chord, _ in @start.numbers { @start.is_given(chord) }
+  claim is_only_answer(@start, @answer)
   // A hard puzzle starts with no diamond that has three known numbers.
   claim if @id.species.depth.is_hard {
     every place: Place {
@@ -33,7 +39,8 @@ table method_for(depth: Depth) -> Method {
 }
 
 pub fn Puzzle.deal(id: PuzzleId) -> Puzzle {
-  claim result.id == id
+  claim result.id == id and result.start.sides == id.species.sides
+  claim can_solve(result.start, method_for(id.species.depth))
 
   depth = id.species.depth
   var rng = random.stream(id.serial, Int(id.species))
@@ -49,6 +56,11 @@ pub fn Puzzle.deal(id: PuzzleId) -> Puzzle {
 // Starts with as many givens as the depth allows, and takes away those that can be spared. It's
 // none if even the first lot are too few.
 fn choose_givens(answer: Frill, depth: Depth, edit rng: Rng) -> List<Chord>? {
+  claim if result is some(givens) {
+    (every chord in givens { chord.is_diagonal(answer.sides) })
+      and can_solve(Board(answer, givens), method_for(depth))
+  }
+
   var chords = diagonals(answer.sides)
   rng.shuffle(edit chords)
   if depth == :abyss { chords.retain(chord => answer.number(chord) > 1) }
@@ -58,6 +70,9 @@ fn choose_givens(answer: Frill, depth: Depth, edit rng: Rng) -> List<Chord>? {
   // The cuts go first, so that there's more of the polygon to uncover.
   var givens = copy chords
   for chord in chords.sorted_by(it => answer.number(it) > 1) {
+    invariant every it in givens { it.is_diagonal(answer.sides) }
+    invariant can_solve(Board(answer, givens), method_for(depth))
+
     if givens.size <= fewest_givens(answer, depth) { break }
     fewer = givens.filter(other => other != chord)
     if can_solve(Board(answer, fewer), method_for(depth)) { givens = fewer }
@@ -91,12 +106,37 @@ fn is_worth_playing(start: Board, depth: Depth) -> Bool {
   }
 }
 
+// Whatever a player does, the only way to satisfy every diamond is with the hidden frill's numbers.
+pub proof fn has_one_answer(puzzle: Puzzle, board: Board) {
+  require board.continues(puzzle.start)
+  claim is_solved(board) == shows(board, puzzle.answer)
+
+  if shows(board, puzzle.answer) { shown_frill_is_solved(board, puzzle.answer) }
+  if is_solved(board) { solved_board_is_a_frill(board) }
+  prove every frill: Frill {
+    if board.fits(frill) { puzzle.start.fits(frill) }
+  }
+}
+
 pub fn Puzzle.finished(self) -> Board {
+  claim is_solved(result) and shows(result, @answer) and result.continues(@start)
+  claim never panics
+
   var board = copy @start
-  for chord in diagonals(board.sides).filter(it => not @start.is_given(it)) {
+  blanks = diagonals(board.sides).filter(it => not @start.is_given(it))
+  for at, chord in blanks {
+    invariant board.continues(@start) and board.fits(@answer)
+    invariant every done in blanks[..at] { board.numbers.has(done) }
+
+    proof numbers_are_small(@answer, chord)
     board.write(chord, @answer.number(chord)) catch _ { panic("a frill's cuts never cross") }
   }
 
+  prove every chord: Chord {
+    if chord.is_diagonal(board.sides) { board.numbers.has(chord) }
+  }
+
+  proof shown_frill_is_solved(board, @answer)
   board
 }
 
