@@ -2,6 +2,7 @@
 // a cut is a diagonal whose number is 1, so the two pictures can't disagree.
 import ./frill { Frill, cuts_never_cross }
 import ./polygon { Chord, Sides, diagonals }
+import ./triangulation { numbers_are_small }
 
 // No frill of ten columns goes past 34, so two digits are enough.
 pub type Entry = Int where 1 <= it <= 99
@@ -35,6 +36,7 @@ pub fn Board.new(frill: Frill, givens: [Chord]) -> Board {
   claim every chord: Chord { result.numbers.has(chord) == givens.has(chord) }
   claim every chord: Chord { result.is_given(chord) == givens.has(chord) }
   claim every chord in givens { result.is_fixed(chord) }
+  claim never panics
 
   var numbers = Map<Chord, Entry>()
   for chord in givens {
@@ -42,6 +44,7 @@ pub fn Board.new(frill: Frill, givens: [Chord]) -> Board {
       key.is_diagonal(frill.sides) and number == frill.number(key)
     }
 
+    proof numbers_are_small(frill, chord)
     numbers[chord] = frill.number(chord)
   }
 

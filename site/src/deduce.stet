@@ -7,7 +7,7 @@ import ./diamonds {
   solved_board_shows_its_frill, verdict, verdict_is_right,
 }
 import ./frill { Frill }
-import ./polygon { Chord, Corner }
+import ./polygon { Chord, Corner, diagonals }
 import ./slices {
   count_at, known, needed_thread_is_cut, pieces_at, right_cut_keeps_its_thread, threads,
   uncrossed_thread_is_cut,
@@ -42,14 +42,40 @@ pub spec fn is_forced(board: Board, step: Step) -> Bool {
   }
 }
 
+// Whether the board bears out what a hint says of the step.
+pub spec fn has_true_reason(board: Board, step: Step) -> Bool {
+  open = threads(board)
+  match step.reason {
+    :diamond(diamond) => is_listed(board.sides, diamond)
+      and diamond.chords().has(step.chord)
+      and verdict(board, diamond) == :needs(step.number)
+    :corner(corner) => step.number == 1
+      and step.chord.touches(corner)
+      and count_at(board, corner) is some(count)
+      and count == pieces_at(board, corner) + open.count(it => it.touches(corner))
+    :uncrossed => step.number == 1 and every other in open { not other.crosses(step.chord) }
+    :trial(pair) => step.chord == pair.first and is_pair(board, pair)
+  }
+}
+
 pub fn next_step(board: Board, method: Method) -> Step? {
-  claim if result is some(step) { is_forced(board, step) }
+  claim never panics
+  claim terminates
+  claim if result is some(step) { is_forced(board, step) and has_true_reason(board, step) }
 
   if diamond_step(board) is some(step) { return step }
   if method == :diamonds { return none }
   open = threads(board)
   if polygon_step(board, open) is some(step) { return step }
   if method == :polygon { none } else { trial_step(board, open) }
+}
+
+spec fn unwritten(board: Board) -> Int {
+  claim result >= 0
+
+  proof pigeonhole(board.numbers.keys(), chord => chord, diagonals(board.sides))
+
+  diagonals(board.sides).size - board.numbers.size
 }
 
 // Whether all the frills that fit a board have the same numbers as this one.
@@ -68,8 +94,12 @@ pub fn can_solve(start: Board, method: Method) -> Bool {
     if result and start.fits(frill) { is_only_answer(start, frill) }
   }
 
+  claim never panics
+  claim terminates
+
   var board = copy start
   while next_step(board, method) is some(step) {
+    decreases unwritten(board)
     invariant board.sides == start.sides
     invariant every frill: Frill {
       if start.fits(frill) { board.fits(frill) }
@@ -88,7 +118,7 @@ pub fn can_solve(start: Board, method: Method) -> Bool {
 }
 
 fn diamond_step(board: Board) -> Step? {
-  claim if result is some(step) { is_forced(board, step) }
+  claim if result is some(step) { is_forced(board, step) and has_true_reason(board, step) }
 
   for diamond in all_diamonds(board.sides) {
     :needs(number) = verdict(board, diamond) else continue
@@ -107,7 +137,7 @@ fn diamond_step(board: Board) -> Step? {
 
 fn polygon_step(board: Board, open: [Chord]) -> Step? {
   proved require open == threads(board)
-  claim if result is some(step) { is_forced(board, step) }
+  claim if result is some(step) { is_forced(board, step) and has_true_reason(board, step) }
 
   for corner in 0..board.sides {
     count = count_at(board, corner) else continue
@@ -136,7 +166,7 @@ fn polygon_step(board: Board, open: [Chord]) -> Step? {
 // The pairs that have the fewest factors are tried first, since they're the least work.
 fn trial_step(board: Board, open: [Chord]) -> Step? {
   proved require open == threads(board)
-  claim if result is some(step) { is_forced(board, step) }
+  claim if result is some(step) { is_forced(board, step) and has_true_reason(board, step) }
 
   trials = pairs(board).map(pair => (pair, factors(pair, open)))
   for (pair, choices) in trials.sorted_by(((_, choices)) => choices.size) {
@@ -171,11 +201,16 @@ proof fn right_factors_are_tried(board: Board, frill: Frill, pair: Pair) {
 
 // Whether a pair is two blanks, whose numbers have its product in every frill that fits the board.
 spec fn is_pair(board: Board, pair: Pair) -> Bool {
-  is_blank(board, pair.first) and is_blank(board, pair.second) and every frill: Frill {
-    if board.fits(frill) {
-      frill.number(pair.first) * frill.number(pair.second) == pair.product
+  (facing, diamond) = ((pair.first, pair.second), pair.diamond)
+  is_listed(board.sides, diamond)
+    and (facing == (diamond.left, diamond.right) or facing == (diamond.top, diamond.bottom))
+    and is_blank(board, pair.first)
+    and is_blank(board, pair.second)
+    and every frill: Frill {
+      if board.fits(frill) {
+        frill.number(pair.first) * frill.number(pair.second) == pair.product
+      }
     }
-  }
 }
 
 fn pairs(board: Board) -> List<Pair> {
@@ -265,6 +300,7 @@ fn survives(start: Board, pair: Pair, choice: (Entry, Entry)) -> Bool {
     board.write(pair.first, choice.0)
     board.write(pair.second, choice.1)
     while diamond_step(board) is some(step) {
+      decreases unwritten(board)
       invariant every frill: Frill {
         if is_right(start, frill, pair, choice) { board.fits(frill) }
       }

@@ -151,16 +151,19 @@ pub fn is_solved(board: Board) -> Bool {
     is_true_diamond(board, Place.of_chord(chord).diamond(board.sides))
   }
 
-  claim every place: Place {
-    if result and place.begins_diamond(board.sides) {
-      is_true_diamond(board, place.diamond(board.sides))
-    }
-  } by {
-    diamonds_repeat(board.sides, place)
-  }
-
   diagonals(board.sides)
     .all(chord => verdict(board, Place.of_chord(chord).diamond(board.sides)) is :holds)
+}
+
+// Those diamonds stand for all the others.
+pub proof fn solved_band_holds_everywhere(board: Board, place: Place) {
+  require is_solved(board) and place.begins_diamond(board.sides)
+  claim is_true_diamond(board, place.diamond(board.sides))
+
+  spec diamond = place.diamond(board.sides)
+  diamonds_repeat(board.sides, place)
+  prove diagonals(board.sides).has(diamond.left)
+  prove is_true_diamond(board, Place.of_chord(diamond.left).diamond(board.sides))
 }
 
 spec fn is_true_diamond(board: Board, diamond: Diamond) -> Bool {

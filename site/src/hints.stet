@@ -1,7 +1,7 @@
 // A hint points out a mistake if there is one, and otherwise explains the next step.
 import ./band { Diamond, Place }
 import ./board { Board, Entry }
-import ./deduce { Step, is_forced, next_step }
+import ./deduce { Step, has_true_reason, is_forced, next_step }
 import ./polygon { Chord, Sides, letter }
 import ./puzzle { Puzzle }
 import ./slices { count_at, known }
@@ -22,7 +22,9 @@ pub fn hint_for(puzzle: Puzzle, board: Board) -> Hint? {
   }
 
   claim if is_its_board and result is some(:step(step)) {
-    is_forced(board, step) and step.number == puzzle.answer.number(step.chord)
+    is_forced(board, step)
+      and has_true_reason(board, step)
+      and step.number == puzzle.answer.number(step.chord)
   }
 
   for chord, number in board.numbers {

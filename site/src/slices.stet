@@ -30,9 +30,9 @@ pub spec fn bound_a_piece(board: Board, corner: Corner, near: Int, far: Int) -> 
 
 spec fn is_triangle(board: Board, it: Triangle) -> Bool {
   it.a < it.b < it.c < board.sides
-    and are_joined(board, it.a, it.b)
-    and are_joined(board, it.b, it.c)
-    and are_joined(board, it.a, it.c)
+    and joins(board, it.a, it.b)
+    and joins(board, it.b, it.c)
+    and joins(board, it.a, it.c)
 }
 
 // The pieces of the polygon that have been cut down to three sides.
@@ -114,6 +114,13 @@ pub fn is_closed(board: Board, corner: Corner) -> Bool {
 // closed corner supplies its count of triangles.
 pub fn known(board: Board, chord: Chord) -> Entry? {
   claim if board.number(chord) is some(number) { result == number }
+
+  claim every corner in 0..board.sides {
+    if chord == Place.of_corner(corner).chord(board.sides) and board.number(chord) is none {
+      (result is not none) == is_closed(board, corner)
+        and (result is none or result == pieces_at(board, corner))
+    }
+  }
 
   // While the board has no mistake, a count that a corner supplies is right too.
   claim every frill: Frill {
