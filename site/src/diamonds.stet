@@ -151,6 +151,10 @@ pub fn is_solved(board: Board) -> Bool {
     is_true_diamond(board, Place.of_chord(chord).diamond(board.sides))
   }
 
+  prove every diamond: Diamond {
+    (verdict(board, diamond) is :holds) == is_true_diamond(board, diamond)
+  }
+
   diagonals(board.sides)
     .all(chord => verdict(board, Place.of_chord(chord).diamond(board.sides)) is :holds)
 }

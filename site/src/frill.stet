@@ -185,6 +185,8 @@ proof fn ptolemy_in_order(frill: Frill, a: Int, b: Int, c: Int, d: Int) {
 // Whether a table of numbers, one for each two corners in order, obeys the rules of a frieze. The
 // last line is for the diamonds that go round the end of the polygon.
 pub spec fn is_frieze(sides: Sides, number: fn(Int, Int) -> Int) -> Bool {
+  opaque
+
   number(0, sides - 1) == 1
     and (every j in 0..sides {
       number(j, j) == 0 and every i in 0..j { 1 <= number(i, j) <= 99 }
@@ -217,8 +219,12 @@ pub proof fn every_frieze_is_a_frill(sides: Sides, number: fn(Int, Int) -> Int) 
     areas_match(sides, number, i, j)
   }
 
+  prove is_fan(arrows)
   spec frill = Frill { sides, arrows }
   prove every chord: Chord {
     if chord.high < sides { frill.number(chord) == number(chord.low, chord.high) }
+  } by {
+    number_is_area(frill, chord)
+    areas_match(sides, number, chord.low, chord.high)
   }
 }

@@ -43,3 +43,8 @@ proof fn cancel(factor: Int, one: Int, other: Int) {
   require factor >= 1 and factor * one == factor * other
   claim one == other
 }
+
+proof fn number_is_area(frill: Frill, chord: Chord) {
+  require chord.high < frill.sides
+  claim frill.number(chord) == area(frill.arrows[chord.low], frill.arrows[chord.high])
+}
