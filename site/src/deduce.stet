@@ -70,6 +70,7 @@ pub fn next_step(board: Board, method: Method) -> Step? {
   if method == :polygon { none } else { trial_step(board, open) }
 }
 
+// Every step writes one more diagonal, which is why a run of them comes to an end.
 spec fn unwritten(board: Board) -> Int {
   claim result >= 0
 
@@ -193,6 +194,7 @@ proof fn right_factors_are_tried(board: Board, frill: Frill, pair: Pair) {
   spec (first, second) = (frill.number(pair.first), frill.number(pair.second))
   claim first <= 99 and second <= 99 and factors(pair, threads(board)).has((first, second))
 
+  // Only factors up to 99 are tried, and neither of the right ones is larger.
   numbers_are_small(frill, pair.first)
   numbers_are_small(frill, pair.second)
   if first == 1 { right_cut_keeps_its_thread(board, frill, pair.first) }

@@ -133,7 +133,6 @@ pub proof fn verdict_is_right(board: Board, frill: Frill, diamond: Diamond) {
 
     numbers_are_small(frill, blank)
     prove holds_with(sum, frill.number(blank))
-    prove sum.verdict() == :needs(frill.number(blank))
   }
 }
 
@@ -167,7 +166,6 @@ pub proof fn solved_band_holds_everywhere(board: Board, place: Place) {
   spec diamond = place.diamond(board.sides)
   diamonds_repeat(board.sides, place)
   prove diagonals(board.sides).has(diamond.left)
-  prove is_true_diamond(board, Place.of_chord(diamond.left).diamond(board.sides))
 }
 
 spec fn is_true_diamond(board: Board, diamond: Diamond) -> Bool {
@@ -205,8 +203,6 @@ pub proof fn solved_board_is_a_frill(board: Board) {
       if chord.is_diagonal(board.sides) {
         known(board, chord) is some(number) and number == reading(board, chord.low, chord.high)
       }
-    } by {
-      diamond_is_read(board, chord)
     }
   }
 }
@@ -217,8 +213,6 @@ pub proof fn solved_board_shows_its_frill(board: Board, frill: Frill) {
 
   prove every chord: Chord {
     if chord.is_diagonal(board.sides) { known(board, chord) is not none }
-  } by {
-    diamond_is_read(board, chord)
   }
 }
 

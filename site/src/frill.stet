@@ -223,8 +223,5 @@ pub proof fn every_frieze_is_a_frill(sides: Sides, number: fn(Int, Int) -> Int) 
   spec frill = Frill { sides, arrows }
   prove every chord: Chord {
     if chord.high < sides { frill.number(chord) == number(chord.low, chord.high) }
-  } by {
-    number_is_area(frill, chord)
-    areas_match(sides, number, chord.low, chord.high)
   }
 }

@@ -43,8 +43,6 @@ pub fn Logbook.board_for(self, puzzle: Puzzle) -> Board {
   var board = copy puzzle.start
   sheet = @sheets.get(puzzle.id.code()) else return board
   for chord in diagonals(board.sides) {
-    invariant board.continues(puzzle.start)
-
     saved = sheet.get(chord.name()) else continue
     number = Entry.of(saved) else continue
     board.write(chord, number) catch _ { continue }

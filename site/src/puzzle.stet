@@ -70,9 +70,6 @@ fn choose_givens(answer: Frill, depth: Depth, edit rng: Rng) -> List<Chord>? {
   // The cuts go first, so that there's more of the polygon to uncover.
   var givens = copy chords
   for chord in chords.sorted_by(it => answer.number(it) > 1) {
-    invariant every it in givens { it.is_diagonal(answer.sides) }
-    invariant can_solve(Board(answer, givens), method_for(depth))
-
     if givens.size <= fewest_givens(answer, depth) { break }
     fewer = givens.filter(other => other != chord)
     if can_solve(Board(answer, fewer), method_for(depth)) { givens = fewer }

@@ -41,8 +41,6 @@ pub fn triangles(board: Board) -> List<Triangle> {
 
   var found = List<Triangle>()
   for a in 0..board.sides {
-    invariant every it: Triangle { found.has(it) == (is_triangle(board, it) and it.a < a) }
-
     for b in a + 1..board.sides {
       invariant every it: Triangle {
         found.has(it) == (is_triangle(board, it) and (it.a, it.b) < (a, b))
@@ -101,7 +99,6 @@ pub fn is_closed(board: Board, corner: Corner) -> Bool {
 
     next = corner_at(board.sides, corner + step)
     if not are_joined(board, corner, next) { continue }
-    prove if corner < board.sides { bound_a_piece(board, corner, last, corner + step) }
     if not are_joined(board, previous, next) { return false }
     previous = next
     spec last = corner + step

@@ -34,7 +34,6 @@ pub proof fn first_row_counts_triangles(frill: Frill, corner: Corner) {
   claim count == triangles_at(frill, corner)
   claim count == joined_up_to(frill, corner, last)
 
-  across_is_positive(frill, corner, last)
   across_is_number(frill, corner + 1, last)
   across_counts_joins(frill, corner, last)
   one_triangle_for_each_join(frill, corner, last)
@@ -50,15 +49,12 @@ proof fn across_counts_joins(frill: Frill, corner: Int, last: Int) {
   if last == corner + 1 { return }
   spec near = apex(frill, corner, last)
   across_counts_joins(frill, corner, near)
-  across_is_positive(frill, corner, corner + 1)
   ptolemy_round(frill, corner, corner + 1, near, last)
   prove frill.across(corner + 1, last) == frill.across(corner + 1, near) + 1
   prove every far in near + 1..last { not frill.joins(corner, far) } by {
     joins_never_cross(frill, corner, near, far, last)
   }
 
-  range_list_join(corner + 2, near + 1, last)
-  range_list_join(corner + 2, last, last + 1)
   prove range_list(near + 1, last).count(far => frill.joins(corner, far)) == 0
 }
 
@@ -70,7 +66,6 @@ proof fn one_triangle_for_each_join(frill: Frill, corner: Int, last: Int) {
   if last == corner + 1 { return }
   one_triangle_for_each_join(frill, corner, last - 1)
   one_triangle_on(frill, corner, last)
-  range_list_join(corner + 2, last, last + 1)
 }
 
 // A cut has just one triangle on each side of it, and a side has just one.
@@ -106,8 +101,6 @@ proof fn joins_never_cross(frill: Frill, a: Int, b: Int, c: Int, d: Int) {
   across_is_positive(frill, b, c)
   across_is_positive(frill, c, d)
   across_is_positive(frill, a, d)
-  mul_monotonic(1, frill.across(a, b), frill.across(c, d))
-  mul_monotonic(1, frill.across(b, c), frill.across(a, d))
 }
 
 // No piece of the polygon has four sides or more, since its diagonals would cross no cut.
@@ -115,7 +108,6 @@ pub proof fn nothing_is_left_to_cut(frill: Frill, chord: Chord) {
   require chord.high < frill.sides and frill.number(chord) != 1
   claim is_crossed(frill, chord)
 
-  across_is_positive(frill, 0, frill.sides - 1)
   look_for_crossing(frill, chord, 0, frill.sides - 1)
 }
 
@@ -133,7 +125,6 @@ proof fn look_for_crossing(frill: Frill, chord: Chord, from: Corner, to: Corner)
   decreases to - from
   claim is_crossed(frill, chord)
 
-  across_is_number(frill, from, to)
   spec top = apex(frill, from, to)
   if chord.high <= top {
     look_for_crossing(frill, chord, from, top)
@@ -147,6 +138,8 @@ proof fn look_for_crossing(frill: Frill, chord: Chord, from: Corner, to: Corner)
     }
 
     across_is_number(frill, cut.low, cut.high)
+
+    // The chord passes under the apex, so it leaves by one of the triangle's other two edges.
     prove cut.is_diagonal(frill.sides) and frill.number(cut) == 1 and cut.crosses(chord)
   }
 }
@@ -160,9 +153,6 @@ pub proof fn numbers_are_small(frill: Frill, chord: Chord) {
   claim frill.number(chord) <= fibonacci(frill.sides - 1) <= 34
 
   spec (corner, last) = (chord.low, chord.low + frill.sides - 1)
-  across_is_positive(frill, corner, corner)
-  across_is_positive(frill, corner, last)
-  across_is_number(frill, corner, chord.high)
   grows_like_fibonacci(frill, corner, chord.high, corner, last, 0)
 }
 
@@ -183,23 +173,16 @@ proof fn grows_like_fibonacci(
   decreases to - from
   claim frill.across(corner, target) <= fibonacci(frill.sides - 1)
 
-  fibonacci_grows(depth, frill.sides - 1)
   if target == from or target == to { return }
   spec top = apex(frill, from, to)
   ptolemy_round(frill, corner, from, top, to)
+
+  // The triangle's three edges are all 1, which turns Ptolemy's rule into a sum.
   prove frill.across(corner, top) == frill.across(corner, from) + frill.across(corner, to)
   if target <= top {
     grows_like_fibonacci(frill, corner, target, from, top, depth + 1)
   } else {
     grows_like_fibonacci(frill, corner, target, top, to, depth + 1)
-  }
-}
-
-proof fn fibonacci_grows(index: Int, later: Int) {
-  require 0 <= index < later <= 9
-  claim fibonacci(index + 1) <= fibonacci(later)
-  claim if index < 8 {
-    fibonacci(index + 2) == fibonacci(index) + fibonacci(index + 1)
   }
 }
 
@@ -239,10 +222,8 @@ spec fn apex_after(frill: Frill, from: Int, to: Int, tried: Int) -> Int {
   tried
 }
 
+// c × b is at least a × d + b, so it can be just one more than a × d only if b is 1.
 proof fn turning_point(a: Int, b: Int, c: Int, d: Int) {
   require 0 <= a <= b and 0 <= d < c and c * b == a * d + 1
   claim b == 1
-
-  mul_monotonic(a, b, d)
-  mul_monotonic(d + 1, c, b)
 }

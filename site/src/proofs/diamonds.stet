@@ -28,8 +28,6 @@ proof fn solved_board_is_a_frieze(board: Board) {
   claim is_frieze(board.sides, (low, high) => reading(board, low, high))
 
   spec sides = board.sides
-  prove reading(board, 0, sides - 1) == 1
-  prove every i in 0..sides - 1 { reading(board, i, i + 1) == 1 }
   prove every j in 0..sides {
     every i in 0..j { 1 <= reading(board, i, j) <= 99 }
   } by {

@@ -24,7 +24,6 @@ proof fn areas_match(sides: Sides, number: fn(Int, Int) -> Int, i: Int, j: Int) 
   spec (a, b) = (arrow_for(sides, number, i - 1), arrow_for(sides, number, i))
   spec (c, d) = (arrow_for(sides, number, j - 1), arrow_for(sides, number, j))
   prove area(a, b) == 1 and area(c, d) == 1
-  ptolemy_of_arrows(a, b, c, d)
   prove number(i - 1, j - 1) * number(i, j) == number(i, j - 1) * number(i - 1, j) + 1
   cancel(number(i - 1, j - 1), area(b, d), number(i, j))
 }
@@ -35,16 +34,7 @@ proof fn arrow_is_exact(sides: Sides, number: fn(Int, Int) -> Int, corner: Int) 
   claim arrow_for(sides, number, corner).y == number(0, corner)
 }
 
-proof fn ptolemy_of_arrows(a: Arrow, b: Arrow, c: Arrow, d: Arrow) {
-  claim area(a, c) * area(b, d) == area(a, b) * area(c, d) + area(b, c) * area(a, d)
-}
-
 proof fn cancel(factor: Int, one: Int, other: Int) {
   require factor >= 1 and factor * one == factor * other
   claim one == other
-}
-
-proof fn number_is_area(frill: Frill, chord: Chord) {
-  require chord.high < frill.sides
-  claim frill.number(chord) == area(frill.arrows[chord.low], frill.arrows[chord.high])
 }

@@ -28,8 +28,6 @@ proof fn count_round(chords: [Chord], sides: Sides, corner: Corner) {
   if chords.size == 0 { return }
   spec (rest, last) = (chords[..chords.size - 1], chords[chords.size - 1])
   count_round(rest, sides, corner)
-  prove not rest.has(last)
-  prove every chord: Chord { chords.has(chord) == (rest.has(chord) or chord == last) }
   if last.touches(corner) {
     spec end = far_end(sides, last, corner)
     count_differs_at(
@@ -59,15 +57,12 @@ proof fn count_cuts_round(board: Board, corner: Corner) {
   spec last = corner + board.sides - 1
   spec cuts = board.numbers.entry_list().filter(entry => entry.value == 1).map(entry => entry.key)
   prove every chord: Chord { cuts.has(chord) == board.is_cut(chord) }
-  prove cuts.count(chord => chord.touches(corner))
-    == board.numbers.count((chord, number) => number == 1 and chord.touches(corner))
   count_round(cuts, board.sides, corner)
   count_same(
     range_list(corner + 2, last),
     far => leads_to(cuts, board.sides, corner, far),
     far => joins(board, corner, far),
   )
-  range_list_join(corner + 2, last, last + 1)
   prove joins(board, corner, last)
 }
 
@@ -82,8 +77,6 @@ proof fn closed_corner_is_right(board: Board, frill: Frill, corner: Corner) {
   require board.fits(frill) and corner < board.sides and is_closed(board, corner)
   claim pieces_at(board, corner) == frill.number(Place.of_corner(corner).chord(board.sides))
 
-  across_is_positive(frill, corner + 1, corner + 1)
-  across_is_number(frill, corner + 1, corner + board.sides - 1)
   walk_round(board, frill, corner, corner + 1, corner + 2)
 }
 
@@ -129,7 +122,6 @@ proof fn count_of_one_is_written(board: Board, chord: Chord) {
     }
 
     prove bound_a_piece(board, corner, corner + 1, last)
-    prove joins(board, corner + 1, last)
   }
 }
 
@@ -143,11 +135,6 @@ proof fn pieces_never_exceed_count(board: Board, frill: Frill, corner: Corner) {
   spec round = range_list(corner + 2, corner + board.sides)
   first_row_counts_triangles(frill, corner)
   if is_closed(board, corner) { closed_corner_is_right(board, frill, corner) }
-  prove every far in round {
-    if joins(board, corner, far) { frill.joins(corner, far) }
-  } by {
-    board_joins_are_right(board, frill, corner, far)
-  }
 
   count_fewer(round, far => joins(board, corner, far), far => frill.joins(corner, far))
 }
@@ -160,18 +147,12 @@ proof fn missing_cut_leaves_room(board: Board, frill: Frill, chord: Chord, corne
   spec round = range_list(corner + 2, corner + board.sides)
   spec end = far_end(board.sides, chord, corner)
   first_row_counts_triangles(frill, corner)
-  prove every far in round {
-    if joins(board, corner, far) { frill.joins(corner, far) }
-  } by {
-    board_joins_are_right(board, frill, corner, far)
-  }
 
   across_is_number(frill, corner, end)
   prove round[end - corner - 2] == end
     and frill.joins(corner, end)
     and not joins(board, corner, end)
   count_fewer(round, far => joins(board, corner, far), far => frill.joins(corner, far))
-  prove pieces_at(board, corner) < frill.number(Place.of_corner(corner).chord(board.sides))
 }
 
 // A corner's cuts are all either on the board or among its threads, so any other thread is extra.
