@@ -91,6 +91,31 @@ test "the arrow keys move the selection and the focus" {
   expect tab.count(css(".cell[aria-pressed=true]")) == 0
 }
 
+test "the left arrow goes back by one bead" {
+  tab = open_tab("/")
+  tab.click(bead("CE"))
+  tab.press("left")
+  expect tab.is_focused(bead("BD"))
+}
+
+test "beads say what they hold, and Tab stops at just one of them" {
+  tab = open_tab("/")
+  expect tab.attribute(css(".cell[tabindex='0']"), "aria-label") == "FB, blank"
+  expect tab.attribute(bead("AC"), "aria-label") == "AC, given 4"
+  fill(tab, "CF=3")
+  expect tab.attribute(css(".cell[tabindex='0']"), "aria-label") == "CF, 3"
+}
+
+test "a held digit types once, and a digit with Control is left to the browser" {
+  tab = open_tab("/?slug=empress-2")
+  tab.click(bead("AD"))
+  tab.key_down("2")
+  tab.key_repeat("2")
+  tab.key_up("2")
+  tab.press("control+3")
+  expect tab.texts(bead("AD")) == ["2"]
+}
+
 test "moves can be undone and redone, and so can starting over" {
   tab = open_tab("/")
   fill(tab, "BD=1 CF=3")
@@ -99,6 +124,9 @@ test "moves can be undone and redone, and so can starting over" {
   expect frill(tab) == ".412.2" + ".3..3" + "2.2.41"
   tab.press("control+shift+z")
   expect frill(tab) == both and tab.is_disabled("Redo")
+  tab.click("Undo")
+  tab.press("control+y")
+  expect frill(tab) == both
   tab.click("Start over")
   expect frill(tab) == opening
   tab.press("control+z")

@@ -101,3 +101,9 @@ test "a count that came from the polygon can't be erased, and the page says why"
   expect tab.texts(bead("DF")) == ["2"]
   expect advice(tab) == "That’s the count of the triangles at E. To change it, mend a cut there."
 }
+
+test "the space bar picks corners too" {
+  tab = open_tab("/")
+  for letter in ["B", "E"] { tab.press_in(corner(letter), "space") }
+  expect chords(tab, ".polygon .cut") == ["BE"]
+}

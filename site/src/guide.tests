@@ -39,3 +39,16 @@ test "keys don't reach the frill behind the guide" {
   tab.press("escape")
   expect tab.count(css("dialog")) == 0 and tab.texts(css(".cell[aria-pressed=true]")) == ["2"]
 }
+
+test "the guide lists each species under its depth, and marks the one that's open" {
+  tab = open_tab("/?slug=lilac-1")
+  expect tab.texts(css(".promise"))
+    == ["No diamond starts with three numbers. Begin with the polygon."]
+  tab.click(css("button", showing: "Field guide"))
+  expect tab.is_visible("You’ve found 0 of 16 species. Each has as many puzzles as you like.")
+  expect tab.texts(css("dialog [data-depth=pool] b"))
+    == ["Apricot Ruffle", "Lemon Skirt", "Coral Dancer", "Candy Stripe"]
+  expect tab.texts(css("dialog [data-depth=pool] a small"))
+    == ["6 corners", "7 corners", "8 corners", "9 corners"]
+  expect tab.texts(css("dialog [aria-current=true] b")) == ["Lilac Veil"]
+}

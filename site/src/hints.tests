@@ -1,7 +1,7 @@
 import test_tabs { css, open_tab }
 import ./band { places }
 import ./diamonds { is_solved }
-import ./helpers { board_with }
+import ./helpers { board_with, named }
 import ./play { advice, bead, cut, fill, frill }
 import ./polygon { diagonals }
 import ./puzzle { PuzzleId }
@@ -29,6 +29,26 @@ test "hints finish a puzzle, whatever right and wrong numbers the player has put
   }
 }
 
+// It's proved that hints finish a puzzle from its start, but not that more numbers can't stall
+// them.
+test "hints finish a puzzle from any right numbers" (id: PuzzleId, picks: List<u8>) {
+  set_time_limit(120s)
+  puzzle = Puzzle.deal(id)
+  chords = diagonals(id.species.sides).filter(chord => not puzzle.start.is_given(chord))
+  var board = copy puzzle.start
+  for pick in picks {
+    chord = chords[Int(pick) % chords.size]
+    board.write(chord, puzzle.answer.number(chord))
+  }
+
+  while hint_for(puzzle, board) is some(hint) {
+    expect hint.place(board.sides).chord(board.sides) == hint.chord()
+    board.write(hint.chord(), hint.number() else panic("there's no mistake"))
+  }
+
+  expect is_solved(board)
+}
+
 fn explain_next(sides: Sides, entries: Str) -> Text {
   board = board_with(sides, entries)
   Hint.step(next_step(board, :trial) else panic("no step")).explain(board)
@@ -42,6 +62,12 @@ test "each kind of step is put into words" {
 
   // EG and AF face each other between AE = 3 and the side FG, so their product is 3 × 1 + 1.
   expect explain_next(7, "AD=5 AE=3 BG=2").starts_with("In the outlined diamond, EG × AF = 4.")
+}
+
+test "a thread that nothing crosses is put into words" {
+  step = Step { chord: named("CG"), number: 1, reason: :uncrossed }
+  expect Hint.step(step).explain(board_with(8, "AC=1 CE=1 EG=1 AG=1 AE=2"))
+    == "No thread crosses CG, so there’s no way to finish the triangles without cutting it."
 }
 
 test "a hint outlines a diamond, and stays until the board changes" with test_tabs {

@@ -35,6 +35,12 @@ test "each depth keeps its promise" {
   if species.depth == :abyss { expect start.cuts().is_empty() }
 }
 
+test "any code deals a puzzle, which leaves most of its polygon to be found" (id: PuzzleId) {
+  set_time_limit(120s)
+  start = Puzzle.deal(id).start
+  expect not is_solved(start) and 2 * start.cuts().size < start.sides - 3
+}
+
 test "a puzzle's code reads back" (id: PuzzleId) { expect PuzzleId.parse(id.code()) == id }
 
 test "other codes are refused" {

@@ -23,7 +23,7 @@ test "a thread goes when it has a number, is crossed, or ends at a corner that's
 }
 
 test "every slicing has the model's triangles and counts" {
-  sides: Sides = each(5, 6, 7, 8)
+  sides: Sides = each(5, 6, 7, 8, 9, 10)
   for slicing in all_slicings(sides) {
     var board = board_with(sides, "")
     for chord in diagonals(sides).filter(it => slicing.has_edge(it)) {

@@ -56,6 +56,8 @@ test "a finished polygon counts out the numbers from a corner" {
   expect tab.texts(css(".knob")) == ["1", "4", "1", "2", "2", "2"]
   tab.click(corner("A"))
   expect tab.texts(css(".knob")) == ["0", "1", "4", "3", "2", "1"]
+  expect advice(tab).starts_with("Put 0 at A, and 1 at each corner that’s joined to it.")
+  expect tab.attribute(corner("C"), "aria-label") == "Corner C, counts 4 from A"
   expect tab.texts(css(".cell.linked")) == ["4", "2", "3", "3", "2", "4"]
   tab.click(corner("D"))
   expect tab.texts(css(".knob")) == ["3", "1", "1", "0", "1", "2"]
