@@ -1,3 +1,4 @@
+import json
 import test_tabs { css, open_blank_tab, open_tab }
 import ./play { advice, bead, cut, fill, frill }
 
@@ -10,6 +11,81 @@ test "the next puzzle is of a species that's still to be found, if there is one"
   expect logbook_with([:jade]).puzzle_after(:jade).code() == "harlequin-1"
   expect logbook_with([:empress, :apricot]).puzzle_after(:empress).code() == "lemon-1"
   expect logbook_with(Species.all).puzzle_after(:jade).code() == "jade-3"
+}
+
+test "any board comes back from a save as it was" (id: PuzzleId, moves: List<(u8, Entry?)>) {
+  set_time_limit(120s)
+  puzzle = Puzzle.deal(id)
+  chords = diagonals(id.species.sides)
+  var board = copy puzzle.start, logbook = Logbook {}
+  logbook.record(id, board)
+  for (pick, entry) in moves {
+    chord = chords[Int(pick) % chords.size]
+    (if entry is some(number) { board.write(chord, number) } else { board.erase(chord) }) catch _ {}
+    logbook.record(id, board)
+  }
+
+  expect json.decode<Logbook>(json.encode(logbook)).board_for(puzzle) == board
+}
+
+test "a species' sighting has its latest polygon" {
+  var logbook = Logbook {}
+  boards = [1, 2].map(serial => {
+    puzzle = Puzzle.deal(PuzzleId { species: :candy, serial })
+    logbook.record(puzzle.id, puzzle.finished())
+    puzzle.finished()
+  })
+
+  expect triangles(boards[0]) != triangles(boards[1])
+  expect logbook.sightings["candy"] == Sighting { serials: [1, 2], triangles: triangles(boards[1]) }
+}
+
+// Players' browsers hold text like this, so it has to go on meaning the same.
+const first_save = `{"last_played":"empress-2","sheets":{"empress-2":{"AD":12,"BE":1}},`
+  + `"sightings":{"apricot":{"serials":[1,3],"triangles":[{"a":1,"b":2,"c":3}]}}}`
+
+test "a save from the first version still opens" with test_tabs {
+  tab = open_tab("/")
+  tab.store(:local, "logbook", first_save)
+  tab.visit("/")
+  expect tab.address() == "/?slug=empress-2"
+  expect tab.texts(bead("AD")) == ["12"] and tab.texts(bead("BE")) == ["1"]
+  tab.click(css("button", showing: "Field guide"))
+  expect tab.texts(css("[data-species=apricot] small")) == ["2 solved"]
+  expect tab.attribute(css("[data-species=apricot] .triangle"), "data-corners") == "BCD"
+}
+
+test "a move that's redone is saved" with test_tabs {
+  tab = open_tab("/")
+  fill(tab, "CF=3")
+  tab.click("Undo")
+  tab.click("Redo")
+  tab.reload()
+  expect tab.texts(bead("CF")) == ["3"]
+}
+
+test "a hint doesn't outlive its board" with test_tabs {
+  tab = open_tab("/")
+  tab.click("Hint")
+  expect tab.is_visible("Fill it in")
+  fill(open_tab("/"), "BD=1")
+  expect not tab.is_visible("Fill it in")
+
+  tab.click("Hint")
+  tab.click(css("button", showing: "Field guide"))
+  tab.click(css("[data-species=mint]"))
+  expect not tab.is_visible("Fill it in")
+}
+
+test "hints alone finish a hard puzzle, and the next slug follows that one" with test_tabs {
+  tab = open_tab("/?slug=ember-1")
+  while not tab.is_visible("Next slug") {
+    tab.click("Hint")
+    tab.click("Fill it in")
+  }
+
+  tab.click("Next slug")
+  expect tab.address() == "/?slug=ghost-1"
 }
 
 test "a reload keeps the numbers, and a bare address goes back to the last puzzle" with test_tabs {
