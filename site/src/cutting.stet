@@ -12,7 +12,8 @@ data Drag { pointer: Int, from: Corner, at: Point? = none }
 pub view Polygon() {
   var drag: Drag? = none
 
-  // A mouse's drag ends in a click on the corner where it began, which mustn't count.
+  // A mouse's drag ends in a click on the corner where it began, which mustn't count. A finger's
+  // doesn't.
   var has_dragged = false
 
   fn follow(event: PointerEvent) {
@@ -21,7 +22,7 @@ pub view Polygon() {
     is_still_home = held.at is none and corner_near(game.sides, point) == held.from
     if event.id != held.pointer or is_still_home { return }
     @drag = Drag { ..held, at: point }
-    @has_dragged = true
+    @has_dragged = not event.touch
   }
 
   fn drop(event: PointerEvent) {

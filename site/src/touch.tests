@@ -106,3 +106,13 @@ test "a finger that lands on another corner takes the drag over" {
   tab.finger_up(finger: 2)
   expect chords(tab, ".polygon .cut") == ["DF"] and is_at_rest(tab)
 }
+
+// Voice control and some screen readers click without a pointer.
+test "a bare click still counts after a finger's drag" {
+  tab = open_phone()
+  touch(tab, "B")
+  slide(tab, "E")
+  tab.finger_up()
+  tab.fire_event(corner("D"), "click")
+  expect tab.attribute(corner("D"), "aria-pressed") == "true"
+}
