@@ -62,7 +62,16 @@ pub fn diagonals(sides: Sides) -> List<Chord> {
 
 const all_chords: List<Chord> = list_chords()
 
-proof fn all_chords_are_listed_once() { claim all_chords.all_distinct(chord => chord) }
+proof fn all_chords_are_listed_once() {
+  claim all_chords.all_distinct(chord => chord)
+
+  // A chord settles its own position in the list, which saves comparing every two.
+  prove every i, chord in all_chords { position_of(chord) == i }
+}
+
+spec fn position_of(chord: Chord) -> Int {
+  [0, 8, 15, 21, 26, 30, 33, 35, 36, 36][chord.low] + chord.high - 1
+}
 
 fn list_chords() -> List<Chord> {
   var chords = List<Chord>()

@@ -13,7 +13,12 @@ Triangle is Json
 
 pub fn Triangle.name(self) -> Text { letter(@a) + letter(@b) + letter(@c) }
 
-fn are_joined(board: Board, a: Corner, b: Corner) -> Bool { board.number(Chord.between(a, b)) == 1 }
+fn are_joined(board: Board, a: Corner, b: Corner) -> Bool {
+  require a != b
+  claim never panics
+
+  board.number(Chord.between(a, b)) == 1
+}
 
 // The same for two positions, which go on counting round the polygon past its last corner.
 pub spec fn joins(board: Board, from: Int, to: Int) -> Bool {
