@@ -2,7 +2,7 @@ import test_tabs { css, open_tab }
 import ./band { places }
 import ./diamonds { is_solved }
 import ./helpers { board_with, named }
-import ./play { advice, bead, cut, fill, frill }
+import ./play { advice, bead, cut, fill, frill, look_away }
 import ./polygon { diagonals }
 import ./puzzle { PuzzleId }
 import ./species { Species }
@@ -98,4 +98,13 @@ test "a hint finds a mistake first, and H twice follows it" with test_tabs {
   expect advice(tab) == "The cut CF is a mistake." and tab.is_visible("Take it out")
   tab.click("Undo")
   expect not tab.is_visible("Take it out")
+}
+
+test "a hint's bead is still chosen after a look at another window" with test_tabs {
+  tab = open_tab("/")
+  fill(tab, "CF=3")
+  tab.press("h")
+  look_away(tab)
+  tab.press("1")
+  expect tab.texts(bead("BD")) == ["1"] and tab.texts(bead("CF")) == ["3"]
 }

@@ -33,3 +33,9 @@ pub fn chords(tab: BrowserTab, selector: Str) -> List<Text> {
   names = diagonals(10).map(chord => chord.name())
   names.filter(name => tab.count(css("{selector}[data-chord={name}]")) > 0)
 }
+
+// When the player comes back from another window, the browser gives the focus again to whatever had
+// it.
+pub fn look_away(tab: BrowserTab) {
+  if tab.count(css(":focus")) > 0 { tab.fire_event(css(":focus"), "focus") }
+}

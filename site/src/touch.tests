@@ -1,7 +1,7 @@
 // Dragging with a finger, on a phone. These play the first puzzle, whose answer is at the top of
 // app.tests.
 import test_tabs { BrowserTab, css, open_blank_tab }
-import ./play { bead, chords, corner }
+import ./play { bead, chords, corner, look_away }
 
 with test_tabs
 
@@ -115,4 +115,15 @@ test "a bare click still counts after a finger's drag" {
   tab.finger_up()
   tab.fire_event(corner("D"), "click")
   expect tab.attribute(corner("D"), "aria-pressed") == "true"
+}
+
+test "a drag's bead is still chosen after a look at another app" {
+  tab = open_phone()
+  tab.tap(bead("CF"))
+  tab.scroll_by(css(".slug"), 0.0, 1000.0)
+  touch(tab, "B")
+  slide(tab, "E")
+  tab.finger_up()
+  look_away(tab)
+  expect tab.attribute(bead("BE"), "aria-pressed") == "true"
 }
