@@ -1,0 +1,65 @@
+// Rules that have to hold through any run of moves. These play coral-1, whose numbers go up to 13.
+import test_tabs { BrowserTab, css, open_tab }
+import ./play { bead, cut, look_away }
+
+with test_tabs
+
+// There are few enough for moves to meet. AC and BD cross, and AD is a given.
+table Spot | chord: Str {
+  ac       | "AC"
+  bd       | "BD"
+  be       | "BE"
+  ad       | "AD"
+}
+
+table Key | label: Str {
+  zero    | "0"
+  one     | "1"
+  two     | "2"
+  erase   | "backspace"
+  escape  | "escape"
+  right   | "right"
+  hint    | "h"
+  undo    | "control+z"
+  redo    | "control+y"
+}
+
+table Button | label: Str {
+  hint       | "Hint"
+  fill_in    | "Fill it in"
+  take_out   | "Take it out"
+  start_over | "Start over"
+}
+
+type Move = choose(Spot) | join(Spot) | press(Key) | click(Button)
+type Moves = List<Move> where it.size <= 12
+
+fn open_coral() -> BrowserTab { open_tab("/?slug=coral-1") }
+
+fn make(tab: BrowserTab, move: Move) {
+  match move {
+    :choose(spot) => tab.click(bead(spot.chord))
+    :join(spot) => cut(tab, spot.chord)
+    :press(key) => tab.press(key.label)
+    :click(button) => if tab.is_visible(button.label) and tab.is_enabled(button.label) {
+      tab.click(button.label)
+    }
+  }
+}
+
+// The bead or the corner that's chosen.
+fn chosen(tab: BrowserTab) -> Text? {
+  target = css("[aria-pressed=true]")
+  if tab.count(target) == 0 { none } else { tab.attribute(target, "aria-label") }
+}
+
+test "whatever is chosen stays chosen through a look at another window" (moves: Moves) {
+  set_time_limit(120s)
+  tab = open_coral()
+  for move in moves {
+    make(tab, move)
+    before = chosen(tab) else continue
+    look_away(tab)
+    expect chosen(tab) == before
+  }
+}
