@@ -1,6 +1,6 @@
 // The polygon, which is cut by joining two corners with two clicks or one drag.
 import ./game
-import ./knob { Knob }
+import ./knob { Knob, knob_id }
 import ./layout { Point, chord_path, corner_near, corner_point, outline, polygon_reach }
 import ./pieces { Pieces }
 import ./polygon { Chord, Corner }
@@ -31,6 +31,9 @@ pub view Polygon() {
     @drag = none
     if held.at is not none and corner_near(game.sides, point_of(event)) is some(to) {
       game.join(held.from, to)
+
+      // A finger's drag would leave the focus on a bead that's no longer the chosen one.
+      Window.focus(knob_id(held.from))
     }
   }
 

@@ -37,7 +37,7 @@ pub fn press(event: KeyEvent) {
     :move(direction) => move(direction)
     :erase => game.erase()
     :deselect => game.select(none)
-    :hint => if game.hint is none { game.show_hint() } else { game.follow_hint() }
+    :hint => hint()
     :undo => game.undo()
     :redo => game.redo()
   }
@@ -51,5 +51,15 @@ fn digit_of(event: KeyEvent) -> Digit? {
 fn move(direction: Direction) {
   place = game.selected.map(it => moved(it, direction, game.sides)) else Place.of_corner(0)
   game.select(place)
-  Window.focus(cell_id(place))
+  focus_selected()
+}
+
+fn hint() {
+  if game.hint is none { game.show_hint() } else { game.follow_hint() }
+  focus_selected()
+}
+
+// A bead that kept the focus would be chosen again when the player came back from another window.
+fn focus_selected() {
+  if game.selected is some(place) { Window.focus(cell_id(place)) }
 }

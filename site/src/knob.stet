@@ -4,12 +4,15 @@ import ./layout { corner_point }
 import ./polygon { Chord, Corner, letter }
 import ./slices { count_at, known, pieces_at, tally }
 
+pub fn knob_id(corner: Corner) -> HtmlName { "corner-{corner}" }
+
 // `on.grab` sends the id of the pointer that went down on it.
 pub view Knob(corner: Corner, on.grab: Int, on.press) {
   label = corner_point(game.sides, corner, radius: 185.0)
 
   <text class="letter" x={label.x} y={label.y} aria-hidden="true">{letter(corner)}</text>
   <g
+    id={knob_id(corner)}
     class="knob"
     role="button"
     tabindex="0"
