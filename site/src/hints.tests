@@ -108,3 +108,20 @@ test "a hint's bead is still chosen after a look at another window" with test_ta
   tab.press("1")
   expect tab.texts(bead("BD")) == ["1"] and tab.texts(bead("CF")) == ["3"]
 }
+
+test "holding H shows one hint, and fills in nothing" with test_tabs {
+  tab = open_tab("/")
+  tab.key_down("h")
+  for _ in 0..9 { tab.key_repeat("h") }
+  tab.key_up("h")
+  expect tab.is_disabled("Undo") and tab.is_visible("Fill it in")
+}
+
+test "H brings back a hint that a warning has covered, and doesn't follow it" with test_tabs {
+  tab = open_tab("/")
+  tab.press("h")
+  tab.press("0")
+  expect not tab.is_visible("Fill it in")
+  tab.press("h")
+  expect tab.texts(bead("BD")) == [""] and tab.is_visible("Fill it in")
+}
