@@ -1,6 +1,6 @@
 // Rules that have to hold through any run of moves. These play coral-1, whose numbers go up to 13.
 import test_tabs { BrowserTab, css, open_tab }
-import ./play { bead, cut, look_away }
+import ./play { bead, corner, cut, frill, look_away }
 
 with test_tabs
 
@@ -61,5 +61,31 @@ test "whatever is chosen stays chosen through a look at another window" (moves: 
     before = chosen(tab) else continue
     look_away(tab)
     expect chosen(tab) == before
+  }
+}
+
+test "H changes the frill just when a hint offers to" (moves: Moves) {
+  set_time_limit(120s)
+  tab = open_coral()
+  tab.press("h")
+  for move in moves { make(tab, move) }
+
+  is_offered = tab.is_visible("Fill it in") or tab.is_visible("Take it out")
+  before = frill(tab)
+  tab.press("h")
+  expect (frill(tab) != before) == is_offered
+}
+
+// The arrows, Undo and Redo are meant to repeat.
+test "a key that's held does no more than one that's pressed" {
+  key = each("1", "backspace", "escape", "h", "enter", "space")
+  target = each(bead("AC"), corner("B"))
+  tab = open_coral()
+  tab.focus(target)
+  tab.key_down(key)
+  pressed = (frill(tab), chosen(tab))
+  for _ in 0..2 {
+    tab.key_repeat(key)
+    expect (frill(tab), chosen(tab)) == pressed
   }
 }
