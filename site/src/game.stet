@@ -38,6 +38,9 @@ pub live awaits_digit = @typing is some(first) and join_digits(first.digit, 0, @
 pub live is_solved = diamonds.is_solved(@board)
 pub live can_ripple = not @is_solved and @puzzle.is_uncovered(@board)
 
+// A notice covers the hint's words, and a hint can be followed only while they show.
+pub live shown_hint = if @notice is none { @hint } else { none }
+
 // On a finished puzzle, picking a corner shows the numbers of the chords that leave it.
 pub live counted_from = if @is_solved { @picked } else { none }
 
@@ -195,7 +198,7 @@ pub fn show_hint() {
 }
 
 pub fn follow_hint() {
-  shown = @hint else return
+  shown = @shown_hint else return
   select(shown.place(@sides))
   put(shown.chord(), shown.number())
 }

@@ -37,7 +37,7 @@ pub fn press(event: KeyEvent) {
     :move(direction) => move(direction)
     :erase => game.erase()
     :deselect => game.select(none)
-    :hint => hint()
+    :hint => if not event.repeat { hint() }
     :undo => game.undo()
     :redo => game.redo()
   }
@@ -55,7 +55,7 @@ fn move(direction: Direction) {
 }
 
 fn hint() {
-  if game.hint is none { game.show_hint() } else { game.follow_hint() }
+  if game.shown_hint is none { game.show_hint() } else { game.follow_hint() }
   focus_selected()
 }
 

@@ -25,8 +25,8 @@ pub view Knob(corner: Corner, on.grab: Int, on.press) {
     on.pointerdown={if event.button == 0 { on.grab(event.id) }}
     on.pointermove={}
     on.click={on.press()}
-    on.keydown.enter={game.pick(corner)}
-    on.keydown.space.prevent={game.pick(corner)}
+    on.keydown.enter={if not event.repeat { game.pick(corner) }}
+    on.keydown.space.prevent={if not event.repeat { game.pick(corner) }}
   >
     <circle class="reach" r="36"/>
     <circle class="halo" r="25"/>

@@ -13,7 +13,7 @@ fn what_to_say() -> (Advice, Offer?) {
   }
 
   if game.notice is some(notice) { return (notice.advice(game.awaits_digit), none) }
-  if game.hint is some(hint) {
+  if game.shown_hint is some(hint) {
     offer: Offer = if hint is :mistake(_) { :take_out } else { :fill_in }
     return (Advice { text: hint.explain(game.board) }, offer)
   }
