@@ -129,6 +129,16 @@ test "two tabs share a puzzle's numbers, and Undo can't erase the other's" with 
   expect elsewhere.texts(bead("AC")) == ["1"]
 }
 
+test "a tab that missed another's save doesn't write over it" with test_tabs {
+  tab = open_tab("/")
+  fill(tab, "BD=1")
+  tab.store(:local, "logbook", `{"sheets":{"apricot-1":{"BD":1,"BE":1}}}`, is_heard: false)
+  fill(tab, "CF=3")
+  shown = frill(tab)
+  tab.reload()
+  expect tab.texts(bead("BE")) == ["1"] and frill(tab) == shown
+}
+
 test "saved numbers that break the rules are left out" with test_tabs {
   tab = open_tab("/")
   sheet = `{"AC":9,"BD":1,"CF":1,"BE":0,"BF":-2,"DF":100,"AJ":2}`
