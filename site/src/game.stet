@@ -31,6 +31,9 @@ var history = History<Board>.new()
 // The claims about hints and answers are for a board that has come from the puzzle's start.
 tested claim @board.continues(@puzzle.start)
 
+// What's on show is what a reload would bring back.
+tested claim @board == @logbook.board_for(@puzzle)
+
 pub live species = @puzzle.id.species
 pub live sides = @board.sides
 pub live selected_chord = @selected.map(place => place.chord(@board.sides))

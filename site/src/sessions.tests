@@ -1,5 +1,7 @@
 // Rules that have to hold through any run of moves. These play coral-1, whose numbers go up to 13.
+import json
 import test_tabs { BrowserTab, css, open_tab }
+import ./logbook { Logbook }
 import ./play { bead, corner, cut, frill, look_away }
 
 with test_tabs
@@ -88,4 +90,18 @@ test "a key that's held does no more than one that's pressed" {
     tab.key_repeat(key)
     expect (frill(tab), chosen(tab)) == pressed
   }
+}
+
+test "no move erases a number that this tab hasn't heard of" (moves: Moves, last: Move) {
+  set_time_limit(120s)
+  tab = open_coral()
+  tab.click(bead("AC"))
+  for move in moves { make(tab, move) }
+
+  var logbook = json.decode<Logbook>(tab.stored(:local, "logbook") else panic("nothing is saved"))
+  logbook.sheets.get_or_insert("coral-1", Map())["DH"] = 99
+  tab.store(:local, "logbook", json.encode(logbook), is_heard: false)
+  make(tab, last)
+  tab.reload()
+  expect tab.texts(bead("DH")) == ["99"]
 }
