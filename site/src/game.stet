@@ -101,19 +101,32 @@ fn put(chord: Chord, number: Entry?) -> ignorable Bool {
   advance_to(next)
 }
 
-// Every move ends here, as one step that can be undone.
+// Makes a move, as one step that can be undone.
 fn advance_to(take next: Board) -> ignorable Bool {
-  if next == @board { return false }
-  @history.record(replace(edit @board, next))
-  board_changed()
+  before = copy @board
+  if not change_board(next) { return false }
+  @history.record(before)
   true
 }
 
-fn board_changed() {
+// Saves a board and then shows it. Returns whether that changed the board.
+fn change_board(take next: Board) -> ignorable Bool {
+  if next == @board { return false }
+  (played, before) = (@puzzle, copy @board)
+
+  // If another tab has played this puzzle and this one hadn't heard, the move was made on an old
+  // board. It's dropped, and `catch_up` shows the new one.
+  was_current = @saved.change(it => {
+    if it.board_for(played) != before { return false }
+    it.record(played.id, next)
+    true
+  })
+
+  if not was_current { return false }
+  @board = next
   @hint = none
   if @is_solved { @selected = none }
-  (id, now) = (@puzzle.id, @board)
-  @saved.change(it => it.record(id, now))
+  true
 }
 
 pub fn type_digit(digit: Digit) {
@@ -176,12 +189,14 @@ pub fn join(a: Corner, b: Corner) {
 
 pub fn undo() {
   settle()
-  if @history.undo(edit @board) { board_changed() }
+  var earlier = copy @board
+  if @history.undo(edit earlier) { change_board(earlier) }
 }
 
 pub fn redo() {
   settle()
-  if @history.redo(edit @board) { board_changed() }
+  var later = copy @board
+  if @history.redo(edit later) { change_board(later) }
 }
 
 pub fn start_over() {

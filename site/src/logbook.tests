@@ -139,6 +139,16 @@ test "a tab that missed another's save doesn't write over it" with test_tabs {
   expect tab.texts(bead("BE")) == ["1"] and frill(tab) == shown
 }
 
+test "a missed save of another puzzle costs neither tab a move" with test_tabs {
+  tab = open_tab("/")
+  tab.store(:local, "logbook", `{"sheets":{"empress-2":{"AD":12}}}`, is_heard: false)
+  fill(tab, "CF=3")
+  tab.reload()
+  expect tab.texts(bead("CF")) == ["3"]
+  tab.visit("/?slug=empress-2")
+  expect tab.texts(bead("AD")) == ["12"]
+}
+
 test "saved numbers that break the rules are left out" with test_tabs {
   tab = open_tab("/")
   sheet = `{"AC":9,"BD":1,"CF":1,"BE":0,"BF":-2,"DF":100,"AJ":2}`
