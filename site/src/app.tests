@@ -63,6 +63,13 @@ test "two digits make one number and one step, even if the first is refused" {
   expect tab.texts(bead("AD")) == [""] and tab.texts(bead("BE")) == ["1"]
 }
 
+test "typing a two-digit number over itself leaves nothing to redo" {
+  tab = open_tab("/?slug=empress-2")
+  fill(tab, "AD=12 AD=12")
+  tab.press("control+y")
+  expect tab.texts(bead("AD")) == ["12"] and tab.count(css(".polygon .cut")) == 0
+}
+
 test "moves that aren't allowed change nothing, and say why" {
   tab = open_tab("/")
   tab.press("3")
