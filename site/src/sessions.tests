@@ -2,7 +2,7 @@
 import json
 import test_tabs { BrowserTab, css, open_tab }
 import ./logbook { Logbook }
-import ./play { bead, corner, cut, frill, look_away }
+import ./play { bead, corner, cut, fill, frill, look_away }
 
 with test_tabs
 
@@ -104,4 +104,44 @@ test "no move erases a number that this tab hasn't heard of" (moves: Moves, last
   make(tab, last)
   tab.reload()
   expect tab.texts(bead("DH")) == ["99"]
+}
+
+table Numeral | digits: Str {
+  one         | "1"
+  two         | "2"
+  twelve      | "12"
+}
+
+type Edit = write(Spot, Numeral) | undo | redo | start_over
+type Edits = List<Edit> where it.size <= 6
+
+test "Undo and Redo walk through just the frills that whole moves have left" (edits: Edits) {
+  set_time_limit(120s)
+  tab = open_coral()
+  var frills: List<Text> = [frill(tab)], at = 0
+
+  // Going through them twice writes numbers over themselves.
+  for step in edits + edits {
+    match step {
+      :write(spot, numeral) => fill(tab, "{spot.chord}={numeral.digits}")
+      :start_over => make(tab, :click(:start_over))
+      :undo => {
+        make(tab, :press(:undo))
+        at = max(at - 1, 0)
+      }
+      :redo => {
+        make(tab, :press(:redo))
+        at = min(at + 1, frills.size - 1)
+      }
+    }
+
+    if step is :write(_, _) | :start_over and frill(tab) != frills[at] {
+      at += 1
+      frills.truncate(at)
+      frills.push(frill(tab))
+    }
+
+    expect frill(tab) == frills[at]
+    expect tab.is_enabled("Undo") == (at > 0) and tab.is_enabled("Redo") == (at < frills.size - 1)
+  }
 }
