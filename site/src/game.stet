@@ -13,8 +13,8 @@ import ./polygon { Chord, Corner }
 import ./puzzle { Puzzle, PuzzleId }
 import ./slices { is_counted }
 
-// A digit that was just typed, and that the next one may join.
-data Typing { digit: Digit, changed_board: Bool }
+// A digit that was just typed, and that the next one may join. The rest is as it was before then.
+data Typing { digit: Digit, board: Board, history: History<Board> }
 
 live saved = storage.slot("logbook", Logbook {}, on.outside_change: catch_up())
 pub live logbook = @saved.value
@@ -89,10 +89,10 @@ pub fn select(place: Place?) {
   @selected = place
 }
 
-// Writes a number on a chord, or erases it. Returns whether that changed the board.
-fn put(chord: Chord, number: Entry?) -> ignorable Bool {
+// Writes a number on a chord, or erases it.
+fn put(chord: Chord, number: Entry?) {
   settle()
-  if @is_solved { return false }
+  if @is_solved { return }
   var next = copy @board
   (if number is some(it) { next.write(chord, it) } else { next.erase(chord) }) catch why {
     @notice = :refused(chord, why)
@@ -102,11 +102,9 @@ fn put(chord: Chord, number: Entry?) -> ignorable Bool {
 }
 
 // Makes a move, as one step that can be undone.
-fn advance_to(take next: Board) -> ignorable Bool {
+fn advance_to(take next: Board) {
   before = copy @board
-  if not change_board(next) { return false }
-  @history.record(before)
-  true
+  if change_board(next) { @history.record(before) }
 }
 
 // Saves a board and then shows it. Returns whether that changed the board.
@@ -138,10 +136,12 @@ pub fn type_digit(digit: Digit) {
   if @is_solved { return }
   if @typing is some(first) and join_digits(first.digit, digit, @sides) is some(number) {
     // The first digit is taken back, so that the whole number is one step.
-    if first.changed_board { undo() }
+    if change_board(first.board) { @history = first.history }
     put(chord, number)
   } else if Entry.of(digit) is some(number) {
-    @typing = Typing { digit, changed_board: put(chord, number) }
+    begun = Typing { digit, board: @board, history: @history }
+    put(chord, number)
+    @typing = begun
   } else {
     settle()
     @notice = :zero

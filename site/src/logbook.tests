@@ -149,6 +149,23 @@ test "a missed save of another puzzle costs neither tab a move" with test_tabs {
   expect tab.texts(bead("AD")) == ["12"]
 }
 
+test "taking back a first digit doesn't take back a missed save" with test_tabs {
+  missed_before = each("1", "2")
+  tab = open_tab("/?slug=empress-2")
+  tab.click(bead("AD"))
+  for digit in ["1", "2"] {
+    if digit == missed_before {
+      tab.store(:local, "logbook", `{"sheets":{"empress-2":{"BE":7}}}`, is_heard: false)
+    }
+
+    tab.press(digit)
+  }
+
+  tab.press("control+z")
+  tab.reload()
+  expect tab.texts(bead("BE")) == ["7"]
+}
+
 test "saved numbers that break the rules are left out" with test_tabs {
   tab = open_tab("/")
   sheet = `{"AC":9,"BD":1,"CF":1,"BE":0,"BF":-2,"DF":100,"AJ":2}`
