@@ -1,5 +1,5 @@
 import test_tabs { BrowserTab, css, open_tab }
-import ./play { bead }
+import ./play { bead, corner }
 
 fn middle(tab: BrowserTab, target: Str) -> Point {
   box = tab.bounding_box(target)
@@ -34,4 +34,13 @@ test "a chosen bead shows its diagonal, its corner and its diamonds' numbers" wi
   spots = ["[x='-26']", "[x='26']", "[y='-26']", "[y='26']"]
   expect spots.flat_map(spot => tab.texts(css(".lens li:first-child text{spot}")))
     == ["4", "?", "1", "3"]
+}
+
+test "in a narrow window, Tab brings the first corner out from under the keypad" with test_tabs {
+  tab = open_tab("/")
+  tab.resize(360, 640)
+  tab.click(bead("BD"))
+  tab.press("tab")
+  expect tab.is_focused(corner("A"))
+  expect not tab.bounding_box(corner("A")).overlaps(tab.bounding_box(css(".pad")))
 }
