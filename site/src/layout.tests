@@ -1,4 +1,4 @@
-import test_tabs { BrowserTab, css, open_tab }
+import test_tabs { BoundingBox, BrowserTab, css, open_tab }
 import ./play { bead, corner }
 
 fn middle(tab: BrowserTab, target: Str) -> Point {
@@ -43,4 +43,21 @@ test "in a narrow window, Tab brings the first corner out from under the keypad"
   tab.press("tab")
   expect tab.is_focused(corner("A"))
   expect not tab.bounding_box(corner("A")).overlaps(tab.bounding_box(css(".pad")))
+}
+
+test "at any size, the keys never put the focus out of sight" with test_tabs {
+  (width, height) = each((320, 256), (360, 640), (500, 400), (740, 360), (1280, 800))
+  tab = open_tab("/?slug=empress-1")
+  tab.resize(width, height)
+
+  // These go down the frill, round the polygon and back, and up the frill again.
+  for (key, times) in [("down", 7), ("tab", 10), ("shift+tab", 10), ("up", 6)] {
+    for _ in 0..times {
+      tab.press(key)
+      focus = middle(tab, css(":focus"))
+      expect 0.0 < focus.x < F64(width) and 0.0 < focus.y < F64(height)
+      spot = BoundingBox { x: focus.x, y: focus.y, width: 1.0, height: 1.0 }
+      expect not spot.overlaps(tab.bounding_box(css(".pad")))
+    }
+  }
 }
