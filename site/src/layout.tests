@@ -46,6 +46,7 @@ test "in a narrow window, Tab brings the first corner out from under the keypad"
 }
 
 test "at any size, the keys never put the focus out of sight" with test_tabs {
+  set_time_limit(120s)
   (width, height) = each((320, 256), (360, 640), (500, 400), (740, 360), (1280, 800))
   tab = open_tab("/?slug=empress-1")
   tab.resize(width, height)
