@@ -62,3 +62,18 @@ test "at any size, the keys never put the focus out of sight" with test_tabs {
     }
   }
 }
+
+// These widths are the least of each layout, and those of common phones.
+test "at any width, nothing spills out of the page, a dialog or a part of one" with test_tabs {
+  set_time_limit(120s)
+  width = each(320, 360, 390, 576, 768, 896)
+  tab = open_tab("/?slug=empress-1")
+  tab.resize(width, 640)
+  tab.click("Hint")
+  expect not tab.overflows_horizontally(css("html, .talk, .pad"))
+  for title in ["How to play", "Field guide"] {
+    tab.click(css("button", showing: title))
+    expect not tab.overflows_horizontally(css("dialog, dialog section, dialog a"))
+    tab.click("Close")
+  }
+}
