@@ -31,3 +31,7 @@ svg :global(.rim) { stroke-width: 10 }
   h3 small { display: block; margin-left: 0 }
   svg { width: 2.6rem }
 }
+
+@media (width < 24rem) {
+  ul { grid-template-columns: 1fr }
+}
