@@ -39,8 +39,3 @@
 [data-depth=kelp] { --surface: #1c6b54; --water: #0a3639 }
 [data-depth=twilight] { --surface: #33408f; --water: #141f4a }
 [data-depth=abyss] { --surface: #171c3d; --water: #070b1a }
-
-/* The keypad covers the bottom of a narrow window, so whatever gets the focus is scrolled clear of it. */
-@media (width < 36rem) {
-  :root { scroll-padding-bottom: 8rem }
-}

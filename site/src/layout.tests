@@ -77,3 +77,12 @@ test "at any width, nothing spills out of the page, a dialog or a part of one" w
     tab.click("Close")
   }
 }
+
+test "the keypad takes the focus without scrolling the frill away" with test_tabs {
+  tab = open_tab("/?slug=empress-1")
+  tab.resize(360, 640)
+  before = tab.bounding_box(bead("AC"))
+  tab.focus(css(".keypad button", text: "1"))
+  tab.press("tab")
+  expect tab.bounding_box(bead("AC")) == before
+}
