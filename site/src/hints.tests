@@ -1,10 +1,11 @@
 import test_tabs { css, open_tab }
 import ./band { places }
-import ./diamonds { is_solved }
+import ./diamonds { all_diamonds, is_solved, verdict }
 import ./helpers { board_with, named }
 import ./play { advice, bead, cut, fill, frill, look_away }
 import ./polygon { diagonals }
 import ./puzzle { PuzzleId }
+import ./slices { threads }
 import ./species { Species }
 
 test "hints finish a puzzle, whatever right and wrong numbers the player has put in" {
@@ -47,6 +48,45 @@ test "hints finish a puzzle from any right numbers" (id: PuzzleId, picks: List<u
   }
 
   expect is_solved(board)
+}
+
+// Tries numbers as a player would, by writing them in and then whatever the diamonds need.
+fn comes_to_grief(start: Board, entries: [(Chord, Int)]) -> Bool {
+  // The smaller goes in first. The 209 in empress-2's 1 × 209 can't, but the 1 spoils the diamond.
+  var board = copy start, waiting = entries.sorted_by(((_, number)) => -number)
+  while waiting.pop() is some((chord, number)) {
+    if number == 1 and not board.is_cut(chord) and not threads(start).has(chord) { return true }
+    board.write(chord, Entry.of(number) else panic("too large to try")) catch _ { return true }
+    diamonds = all_diamonds(board.sides)
+    if diamonds.any(it => verdict(board, it).is_wrong()) { return true }
+    for diamond in diamonds {
+      if waiting.is_empty() and verdict(board, diamond) is :needs(needed) {
+        blank = diamond.chords().first_where(it => known(board, it) is none) else panic("no blank")
+        waiting.push((blank, needed))
+      }
+    }
+  }
+
+  false
+}
+
+test "all of a trial's factors but the right ones come to grief, as its words say" {
+  puzzle = Puzzle.deal(PuzzleId { species: Species.all[each(12..16)], serial: each(1..=25) })
+  var board = copy puzzle.start, trials = 0
+  while hint_for(puzzle, board) is some(:step(step)) {
+    if step.reason is :trial(pair) {
+      trials += 1
+      for first in 1..=pair.product {
+        if pair.product % first != 0 { continue }
+        entries = [(pair.first, first), (pair.second, pair.product / first)]
+        expect comes_to_grief(board, entries) == (first != step.number)
+      }
+    }
+
+    board.write(step.chord, step.number)
+  }
+
+  expect trials > 0
 }
 
 fn explain_next(sides: Sides, entries: Str) -> Text {

@@ -127,3 +127,21 @@ test "a drag's bead is still chosen after a look at another app" {
   look_away(tab)
   expect tab.attribute(bead("BE"), "aria-pressed") == "true"
 }
+
+test "the mouse's right button doesn't take a drag over" {
+  tab = open_phone()
+  touch(tab, "B")
+  slide(tab, "E")
+  tab.right_click(corner("D"))
+  tab.finger_up()
+  expect chords(tab, ".polygon .cut") == ["BE"]
+}
+
+test "a tap isn't mistaken for the click that ends a mouse's drag" {
+  tab = open_phone()
+  tab.point_at(css(".polygon"), 128.0, -74.0)
+  tab.pointer_down()
+  tab.point_at(css(".polygon"), 0.0, 0.0)
+  tab.tap(corner("D"))
+  expect tab.attribute(corner("D"), "aria-pressed") == "true"
+}
