@@ -34,7 +34,7 @@ h1 { margin: 0 auto 0 0; font-size: 1.2rem; letter-spacing: 0.02em }
   .pad { align-self: center }
 }
 
-/* On a phone, the keypad stays at the bottom of the screen while the pictures scroll. Whatever gets the focus is scrolled clear of it. */
+/* On a phone, the keypad stays at the bottom of the screen while the pictures scroll. */
 @media (width < 36rem) {
   main { display: flex; flex-direction: column; padding-bottom: 0 }
   .masthead { gap: 0 }
@@ -43,8 +43,10 @@ h1 { margin: 0 auto 0 0; font-size: 1.2rem; letter-spacing: 0.02em }
   .portrait { display: block; position: absolute; top: 0; width: 3.2rem }
   hgroup { min-height: 4.2rem; padding-left: 4rem; align-content: center; font-size: 0.85rem }
   .name { font-size: 1.35rem }
-  main :global(:is(.cell, .knob, .saying > *)) { scroll-margin-bottom: 8rem }
   .slices { order: 1; width: 18.5rem }
   .talk { padding: 0.5rem }
   .pad { order: 2; position: sticky; bottom: 0; align-self: stretch; gap: 0.3rem; margin: auto -0.75rem 0; padding: 0.5rem; border-radius: 18px 18px 0 0 }
+
+  /* Whatever gets the focus is scrolled clear of the keypad. */
+  main :global(:is(.cell, .knob, .saying > *)) { scroll-margin-bottom: 8rem }
 }

@@ -36,7 +36,7 @@ pub proof fn every_number_can_be_typed(frill: Frill, chord: Chord) {
 }
 
 // The next inner place in a direction, or the same one at an edge. Up and down zigzag between two
-// columns, so that they stay in line and undo each other.
+// columns, so that they stay in line and, except from the last column, undo each other.
 pub fn moved(place: Place, direction: Direction, sides: Sides) -> Place {
   column = place.column()
   zigzag = if column % 2 == 0 and column < last_column(sides) { column + 1 } else { column - 1 }

@@ -31,7 +31,7 @@ var history = History<Board>.new()
 // The claims about hints and answers are for a board that has come from the puzzle's start.
 tested claim @board.continues(@puzzle.start)
 
-// What's on show is what a reload would bring back.
+// What's on show is what the logbook has, so a reload brings it back.
 tested claim @board == @logbook.board_for(@puzzle)
 
 pub live species = @puzzle.id.species
