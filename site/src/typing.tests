@@ -1,5 +1,6 @@
 // How digits make up a number, on the page.
 import test_tabs { BrowserTab, css, open_tab, wait }
+import ./cursor { Digit }
 import ./play { advice, bead, chords, cut, fill }
 
 with test_tabs
@@ -24,4 +25,62 @@ test "11 isn't a cut, even if its first digit was refused, and a third digit beg
   expect tab.texts(bead("BF")) == ["11"] and cuts(tab) == ["AD"]
   tab.press("3")
   expect tab.texts(bead("BF")) == ["3"]
+}
+
+// A blank bead in a frill of each size, and the largest number that such a frill could hold.
+table Blank | code: Str   | chord: Str | largest: Int {
+  six       | "apricot-1" | "BD"       | 5
+  seven     | "ember-4"   | "BF"       | 8
+  eight     | "ghost-1"   | "CG"       | 13
+  nine      | "aurora-1"  | "CG"       | 21
+  ten       | "empress-2" | "CH"       | 34
+}
+
+// These are either side of two seconds.
+table Pause | time: Duration {
+  instant   | 0s
+  short     | 1900ms
+  long      | 2100ms
+}
+
+data Stroke { pause: Pause, chooses_again: Bool, is_on_keypad: Bool, digit: Digit }
+type Strokes = List<Stroke> where it.size <= 6
+
+test "digits at any pace make the numbers that the rule says, each as one step" (
+  blank: Blank,
+  strokes: Strokes,
+) {
+  set_time_limit(120s)
+  tab = open_tab("/?slug={blank.code}")
+  target = bead(blank.chord)
+  tab.click(target)
+
+  // `numbers` has what each step left in the bead, and `first` is a digit that's still by itself.
+  var numbers: List<Text> = [""], before: List<Text> = [], first: Int? = none
+  for stroke in strokes {
+    wait(stroke.pause.time)
+    if stroke.chooses_again {
+      tab.click(target)
+      first = none
+    }
+
+    key = "{stroke.digit}"
+    if stroke.is_on_keypad { tab.click(css(".keypad button", text: key)) } else { tab.press(key) }
+
+    var typed: Int = stroke.digit
+    if first is some(tens) and (stroke.pause.time <= 2s or 10 * tens + typed <= blank.largest) {
+      typed += 10 * tens
+      numbers = copy before
+    }
+
+    first = if 1 <= typed <= 9 { typed } else { none }
+    before = copy numbers
+    if typed > 0 and numbers.last() != "{typed}" { numbers.push("{typed}") }
+    expect tab.texts(target) == [numbers[numbers.size - 1]]
+  }
+
+  for number in reverse numbers {
+    expect tab.texts(target) == [number] and tab.is_enabled("Undo") == (number != "")
+    tab.press("control+z")
+  }
 }
