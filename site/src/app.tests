@@ -3,7 +3,7 @@
 //     1   4   1   2   2   2
 //       3   3   1   3   3
 //     2   2   2   1   4   1
-import test_tabs { css, open_blank_tab, open_tab }
+import test_tabs { css, open_blank_tab, open_tab, wait }
 import ./play { advice, bead, corner, fill, frill }
 
 with test_tabs
@@ -37,10 +37,11 @@ test "a wrong number marks the diamonds that it spoils, until it's erased" {
   expect frill(tab) == opening and tab.count(css(".tile.wrong")) == 0
 }
 
-test "the keypad types too, and a second digit replaces the first on a small frill" {
+test "the keypad types too, and a slow second digit replaces the first on a small frill" {
   tab = open_tab("/")
   tab.click(bead("CF"))
   tab.click(css(".keypad button", text: "2"))
+  wait(3s)
   tab.click(css(".keypad button", text: "3"))
   expect frill(tab) == ".4.2.2" + "33.33" + "2.2.4."
 }
@@ -81,6 +82,7 @@ test "moves that aren't allowed change nothing, and say why" {
   expect frill(tab) == opening and tab.is_disabled("Undo")
 
   fill(tab, "BD=1 CF=1")
+  wait(3s)
   expect advice(tab) == "A 1 in CF is a cut, and it would cross the cut BD."
   expect tab.texts(bead("CF")) == [""]
 }

@@ -18,19 +18,28 @@ pub table largest_number(sides: Sides) -> Entry {
   else => 34
 }
 
-// The two-digit number that these make, unless it's too large to be meant.
-pub fn join_digits(first: Digit, second: Digit, sides: Sides) -> Entry? {
+// A second digit is quick if it comes within this long of the first.
+pub const quick_time = 2s
+
+// The two-digit number that these make. After a pause, one that's too large for the frill can't
+// have been meant.
+pub fn join_digits(first: Digit, second: Digit, sides: Sides, is_quick: Bool) -> Entry? {
   number = first * 10 + second
-  if 10 <= number <= largest_number(sides) { number } else { none }
+  if number >= 10 and (is_quick or number <= largest_number(sides)) { number } else { none }
 }
 
-// No number that a frill needs is out of the keypad's reach.
-pub proof fn every_number_can_be_typed(frill: Frill, chord: Chord) {
+// Any number can be typed quickly, in any frill.
+pub proof fn every_entry_can_be_typed(number: Entry, sides: Sides) {
+  claim number <= 9 or join_digits(number / 10, number % 10, sides, true) == number
+}
+
+// Any number that a frill needs can be typed at any pace.
+pub proof fn every_number_can_be_typed(frill: Frill, chord: Chord, is_quick: Bool) {
   require chord.high < frill.sides
 
   spec number = frill.number(chord)
   claim number <= 9
-    or (number <= 99 and join_digits(number / 10, number % 10, frill.sides) == number)
+    or (number <= 99 and join_digits(number / 10, number % 10, frill.sides, is_quick) == number)
 
   numbers_are_small(frill, chord)
 }

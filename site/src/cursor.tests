@@ -8,11 +8,11 @@ test "the largest number is the largest in any of the model's frills" {
   expect numbers.max() == largest_number(sides)
 }
 
-test "a second digit joins the first only if the frill could hold the number" {
-  expect join_digits(1, 3, 8) == 13
-  expect join_digits(1, 4, 8) is none
-  expect join_digits(2, 0, 9) == 20
-  expect join_digits(1, 0, 7) is none
+test "after a pause, a second digit joins the first only if the frill could hold the number" {
+  expect join_digits(1, 3, 8, false) == 13
+  expect join_digits(1, 4, 8, false) is none
+  expect join_digits(2, 0, 9, false) == 20
+  expect join_digits(1, 0, 7, false) is none
 }
 
 test "the arrows never leave the band's inner rows" (sides: Sides, directions: List<Direction>) {

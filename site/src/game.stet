@@ -5,7 +5,7 @@ import extra/undo { History }
 import ./advice { Notice }
 import ./band { Place }
 import ./board { Board, Entry }
-import ./cursor { Digit, join_digits }
+import ./cursor { Digit, join_digits, quick_time }
 import ./diamonds
 import ./hints { Hint, hint_for }
 import ./logbook { Logbook }
@@ -37,7 +37,8 @@ tested claim @board == @logbook.board_for(@puzzle)
 pub live species = @puzzle.id.species
 pub live sides = @board.sides
 pub live selected_chord = @selected.map(place => place.chord(@board.sides))
-pub live awaits_digit = @typing is some(first) and join_digits(first.digit, 0, @sides) is not none
+pub live awaits_digit = @typing is some(first)
+  and join_digits(first.digit, 0, @sides, count_down.running) is not none
 pub live is_solved = diamonds.is_solved(@board)
 pub live can_ripple = not @is_solved and @puzzle.is_uncovered(@board)
 
@@ -134,7 +135,8 @@ pub fn type_digit(digit: Digit) {
   }
 
   if @is_solved { return }
-  if @typing is some(first) and join_digits(first.digit, digit, @sides) is some(number) {
+  is_quick = count_down.running
+  if @typing is some(first) and join_digits(first.digit, digit, @sides, is_quick) is some(number) {
     // The first digit is taken back, so that the whole number is one step.
     if change_board(first.board) { @history = first.history }
     put(chord, number)
@@ -142,10 +144,18 @@ pub fn type_digit(digit: Digit) {
     begun = Typing { digit, board: @board, history: @history }
     put(chord, number)
     @typing = begun
+    count_down()
   } else {
     settle()
     @notice = :zero
   }
+}
+
+// This runs from a first digit, for as long as a second would be quick.
+action count_down() {
+  restart if running
+
+  await sleep(quick_time)
 }
 
 pub fn erase() {

@@ -1,5 +1,5 @@
 // These play the first puzzle, whose answer is at the top of app.tests.
-import test_tabs { css, open_tab }
+import test_tabs { css, open_tab, wait }
 import ./play { advice, bead, chords, corner, cut, fill, frill }
 
 with test_tabs
@@ -22,6 +22,7 @@ test "the frill alone finishes a puzzle, and then it can't be spoiled" {
   tab = open_tab("/")
   fill(tab, "BD=1 BE=1 BF=1 CF=4")
   expect not advice(tab).starts_with("Every diamond holds")
+  wait(3s)
   tab.press("3")
   expect advice(tab).starts_with("Every diamond holds, and the Apricot Ruffle")
   expect tab.count(css(".tile.holds")) == 14 and tab.count(css(".triangle")) == 4

@@ -84,3 +84,9 @@ test "digits at any pace make the numbers that the rule says, each as one step" 
     tab.press("control+z")
   }
 }
+
+test "a first digit that finishes the puzzle isn't joined" {
+  tab = open_tab("/")
+  fill(tab, "BD=1 BE=1 BF=1 CF=35")
+  expect tab.texts(bead("CF")) == ["3"] and advice(tab).starts_with("Every diamond holds")
+}
