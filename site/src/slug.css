@@ -32,6 +32,16 @@ text { text-anchor: middle; dominant-baseline: central; font-weight: 700; pointe
 .cell.cut.given .bead { fill: var(--ink); stroke: var(--cut) }
 .cell.cut.given text { fill: var(--cut) }
 
+/* The caret has a color of its own, so that it isn't read as a 1. */
+.caret { fill: #d1005d }
+.cell.blank .caret { fill: var(--chosen) }
+
+@media (prefers-reduced-motion: no-preference) {
+  .caret { animation: pulse 0.45s ease-in infinite alternate }
+}
+
+@keyframes pulse { to { opacity: 0.35 } }
+
 .cell { cursor: pointer; outline: none; -webkit-tap-highlight-color: transparent }
 .halo { fill: transparent; stroke: transparent; stroke-width: 3.5; transition: stroke 0.15s }
 .cell:focus-visible .halo { stroke: white }

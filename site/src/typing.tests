@@ -7,6 +7,10 @@ with test_tabs
 
 fn cuts(tab: BrowserTab) -> List<Text> { chords(tab, ".polygon .cut") }
 
+fn has_caret(tab: BrowserTab, name: Str) -> Bool {
+  tab.is_visible(css(".cell[aria-label^='{name},'] .caret"))
+}
+
 test "a trial can be followed to a number that's too large for the frill" {
   tab = open_tab("/?slug=ember-4")
   fill(tab, "CE=1 BF=15")
@@ -21,10 +25,44 @@ test "11 isn't a cut, even if its first digit was refused, and a third digit beg
   cut(tab, "AD")
   fill(tab, "BF=1")
   expect advice(tab).starts_with("A 1 in BF is a cut, and it would cross the cut AD.")
+  expect has_caret(tab, "BF")
   tab.press("1")
   expect tab.texts(bead("BF")) == ["11"] and cuts(tab) == ["AD"]
   tab.press("3")
   expect tab.texts(bead("BF")) == ["3"]
+}
+
+test "on a small frill the caret goes after two seconds, and a digit then replaces the number" {
+  tab = open_tab("/?slug=ember-4")
+  fill(tab, "BF=1")
+  expect has_caret(tab, "BF") and tab.count(css(".caret")) == 1
+  wait(3s)
+  expect not has_caret(tab, "BF")
+  tab.press("3")
+  expect tab.texts(bead("BF")) == ["3"] and cuts(tab) == []
+}
+
+test "on a large frill the caret waits, until a digit joins or the bead is chosen again" {
+  tab = open_tab("/?slug=empress-2")
+  fill(tab, "CH=1")
+  wait(10s)
+  expect has_caret(tab, "CH")
+  tab.press("9")
+  expect tab.texts(bead("CH")) == ["19"] and not has_caret(tab, "CH") and cuts(tab) == []
+  fill(tab, "CE=1 CE=2")
+  expect tab.texts(bead("CE")) == ["2"]
+}
+
+test "a given has no caret, and nor has a number once something else has been done" {
+  tab = open_tab("/")
+  fill(tab, "AC=1")
+  expect tab.count(css(".caret")) == 0
+  for key in ["backspace", "control+z", "escape", "enter", "right", "h"] {
+    fill(tab, "CF=2")
+    expect has_caret(tab, "CF")
+    tab.press(key)
+    expect tab.count(css(".caret")) == 0
+  }
 }
 
 // A blank bead in a frill of each size, and the largest number that such a frill could hold.
@@ -64,11 +102,15 @@ test "digits at any pace make the numbers that the rule says, each as one step" 
       first = none
     }
 
+    is_quick = stroke.pause.time <= 2s
+    expect has_caret(tab, blank.chord)
+      == (first is some(tens) and (is_quick or 10 * tens <= blank.largest))
+
     key = "{stroke.digit}"
     if stroke.is_on_keypad { tab.click(css(".keypad button", text: key)) } else { tab.press(key) }
 
     var typed: Int = stroke.digit
-    if first is some(tens) and (stroke.pause.time <= 2s or 10 * tens + typed <= blank.largest) {
+    if first is some(tens) and (is_quick or 10 * tens + typed <= blank.largest) {
       typed += 10 * tens
       numbers = copy before
     }
