@@ -1,5 +1,7 @@
 // Saves that fail, and what happens once they can be made again.
+import json
 import test_tabs { BrowserTab, css, open_tab }
+import ./logbook { Logbook }
 import ./play { bead, cut, fill, frill }
 
 with test_tabs
@@ -34,5 +36,72 @@ test "where both tabs played the same puzzle, the saved board wins" {
     expect frill(it) == ".412.2" + ".31.3" + "2.2.41"
     it.reload()
     expect frill(it) == ".412.2" + ".31.3" + "2.2.41"
+  }
+}
+
+// Both of these puzzles have blanks in BD and CF, and neither is finished by them.
+type Slug = apricot | mint
+type Blank = bd | cf
+
+table Key | label: Str  | shows: Str {
+  two     | "2"         | "2"
+  three   | "3"         | "3"
+  erase   | "backspace" | ""
+}
+
+data Turn { is_full: Bool, player: u8, slug: Slug, blank: Blank, key: Key } where player <= 1
+type Turns = List<Turn> where it.size <= 6
+
+// What's in each blank of each puzzle.
+type Numbers = [[Text; 2]; 2]
+
+fn saved_numbers(tab: BrowserTab) -> Numbers {
+  logbook = json.decode<Logbook>(tab.stored(:local, "logbook") else panic("nothing is saved"))
+  var numbers: Numbers = [["", ""], ["", ""]]
+  for slug in Slug.all {
+    for blank in Blank.all {
+      number = logbook.sheets.get("{slug.name}-1")?.get(blank.name.upper_ascii()) else continue
+      numbers[Int(slug)][Int(blank)] = "{number}"
+    }
+  }
+
+  numbers
+}
+
+// The plain model of a save: each puzzle that the player has changed goes to storage, and from
+// there to the other tab.
+fn share(player: Int, edit shown: [Numbers; 2], edit saved: Numbers) {
+  for slug in 0..2 {
+    if shown[player][slug] == saved[slug] { continue }
+    saved[slug] = shown[player][slug]
+    shown[1 - player][slug] = saved[slug]
+  }
+}
+
+test "as storage fills and empties, two tabs save and show what a plain model does" (turns: Turns) {
+  set_time_limit(180s)
+  tabs = [open_tab("/"), open_tab("/")]
+  var saved: Numbers = [["", ""], ["", ""]]
+  var shown = [saved, saved], open = [Slug.apricot, Slug.apricot]
+  for turn in turns {
+    player = Int(turn.player)
+    tab = tabs[player]
+    tab.set_storage_full(turn.is_full)
+    if open[player] != turn.slug {
+      tab.click(css("button", showing: "Field guide"))
+      tab.click(css("[data-species={turn.slug.name}]"))
+      open[player] = turn.slug
+      if not turn.is_full { share(player, edit shown, edit saved) }
+    }
+
+    tab.click(bead(turn.blank.name.upper_ascii()))
+    tab.press(turn.key.label)
+    shown[player][Int(turn.slug)][Int(turn.blank)] = turn.key.shows
+    if not turn.is_full { share(player, edit shown, edit saved) }
+
+    expect saved_numbers(tab) == saved
+    for i, it in tabs {
+      expect it.texts(bead("BD")) + it.texts(bead("CF")) == shown[i][Int(open[i])]
+    }
   }
 }
