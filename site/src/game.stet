@@ -16,8 +16,13 @@ import ./slices { is_counted }
 // A digit that was just typed, and that the next one may join. The rest is as it was before then.
 data Typing { digit: Digit, board: Board, history: History<Board> }
 
+// A slot whose save has failed no longer follows other tabs. So one slot writes, and another reads.
+live writer = storage.slot("logbook", Logbook {})
 live saved = storage.slot("logbook", Logbook {}, on.outside_change: catch_up())
-pub live logbook = @saved.value
+
+// This tab's logbook is `base`, which is the last that it read, with any moves that aren't saved.
+pub var logbook = @saved.value
+var base = @saved.value
 
 pub var puzzle = Puzzle.deal(first_id())
 pub var board = @logbook.board_for(@puzzle)
@@ -31,7 +36,7 @@ var history = History<Board>.new()
 // The claims about hints and answers are for a board that has come from the puzzle's start.
 tested claim @board.continues(@puzzle.start)
 
-// What's on show is what the logbook has, so a reload brings it back.
+// What's on show is what the logbook has.
 tested claim @board == @logbook.board_for(@puzzle)
 
 pub live species = @puzzle.id.species
@@ -63,12 +68,24 @@ pub fn open(id: PuzzleId) {
     load_board()
   }
 
-  @saved.change(it => it.last_played = id.code())
+  catch_up()
+  @logbook.last_played = id.code()
+  save()
 }
 
-// Another tab has saved something, which may be a move in this same puzzle.
+// Takes in whatever has been saved, which may be another tab's move in this same puzzle.
 fn catch_up() {
+  @saved.read_again()
+  if @saved.value == @base { return }
+  @logbook = @logbook.merged(@base, @saved.value)
+  @base = @saved.value
   if @logbook.board_for(@puzzle) != @board { load_board() }
+}
+
+// This writes over what's there, so `catch_up` has to come first.
+fn save() {
+  @writer.set(@logbook)
+  catch_up()
 }
 
 fn load_board() {
@@ -105,27 +122,25 @@ fn put(chord: Chord, number: Entry?) {
 // Makes a move, as one step that can be undone.
 fn advance_to(take next: Board) {
   before = copy @board
-  if change_board(next) { @history.record(before) }
+  if change_board(next) and @board != before { @history.record(before) }
 }
 
-// Saves a board and then shows it. Returns whether that changed the board.
+// Shows a board, and saves it with any earlier moves that couldn't be saved. If another tab has
+// played this puzzle and this one hadn't heard, the move was made on an old board. The new one is
+// shown instead, and this returns false.
 fn change_board(take next: Board) -> ignorable Bool {
-  if next == @board { return false }
-  (played, before) = (@puzzle, copy @board)
+  before = copy @board
+  catch_up()
+  is_current = @board == before
+  if is_current and next != before {
+    @logbook.record(@puzzle.id, next)
+    @board = next
+    @hint = none
+    if @is_solved { @selected = none }
+  }
 
-  // If another tab has played this puzzle and this one hadn't heard, the move was made on an old
-  // board. It's dropped, and `catch_up` shows the new one.
-  was_current = @saved.change(it => {
-    if it.board_for(played) != before { return false }
-    it.record(played.id, next)
-    true
-  })
-
-  if not was_current { return false }
-  @board = next
-  @hint = none
-  if @is_solved { @selected = none }
-  true
+  save()
+  is_current
 }
 
 pub fn type_digit(digit: Digit) {
@@ -138,7 +153,8 @@ pub fn type_digit(digit: Digit) {
   is_quick = count_down.running
   if @typing is some(first) and join_digits(first.digit, digit, @sides, is_quick) is some(number) {
     // The first digit is taken back, so that the whole number is one step.
-    if change_board(first.board) { @history = first.history }
+    if not change_board(first.board) { return }
+    @history = first.history
     put(chord, number)
   } else if Entry.of(digit) is some(number) {
     begun = Typing { digit, board: @board, history: @history }

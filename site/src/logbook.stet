@@ -51,6 +51,57 @@ pub fn Logbook.board_for(self, puzzle: Puzzle) -> Board {
   board
 }
 
+// Whether this logbook has a sheet for a puzzle, whose numbers aren't those in `earlier`.
+fn Logbook.has_played(self, code: Str, earlier: Logbook) -> Bool {
+  sheet = @sheets.get(code) else return false
+  if earlier.sheets.get(code) is some(before) { sheet != before } else { not sheet.is_empty() }
+}
+
+spec fn Logbook.has_all(self, species: Str, sighting: Sighting) -> Bool {
+  @sightings.get(species) is some(kept)
+    and every serial in sighting.serials { kept.serials.has(serial) }
+}
+
+// This logbook and the `saved` one were both `base` once. The result has what's been done in each,
+// and where both have played the same puzzle, it has the saved board.
+pub fn Logbook.merged(self, base: Logbook, saved: Logbook) -> Logbook {
+  // A saved sheet is replaced only if this tab had seen it, and has played on from there.
+  claim every code, sheet in saved.sheets {
+    result.sheets.get(code) == sheet
+      or (@has_played(code, base) and sheet == (base.sheets.get(code) else Map()))
+  }
+
+  // This tab's moves are lost only to another tab's in the same puzzle.
+  claim every code, sheet in @sheets {
+    if @has_played(code, base) and not saved.has_played(code, base) {
+      result.sheets.get(code) == sheet
+    }
+  }
+
+  // No puzzle that either has finished leaves the field guide.
+  claim every species, sighting in saved.sightings { result.has_all(species, sighting) }
+  claim every species, sighting in @sightings {
+    base.sightings.get(species) == sighting or result.has_all(species, sighting)
+  }
+
+  var merged = copy saved
+  for code, sheet in @sheets {
+    if @has_played(code, base) and not saved.has_played(code, base) { merged.sheets[code] = sheet }
+  }
+
+  for species, sighting in @sightings {
+    before: read Sighting? = base.sightings.get(species)
+    if before == sighting { continue }
+    other = saved.sightings.get(species) else sighting
+    merged.sightings[species] = Sighting {
+      serials: other.serials + sighting.serials.filter(it => not other.serials.has(it)),
+      triangles: if before == other { sighting.triangles } else { other.triangles },
+    }
+  }
+
+  merged
+}
+
 pub fn Logbook.solved_count(self, species: Species) -> Int {
   @sightings.get(species.name)?.serials.size else 0
 }

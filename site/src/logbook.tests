@@ -40,6 +40,24 @@ test "a species' sighting has its latest polygon" {
   expect logbook.sightings["candy"] == Sighting { serials: [1, 2], triangles: triangles(boards[1]) }
 }
 
+fn finishing(serials: [Serial]) -> Logbook {
+  var logbook = Logbook {}
+  for serial in serials {
+    puzzle = Puzzle.deal(PuzzleId { species: :candy, serial })
+    logbook.record(puzzle.id, puzzle.finished())
+  }
+
+  logbook
+}
+
+test "a merge keeps both tabs' finished puzzles, and the saved polygon if that's new too" {
+  (base, own, other) = (finishing([1]), finishing([1, 2]), finishing([1, 3]))
+  expect own.merged(base, base) == Logbook { ..own, last_played: base.last_played }
+  expect base.merged(base, other) == other
+  expect own.merged(base, other).sightings["candy"]
+    == Sighting { ..other.sightings["candy"], serials: [1, 3, 2] }
+}
+
 // Players' browsers hold text like this, so it has to go on meaning the same.
 const first_save = `{"last_played":"empress-2","sheets":{"empress-2":{"AD":12,"BE":1}},`
   + `"sightings":{"apricot":{"serials":[1,3],"triangles":[{"a":1,"b":2,"c":3}]}}}`
@@ -164,6 +182,15 @@ test "taking back a first digit doesn't take back a missed save" with test_tabs 
   tab.press("control+z")
   tab.reload()
   expect tab.texts(bead("BE")) == ["7"]
+}
+
+test "a second digit doesn't write over a save that was missed since the first" with test_tabs {
+  tab = open_tab("/?slug=empress-2")
+  fill(tab, "AD=1")
+  tab.store(:local, "logbook", `{"sheets":{"empress-2":{"AD":7}}}`, is_heard: false)
+  tab.press("2")
+  tab.reload()
+  expect tab.texts(bead("AD")) == ["7"]
 }
 
 test "saved numbers that break the rules are left out" with test_tabs {

@@ -39,6 +39,41 @@ test "where both tabs played the same puzzle, the saved board wins" {
   }
 }
 
+test "it's the same if the tab never heard of the other's save" {
+  (code, numbers) = each(("mint-1", "31"), ("apricot-1", ""))
+  tab = tab_with_unsaved_move()
+  tab.store(:local, "logbook", `{"sheets":{"` + code + `":{"DF":7}}}`, is_heard: false)
+  fill(tab, "BD=1")
+  tab.reload()
+  expect (tab.texts(bead("CF")) + tab.texts(bead("BD"))).join("") == numbers
+  tab.visit("/?slug={code}")
+  expect tab.texts(bead("DF")) == ["7"]
+}
+
+test "a puzzle that was finished without saving is saved from the next one" {
+  tab = open_tab("/")
+  tab.set_storage_full(true)
+  fill(tab, "BD=1 BE=1 BF=1 CF=3")
+  tab.click("Next slug")
+  tab.set_storage_full(false)
+  cut(open_tab("/?slug=mint-1"), "AC")
+  cut(tab, "AC")
+  tab.visit("/?slug=apricot-1")
+  expect tab.is_visible("Next slug") and tab.texts(css(".masthead .badge")) == ["1/16"]
+}
+
+test "freeing the space by clearing storage doesn't cost the unsaved board" {
+  tab = open_tab("/")
+  fill(tab, "BE=1")
+  tab.set_storage_full(true)
+  fill(tab, "CF=3")
+  tab.set_storage_full(false)
+  tab.store(:local, "logbook", none)
+  fill(tab, "BD=1")
+  tab.reload()
+  expect frill(tab) == ".412.2" + "33133" + "2.2.41"
+}
+
 // Both of these puzzles have blanks in BD and CF, and neither is finished by them.
 type Slug = apricot | mint
 type Blank = bd | cf
