@@ -21,11 +21,14 @@ hgroup > * { margin: 0 }
 .slices { grid-area: slices; place-self: center; width: min(100%, max(17rem, 100dvh - 18rem)) }
 .talk, .pad { padding: 0.9rem 1rem; border: 1px solid var(--glass-edge); border-radius: 18px; background: #11202f }
 .talk { grid-area: talk; display: grid; gap: 0.5rem; align-content: space-between; container-type: inline-size }
-.pad { grid-area: pad; display: grid; gap: 0.6rem; align-content: space-between }
+.pad { grid-area: pad; position: relative; display: grid; gap: 0.6rem; align-content: space-between }
 
 h1 { margin: 0 auto 0 0; font-size: 1.2rem; letter-spacing: 0.02em }
 .masthead button { color: var(--pearl) }
 .badge { background: #0005; color: var(--cut) }
+
+/* This sits on the keypad's top edge, so that nothing moves when it comes and goes. */
+.unsaved { position: absolute; right: 1rem; bottom: calc(100% - 0.35rem); background: var(--wrong-dark); color: white }
 
 .portrait { display: none }
 

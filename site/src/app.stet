@@ -43,7 +43,11 @@ view Page() {
         <Polygon key={game.puzzle.id.code()}/>
       </section>
       <section class="talk" aria-label="Advice"><Status/><Lens/></section>
-      <section class="pad" aria-label="Controls"><Keypad/><Tools/></section>
+      <section class="pad" aria-label="Controls">
+        if game.has_unsaved_moves { <span class="badge unsaved">"Not saved"</span> }
+        <Keypad/>
+        <Tools/>
+      </section>
     </main>
     <Tooltips/>
     <ToastList/>

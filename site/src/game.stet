@@ -23,6 +23,8 @@ live saved = storage.slot("logbook", Logbook {}, on.outside_change: catch_up())
 // This tab's logbook is `base`, which is the last that it read, with any moves that aren't saved.
 pub var logbook = @saved.value
 var base = @saved.value
+pub live has_unsaved_moves =
+  @logbook.has_moves_beyond(if @saved.is_unreadable { Logbook {} } else { @saved.value })
 
 pub var puzzle = Puzzle.deal(first_id())
 pub var board = @logbook.board_for(@puzzle)
@@ -36,8 +38,9 @@ var history = History<Board>.new()
 // The claims about hints and answers are for a board that has come from the puzzle's start.
 tested claim @board.continues(@puzzle.start)
 
-// What's on show is what the logbook has.
+// What's on show is what the logbook has, and a reload brings it back unless it's marked not saved.
 tested claim @board == @logbook.board_for(@puzzle)
+tested claim @has_unsaved_moves or @board == @saved.value.board_for(@puzzle)
 
 pub live species = @puzzle.id.species
 pub live sides = @board.sides

@@ -57,6 +57,11 @@ fn Logbook.has_played(self, code: Str, earlier: Logbook) -> Bool {
   if earlier.sheets.get(code) is some(before) { sheet != before } else { not sheet.is_empty() }
 }
 
+pub fn Logbook.has_moves_beyond(self, saved: Logbook) -> Bool {
+  @sheets.any((code, _) => @has_played(code, saved))
+    or @sightings.any((species, sighting) => saved.sightings.get(species) != sighting)
+}
+
 spec fn Logbook.has_all(self, species: Str, sighting: Sighting) -> Bool {
   @sightings.get(species) is some(kept)
     and every serial in sighting.serials { kept.serials.has(serial) }

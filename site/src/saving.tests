@@ -12,6 +12,7 @@ fn tab_with_unsaved_move() -> BrowserTab {
   tab.set_storage_full(true)
   fill(tab, "CF=3")
   tab.click("Dismiss")
+  expect tab.is_visible("Not saved")
   tab.set_storage_full(false)
   tab
 }
@@ -20,7 +21,9 @@ test "the next move saves an unsaved one, beside what another tab has saved" {
   tab = tab_with_unsaved_move()
   other = open_tab("/?slug=mint-1")
   cut(other, "AC")
+  expect tab.is_visible("Not saved") and not other.is_visible("Not saved")
   fill(tab, "BD=1")
+  expect not tab.is_visible("Not saved")
   tab.reload()
   other.reload()
   expect tab.texts(bead("CF")) == ["3"] and tab.texts(bead("BD")) == ["1"]
@@ -33,7 +36,7 @@ test "where both tabs played the same puzzle, the saved board wins" {
   cut(other, "BE")
   fill(tab, "BD=1")
   for it in [tab, other] {
-    expect frill(it) == ".412.2" + ".31.3" + "2.2.41"
+    expect frill(it) == ".412.2" + ".31.3" + "2.2.41" and not it.is_visible("Not saved")
     it.reload()
     expect frill(it) == ".412.2" + ".31.3" + "2.2.41"
   }
@@ -55,6 +58,7 @@ test "a puzzle that was finished without saving is saved from the next one" {
   tab.set_storage_full(true)
   fill(tab, "BD=1 BE=1 BF=1 CF=3")
   tab.click("Next slug")
+  expect tab.is_visible("Not saved")
   tab.set_storage_full(false)
   cut(open_tab("/?slug=mint-1"), "AC")
   cut(tab, "AC")
@@ -72,6 +76,25 @@ test "freeing the space by clearing storage doesn't cost the unsaved board" {
   fill(tab, "BD=1")
   tab.reload()
   expect frill(tab) == ".412.2" + "33133" + "2.2.41"
+}
+
+test "a slug that's found without saving is marked, even once its board is cleared" {
+  tab = open_tab("/")
+  tab.set_storage_full(true)
+  fill(tab, "BD=1 BE=1 BF=1 CF=3")
+  tab.click("Start over")
+  expect tab.is_visible("Not saved")
+}
+
+test "if the saved text is spoiled during play, the moves are marked until the next saves them" {
+  tab = open_tab("/")
+  fill(tab, "CF=3")
+  tab.store(:local, "logbook", "spoiled")
+  expect tab.is_visible("Not saved")
+  fill(tab, "BD=1")
+  expect not tab.is_visible("Not saved") and tab.stored(:local, "logbook.unread") == "spoiled"
+  tab.reload()
+  expect frill(tab) == ".412.2" + "33.33" + "2.2.41"
 }
 
 // Both of these puzzles have blanks in BD and CF, and neither is finished by them.
@@ -137,6 +160,7 @@ test "as storage fills and empties, two tabs save and show what a plain model do
     expect saved_numbers(tab) == saved
     for i, it in tabs {
       expect it.texts(bead("BD")) + it.texts(bead("CF")) == shown[i][Int(open[i])]
+      expect it.is_visible("Not saved") == (shown[i] != saved)
     }
   }
 }
