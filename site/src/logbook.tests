@@ -209,3 +209,15 @@ test "play goes on when nothing can be saved" with test_tabs {
   tab.click("Next slug")
   expect tab.texts(css(".name")) == ["Lemon Skirt"]
 }
+
+const fresh_start = "Your saved progress couldn’t be read, so the game has started afresh."
+
+test "a logbook that can't be read is reported, on that visit only" with test_tabs {
+  tab = open_tab("/")
+  expect not tab.is_visible(fresh_start)
+  tab.store(:local, "logbook", `{"sheets":[1]}`)
+  tab.visit("/")
+  expect tab.address() == "/?slug=apricot-1" and tab.is_visible(fresh_start)
+  tab.reload()
+  expect not tab.is_visible(fresh_start)
+}
