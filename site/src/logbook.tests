@@ -1,5 +1,5 @@
 import json
-import test_tabs { css, open_blank_tab, open_tab }
+import test_tabs { css, open_blank_tab, open_tab, wait }
 import ./play { advice, bead, cut, fill, frill }
 
 fn logbook_with(found: [Species]) -> Logbook {
@@ -218,6 +218,28 @@ test "a logbook that can't be read is reported, on that visit only" with test_ta
   tab.store(:local, "logbook", `{"sheets":[1]}`)
   tab.visit("/")
   expect tab.address() == "/?slug=apricot-1" and tab.is_visible(fresh_start)
+  tab.reload()
+  expect not tab.is_visible(fresh_start)
+}
+
+test "however a save is damaged, it opens or else it's reported and set aside" with test_tabs {
+  address = each("/", "/?slug=mint-1", "/?slug=squid-4")
+  text = each(
+    Text(first_save),
+    first_save.replace(`"BE":1`, `"BE":100`),
+    first_save.replace(`"BE":1`, `"BE":"one"`),
+    first_save.replace(`"a":1`, `"a":10`),
+    Text(first_save[..60]),
+    "[{first_save}]",
+    Text(""),
+  )
+  tab = open_blank_tab()
+  tab.store(:local, "logbook", text)
+  tab.visit(address)
+  wait(1m)
+  is_lost = tab.texts(css(".masthead .badge")) == ["0/16"]
+  expect tab.is_visible(fresh_start) == is_lost
+  expect (tab.stored(:local, "logbook.unread") == text) == is_lost
   tab.reload()
   expect not tab.is_visible(fresh_start)
 }
