@@ -39,3 +39,6 @@
 [data-depth=kelp] { --surface: #1c6b54; --water: #0a3639 }
 [data-depth=twilight] { --surface: #33408f; --water: #141f4a }
 [data-depth=abyss] { --surface: #171c3d; --water: #070b1a }
+
+/* A toast that stays until it's dismissed mustn't cover the keypad. */
+.toasts { --toasts-inset: 3rem 0.75rem auto auto }

@@ -1,6 +1,7 @@
 // The puzzle that's being played, and everything that the player can do to it.
 import router
 import storage
+import widgets/toasts
 import extra/undo { History }
 import ./advice { Notice }
 import ./band { Place }
@@ -59,6 +60,16 @@ pub live counted_from = if @is_solved { @picked } else { none }
 pub live can_undo = @history.can_undo()
 pub live can_redo = @history.can_redo()
 pub live is_untouched = @board == @puzzle.start
+
+// The visit's first save sets the unreadable text aside, so this is noted before any task runs.
+var was_unreadable = @saved.is_unreadable
+
+task report_fresh_start {
+  if @was_unreadable {
+    text = "Your saved progress couldn’t be read, so the game has started afresh."
+    toasts.show(text, kind: :warning, duration: 0s)
+  }
+}
 
 fn first_id() -> PuzzleId {
   linked = PuzzleId.parse(router.query("slug") else "")

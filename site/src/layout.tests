@@ -78,6 +78,15 @@ test "at any width, nothing spills out of the page, a dialog or a part of one" w
   }
 }
 
+test "the word that progress was lost doesn't cover the keypad" with test_tabs {
+  (width, height) = each((360, 640), (1280, 800))
+  tab = open_tab("/")
+  tab.resize(width, height)
+  tab.store(:local, "logbook", "spoiled")
+  tab.reload()
+  expect not tab.bounding_box(css(".toast")).overlaps(tab.bounding_box(css(".pad")))
+}
+
 test "the keypad takes the focus without scrolling the frill away" with test_tabs {
   tab = open_tab("/?slug=empress-1")
   tab.resize(360, 640)
