@@ -69,3 +69,9 @@ test "a wrong slicing is pointed out even when no diamond shows it yet" {
   cut(tab, "BI CI DI EG EI GI")
   expect advice(tab).starts_with("The polygon is all triangles, but no frill")
 }
+
+test "the count of what's left doesn't run on from the 1 before it" {
+  tab = open_tab("/?slug=empress-2")
+  fill(tab, "CH=19")
+  expect advice(tab).ends_with("30 numbers to go.") and not advice(tab).contains("1. 30")
+}
