@@ -63,7 +63,7 @@ pub fn prompt(board: Board, selected: Chord?, picked: Corner?) -> Advice {
     )
   }
 
-  left = "{blanks(board).size.with_noun("number", "numbers")} to go."
+  left = "You have {blanks(board).size.with_noun("number", "numbers")} to go."
   chord = selected else return Advice {
     text: "Choose an empty bead and type its number, or join two corners to cut the polygon. {left}",
   }

@@ -11,9 +11,10 @@ test "the advice names the chosen bead, and counts what's left" {
   expect advice(tab).ends_with(" 5 numbers to go.")
   fill(tab, "BD=1")
   expect advice(tab)
-    == "This bead is the diagonal BD, which is cut if it’s 1. It also counts the triangles at C. 4 numbers to go."
+    == "This bead is the diagonal BD, which is cut if it’s 1. It also counts the triangles at C. You have 4 numbers to go."
   fill(tab, "CF=3")
-  expect advice(tab) == "This bead is the diagonal CF, which is cut if it’s 1. 3 numbers to go."
+  expect advice(tab)
+    == "This bead is the diagonal CF, which is cut if it’s 1. You have 3 numbers to go."
   tab.click(corner("B"))
   expect advice(tab) == "Choose another corner, to make or mend a cut from B."
 }
