@@ -111,6 +111,10 @@ fn figure(tab: BrowserTab, within: Str) -> List<Text> {
   spots.flat_map(it => tab.texts(css("{within} text{it}")))
 }
 
+test "the rule's picture doesn't call its bottom bead B" {
+  expect figure(open_tab("/"), ".lens .rule")[3] != "B"
+}
+
 test "the pictures that teach the rules obey them" {
   tab = open_tab("/")
   expect figure(tab, ".lens .rule") == ["L", "R", "T", "B"]
