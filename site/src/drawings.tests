@@ -111,8 +111,11 @@ fn figure(tab: BrowserTab, within: Str) -> List<Text> {
   spots.flat_map(it => tab.texts(css("{within} text{it}")))
 }
 
-test "the rule's picture doesn't call its bottom bead B" {
-  expect figure(open_tab("/"), ".lens .rule")[3] != "B"
+test "in any picture, a letter that stands alone is a corner's name" {
+  tab = open_tab("/")
+  tab.click(each(corner("A"), bead("BE"), "Hint", "How to play"))
+  labels = tab.texts(css("svg text:not(.letter)"))
+  expect labels.filter(it => it.size == 1 and it.upper_ascii()[0] is 'A'..='Z') == []
 }
 
 test "the pictures that teach the rules obey them" {
