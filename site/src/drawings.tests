@@ -120,7 +120,7 @@ test "in any picture, a letter that stands alone is a corner's name" {
 
 test "the pictures that teach the rules obey them" {
   tab = open_tab("/")
-  expect figure(tab, ".lens .rule") == ["L", "R", "T", "B"]
+  expect figure(tab, ".lens .rule") == ["←", "→", "↑", "↓"]
   tab.click("How to play")
   expect figure(tab, "dialog") == ["2", "3", "1", "5"]
 

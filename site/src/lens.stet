@@ -11,7 +11,7 @@ pub view Lens() {
       for i, left in place.diamonds_touching(game.sides) key i { <Working left={left}/> }
     } else {
       <li class="rule">
-        <Figure labels={["L", "R", "T", "B"]}/>
+        <Figure labels={["←", "→", "↑", "↓"]}/>
         <span class="sum">"Left × Right = Top × Bottom + 1"</span>
       </li>
     }
