@@ -24,6 +24,14 @@ test "each letter is over its corner's count, and the rows are staggered" with t
   expect top.y < left.y < bottom.y and top.y < right.y < bottom.y
 }
 
+test "empress-2's B, H and I don't touch the petals" with test_tabs {
+  tab = open_tab("/?slug=empress-2")
+  for letter in ["B", "H", "I"] {
+    box = tab.bounding_box(css(".slug .letter", text: letter))
+    expect not tab.bounding_boxes(css(".lobe")).any(petal => petal.overlaps(box))
+  }
+}
+
 test "a chosen bead shows its diagonal, its corner and its diamonds' numbers" with test_tabs {
   tab = open_tab("/")
   tab.click(bead("BD"))
