@@ -32,6 +32,19 @@ test "empress-2's B, H and I don't touch the petals" with test_tabs {
   }
 }
 
+test "in a frill of any size, each letter is clear and large enough to read" with test_tabs {
+  set_time_limit(120s)
+  tab = open_tab("/?slug={each("apricot", "ember", "ghost", "aurora", "empress")}-2")
+  for (width, height) in [(1280, 800), (360, 740), (667, 375), (844, 390)] {
+    tab.resize(width, height)
+    others = tab.bounding_boxes(css(".lobe, .border, .cell"))
+    for letter in tab.bounding_boxes(css(".slug .letter")) {
+      expect others.filter(other => other.overlaps(letter)) == []
+      expect letter.height >= 11.0 and 0.0 <= letter.x and letter.x + letter.width <= F64(width)
+    }
+  }
+}
+
 test "a chosen bead shows its diagonal, its corner and its diamonds' numbers" with test_tabs {
   tab = open_tab("/")
   tab.click(bead("BD"))
