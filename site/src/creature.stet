@@ -39,7 +39,7 @@ view Lobes(sides: Sides, is_front: Bool) {
 view Lobe(column: Int, is_front: Bool) {
   <g class="lobe" class.front={is_front} style.animation-delay="{column * 260 - 6000}ms">
     if is_front {
-      <path d="M-27,8 C-40,-10 -32,-32 -17,-29 C-11,-42 11,-42 17,-29 C32,-32 40,-10 27,8 Q0,26 -27,8Z"/>
+      <path d="M-27,8 C-40,-10 -32,-32 -17,-29 C-11,-42 11,-42 17,-29 C32,-32 40,-10 27,8 Q0,12 -27,8Z"/>
     } else {
       <path d="M-26,6 C-46,-20 -36,-46 -19,-43 C-12,-59 12,-59 19,-43 C36,-46 46,-20 26,6Z"/>
       <circle cy="-40" r="3.5"/>

@@ -6,6 +6,9 @@ import ./polygon { Chord, Corner, Sides }
 const column_width = 38.0
 const row_height = 40.0
 
+// The top border stands this much further off than the other rows, to leave room for the letters.
+const letter_room = 42.0
+
 pub data Point { x: F64, y: F64 }
 
 pub fn Point.text(self) -> Text { "{@x.to_fixed(1)},{@y.to_fixed(1)}" }
@@ -20,7 +23,9 @@ pub fn on_slug(sides: Sides, column: Int, span: Int) -> Point {
   along = F64(column) - middle
   girth = 1.06 - 0.17 * (along / middle) * (along / middle)
   wave = 11.0 * (F64(column) * 0.62 + 2.6).sin()
-  Point { x: along * column_width, y: (F64(span) - F64(sides) / 2.0) * row_height * girth + wave }
+  row = (F64(span) - F64(sides) / 2.0) * row_height * girth
+  shift = if span == 1 { -letter_room / 2.0 } else { letter_room / 2.0 }
+  Point { x: along * column_width, y: row + shift + wave }
 }
 
 pub fn place_point(sides: Sides, place: Place) -> Point {
@@ -38,7 +43,8 @@ pub fn slug_scale(sides: Sides) -> F64 { 1.0 + 0.05 * F64(sides - 6) }
 // How far the drawing reaches from its middle, across and down.
 pub fn slug_reach(sides: Sides) -> Point {
   band = F64(last_column(sides)) / 2.0 * column_width
-  Point { x: band + 150.0 * slug_scale(sides), y: F64(sides - 2) / 2.0 * row_height + 82.0 }
+  rows = F64(sides - 2) * row_height + letter_room
+  Point { x: band + 150.0 * slug_scale(sides), y: rows / 2.0 + 82.0 }
 }
 
 // How many times wider the whole slug is than its band, which is all that a phone has room for.

@@ -5,7 +5,7 @@ text { text-anchor: middle; dominant-baseline: central; font-weight: 700; pointe
 .border circle { fill: oklch(0.95 0.05 var(--hue)) }
 .border.lower circle { fill: oklch(0.95 0.05 var(--lower-hue)) }
 .border text { font-size: 17px; fill: var(--ink) }
-.letter { font-size: 14px; fill: white; stroke: var(--skin); stroke-width: 4; stroke-linejoin: round; paint-order: stroke }
+.letter { font-size: 22px; fill: white }
 .chord { font-size: 12px; font-weight: 500; fill: var(--hollow-edge) }
 
 .tile polygon {

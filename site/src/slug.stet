@@ -44,7 +44,7 @@ pub view Slug() {
       <text
         class="letter"
         aria-hidden="true"
-        transform="translate({on_slug(sides, 2 * corner, 2).plus(0.0, -29.0).text()})"
+        transform="translate({on_slug(sides, 2 * corner, 2).plus(0.0, -41.0).text()})"
       >
         {letter(corner)}
       </text>
