@@ -37,11 +37,14 @@ h1 { margin: 0 auto 0 0; font-size: 1.2rem; letter-spacing: 0.02em }
   .pad { align-self: center }
 }
 
+@media (width < 36rem), (width < 52rem) and (height < 30rem) {
+  .masthead { gap: 0 }
+  .words { position: absolute; width: 1px; height: 1px; overflow: hidden; clip-path: inset(50%) }
+}
+
 /* On a phone, the keypad stays at the bottom of the screen while the pictures scroll. */
 @media (width < 36rem) {
   main { display: flex; flex-direction: column; padding-bottom: 0 }
-  .masthead { gap: 0 }
-  .words { position: absolute; width: 1px; height: 1px; overflow: hidden; clip-path: inset(50%) }
   .frill { position: relative }
   .portrait { display: block; position: absolute; top: 0; width: 3.2rem }
   hgroup { min-height: 4.2rem; padding-left: 4rem; align-content: center; font-size: 0.85rem }
@@ -52,4 +55,19 @@ h1 { margin: 0 auto 0 0; font-size: 1.2rem; letter-spacing: 0.02em }
 
   /* Whatever gets the focus is scrolled clear of the keypad. */
   main :global(:is(.cell, .knob, .saying > *)) { scroll-margin-bottom: 8rem }
+}
+
+/* Held sideways, it has the advice and the keypad down one side, and the pictures scroll beside them. */
+@media (width >= 36rem) and (height < 30rem) {
+  .sea { --side: 15rem; --pad-height: 9.6rem; padding-right: calc(var(--side) + 0.25rem) }
+  .masthead { height: 2.25rem; padding: 0 0.5rem }
+  h1 { font-size: 1rem }
+  main { display: block; margin: 0; padding: 0 }
+  .frill { overflow-x: clip }
+  hgroup { padding-inline: 0.5rem; font-size: 0.75rem; line-height: 1.25 }
+  .name { font-size: 1.15rem }
+  .slices { width: min(100% - 6rem, 100dvh - 1rem); margin: 0.5rem auto }  /* A finger scrolls beside it. */
+  .talk, .pad { position: fixed; right: 0.25rem; width: var(--side); gap: 0.25rem; padding: 0.4rem; border-radius: 14px }
+  .talk { top: 0.25rem; bottom: calc(var(--pad-height) + 0.5rem); padding-bottom: 0.8rem; overflow-y: auto }
+  .pad { bottom: 0.25rem; height: var(--pad-height) }
 }

@@ -22,3 +22,8 @@
   .keypad button { border-radius: 8px }
   .keypad .erase { grid-column: auto }
 }
+
+@media (width >= 36rem) and (height < 30rem) {
+  .keypad { gap: 3px }
+  .keypad button { border-radius: 8px }
+}

@@ -26,6 +26,7 @@ polygon { fill: var(--bare) }
 circle { fill: var(--hollow); stroke: var(--hollow-edge); stroke-width: 1.2 }
 circle.asked { stroke: var(--chosen); stroke-width: 2 }
 text { fill: white; font-size: 13px; font-weight: 700; text-anchor: middle; dominant-baseline: central }
+.rule text { font-size: 18px }
 text.blank { fill: var(--hollow-edge); font-size: 10px; font-weight: 500 }
 
 @container (width < 57rem) {
@@ -40,4 +41,11 @@ text.blank { fill: var(--hollow-edge); font-size: 10px; font-weight: 500 }
   li.rule { grid-row: span 2; min-height: 0; gap: 0.5rem; font-size: 0.95rem }
   li:not(.rule) svg { display: none }
   .rule svg { width: 3.2rem }
+}
+
+@container (width < 15rem) {
+  .lens { grid-template-rows: 1.4rem 1.4rem }
+  li { font-size: 0.78rem }
+  li.rule { gap: 0.25rem; font-size: 0.72rem }
+  .rule svg { width: 2.6rem }
 }

@@ -9,3 +9,8 @@
   .saying { min-height: 4.7rem }
   .advice { font-size: 0.9rem; line-height: 1.3 }
 }
+
+@media (width >= 36rem) and (height < 30rem) {
+  .saying { flex-direction: column; align-items: stretch; gap: 0.3rem; min-height: auto }
+  .advice { font-size: 0.85rem; line-height: 1.25 }
+}
