@@ -1,4 +1,5 @@
 // The puzzle that's being played, and everything that the player can do to it.
+import json
 import router
 import storage
 import widgets/toasts
@@ -17,15 +18,18 @@ import ./slices { is_counted }
 // A digit that was just typed, and that the next one may join. The rest is as it was before then.
 data Typing { digit: Digit, board: Board, history: History<Board> }
 
-// A slot whose save has failed no longer follows other tabs. So one slot writes, and another reads.
-live writer = storage.slot("logbook", Logbook {})
-live saved = storage.slot("logbook", Logbook {}, on.outside_change: catch_up())
+const logbook_key = "logbook"
 
-// This tab's logbook is `base`, which is the last that it read, with any moves that aren't saved.
+live saved = storage.slot(logbook_key, Logbook {}, on.outside_change: catch_up())
+
+// A slot whose save has failed no longer follows other tabs, so this does until a save succeeds.
+live other_tabs = storage.watch(logbook_key, on.outside_change: if @saved.has_failed { catch_up() })
+
+// This tab's logbook is `base`, which it last read or saved, with any moves that aren't saved.
 pub var logbook = @saved.value
 var base = @saved.value
-pub live has_unsaved_moves =
-  @logbook.has_moves_beyond(if @saved.is_unreadable { Logbook {} } else { @saved.value })
+pub live has_unsaved_moves = (@saved.has_failed and @logbook.has_moves_beyond(@base))
+  or (@saved.is_unreadable and @logbook.has_moves_beyond(Logbook {}))
 
 pub var puzzle = Puzzle.deal(first_id())
 pub var board = @logbook.board_for(@puzzle)
@@ -41,7 +45,8 @@ tested claim @board.continues(@puzzle.start)
 
 // What's on show is what the logbook has, and a reload brings it back unless it's marked not saved.
 tested claim @board == @logbook.board_for(@puzzle)
-tested claim @has_unsaved_moves or @board == @saved.value.board_for(@puzzle)
+tested claim @has_unsaved_moves
+  or @board == (if @saved.has_failed { @base } else { @saved.value }).board_for(@puzzle)
 
 pub live species = @puzzle.id.species
 pub live sides = @board.sides
@@ -89,17 +94,28 @@ pub fn open(id: PuzzleId) {
 
 // Takes in whatever has been saved, which may be another tab's move in this same puzzle.
 fn catch_up() {
-  @saved.read_again()
-  if @saved.value == @base { return }
-  @logbook = @logbook.merged(@base, @saved.value)
-  @base = @saved.value
+  newest = read_newest() else return
+  if newest == @base { return }
+  @logbook = @logbook.merged(@base, newest)
+  @base = newest
   if @logbook.board_for(@puzzle) != @board { load_board() }
+}
+
+// What's in storage now, or none if that can't be read.
+fn read_newest() -> Logbook? {
+  if @saved.has_failed {
+    text = Storage.get(:local, logbook_key) else return Logbook {}
+    return json.try_decode<Logbook>(text)
+  }
+
+  @saved.read_again()
+  if @saved.is_unreadable { none } else { @saved.value }
 }
 
 // This writes over what's there, so `catch_up` has to come first.
 fn save() {
-  @writer.set(@logbook)
-  catch_up()
+  @saved.set(@logbook)
+  if not @saved.has_failed { @base = @logbook }
 }
 
 fn load_board() {
