@@ -2,8 +2,8 @@
 import json
 import router
 import storage
-import widgets/toasts
 import extra/undo { History }
+import widgets/toasts
 import ./advice { Notice }
 import ./band { Place }
 import ./board { Board, Entry }
@@ -28,6 +28,7 @@ live other_tabs = storage.watch(logbook_key, on.outside_change: if @saved.has_fa
 // This tab's logbook is `base`, which it last read or saved, with any moves that aren't saved.
 pub var logbook = @saved.value
 var base = @saved.value
+
 pub live has_unsaved_moves = (@saved.has_failed and @logbook.has_moves_beyond(@base))
   or (@saved.is_unreadable and @logbook.has_moves_beyond(Logbook {}))
 
@@ -45,14 +46,17 @@ tested claim @board.continues(@puzzle.start)
 
 // What's on show is what the logbook has, and a reload brings it back unless it's marked not saved.
 tested claim @board == @logbook.board_for(@puzzle)
+
 tested claim @has_unsaved_moves
   or @board == (if @saved.has_failed { @base } else { @saved.value }).board_for(@puzzle)
 
 pub live species = @puzzle.id.species
 pub live sides = @board.sides
 pub live selected_chord = @selected.map(place => place.chord(@board.sides))
-pub live awaits_digit = @typing is some(first)
-  and join_digits(first.digit, 0, @sides, count_down.running) is not none
+
+pub live awaits_digit =
+  @typing is some(first) and join_digits(first.digit, 0, @sides, count_down.running) is not none
+
 pub live is_solved = diamonds.is_solved(@board)
 pub live can_ripple = not @is_solved and @puzzle.is_uncovered(@board)
 

@@ -43,7 +43,9 @@ pub view Help(on.close) {
       </section>
       <section>
         <h3>"Keys"</h3>
-        <p>"The arrows move, and the digits type. A caret shows while a second digit could join the first."</p>
+        <p>
+          "The arrows move, and the digits type. A caret shows while a second digit could join the first."
+        </p>
         <shortcuts.Sheet commands={keys.commands}/>
       </section>
     </div>

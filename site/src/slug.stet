@@ -100,7 +100,13 @@ view Cell(place: Place) {
       if number is some(it) { "{it}" }
     </text>
     if game.selected == place and game.awaits_digit and not is_given {
-      <rect class="caret" x={if number is some(1..=9) { 8 } else { 13 }} y="-10" width="3" height="20"/>
+      <rect
+        class="caret"
+        x={if number is some(1..=9) { 8 } else { 13 }}
+        y="-10"
+        width="3"
+        height="20"
+      />
     }
   </g>
   if number is none {
