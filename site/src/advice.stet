@@ -22,6 +22,7 @@ pub fn Notice.advice(self, awaits_digit: Bool) -> Advice {
 
   warning(match self {
     :refused(chord, :fixed) => "{chord.name()} is a given, so it stays as it is."
+    :refused(chord, :ink) => "{chord.name()} is in ink, and ink can’t change during a trial."
     :refused(chord, :crossing(cut)) =>
       "A 1 in {chord.name()} is a cut, and it would cross the cut {cut.name()}.{go_on}"
     :not_a_cut(chord, given) =>

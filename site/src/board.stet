@@ -1,18 +1,25 @@
 // The numbers of a puzzle in progress. The frill and the polygon both draw this one board, on which
 // a cut is a diagonal whose number is 1, so the two pictures can't disagree.
+import ./diamonds { blanks }
 import ./frill { Frill, cuts_never_cross }
 import ./polygon { Chord, Sides, diagonals }
+import ./slices { known }
 import ./triangulation { numbers_are_small }
 
 // No frill of ten columns goes past 34, so two digits are enough.
 pub type Entry = Int where 1 <= it <= 99
 
-pub type Refusal = fixed | crossing(cut: Chord)
+pub type Refusal = fixed | ink | crossing(cut: Chord)
+
+// `blanks` are the beads that showed no number when the trial was opened. Whatever they hold now is
+// pencil, and all the others are ink.
+pub data Trial { bead: Chord, blanks: List<Chord> }
 
 pub type Board {
   pub readonly sides: Sides,
   pub readonly numbers: Map<Chord, Entry>,
   givens: List<Chord>,
+  pub readonly trial: Trial? = none,
 }
   claim every chord, _ in @numbers { chord.is_diagonal(@sides) }
   // Every given is on show.
@@ -27,6 +34,16 @@ pub type Board {
       and @givens == old @givens
       and every chord in @givens { @numbers.get(chord) == (old @numbers).get(chord) }
   }
+  claim if @trial is some(trial) {
+    trial.blanks.has(trial.bead)
+      and every chord in trial.blanks { chord.is_diagonal(@sides) and not @givens.has(chord) }
+  }
+  // From a trial's opening to its end, only Keep can change the ink.
+  claim every method except [keep_trial] {
+    if @trial is not none or (old @trial) is not none {
+      every chord: Chord { @ink(chord) == (old self).ink(chord) }
+    }
+  }
 
 // A board that shows just these of the frill's numbers.
 pub fn Board.new(frill: Frill, givens: [Chord]) -> Board {
@@ -36,6 +53,7 @@ pub fn Board.new(frill: Frill, givens: [Chord]) -> Board {
   claim every chord: Chord { result.numbers.has(chord) == givens.has(chord) }
   claim every chord: Chord { result.is_given(chord) == givens.has(chord) }
   claim every chord in givens { result.is_fixed(chord) }
+  claim result.trial is none
   claim never panics
 
   var numbers = Map<Chord, Entry>()
@@ -80,6 +98,24 @@ pub fn Board.is_fixed(self, chord: Chord) -> Bool {
   not chord.is_diagonal(@sides) or @is_given(chord)
 }
 
+// Whether a trial is open, and this bead had its number before that.
+pub fn Board.is_ink(self, chord: Chord) -> Bool {
+  @trial is some(trial) and not trial.blanks.has(chord)
+}
+
+// Whether a bead shows a number that it didn't when the trial was opened. It may be a corner's
+// count.
+pub fn Board.is_pencil(self, chord: Chord) -> Bool {
+  @trial is some(trial) and trial.blanks.has(chord) and known(self, chord) is not none
+}
+
+// The number that's written on a diagonal, unless it's in pencil.
+pub spec fn Board.ink(self, chord: Chord) -> Entry? {
+  if @trial is some(trial) and trial.blanks.has(chord) { none } else { @numbers.get(chord) }
+}
+
+pub fn Board.guess(self) -> Entry? { @numbers.get(try @trial?.bead) }
+
 pub fn Board.is_cut(self, chord: Chord) -> Bool { @numbers.get(chord) == 1 }
 
 pub fn Board.cuts(self) -> List<Chord> { diagonals(@sides).filter(chord => @is_cut(chord)) }
@@ -99,17 +135,18 @@ pub fn Board.cut_across(self, chord: Chord) -> Chord? {
 
 pub fn Board.write(edit self, chord: Chord, number: Entry) fails Refusal {
   spec would_cross = number == 1 and any cut, it in old @numbers { it == 1 and cut.crosses(chord) }
-  claim fails == (old @is_fixed(chord) or would_cross)
+  claim fails == (old @is_fixed(chord) or old @is_ink(chord) or would_cross)
   claim if fails { identical(self, old self) } else { @numbers.get(chord) == number }
   claim every other: Chord {
     other == chord or @numbers.get(other) == (old @numbers).get(other)
   }
 
+  claim @trial == old @trial
+
   // While the board has no mistake, a right number is never refused.
+  spec is_free = not old @is_fixed(chord) and not old @is_ink(chord)
   claim every frill: Frill {
-    if old @fits(frill) and not old @is_fixed(chord) and number == frill.number(chord) {
-      succeeds and @fits(frill)
-    }
+    if old @fits(frill) and is_free and number == frill.number(chord) { succeeds and @fits(frill) }
   } by {
     prove every cut, it in old @numbers {
       not (it == 1 and number == 1 and cut.crosses(chord))
@@ -119,17 +156,51 @@ pub fn Board.write(edit self, chord: Chord, number: Entry) fails Refusal {
   }
 
   if @is_fixed(chord) { fail Refusal.fixed }
+  if @is_ink(chord) { fail Refusal.ink }
   if number == 1 and @cut_across(chord) is some(cut) { fail Refusal.crossing(cut) }
   @numbers[chord] = number
 }
 
 pub fn Board.erase(edit self, chord: Chord) fails Refusal {
-  claim fails == old @is_fixed(chord)
+  claim fails == (old @is_fixed(chord) or old @is_ink(chord))
+  claim @trial == old @trial
   claim if fails { identical(self, old self) } else { not @numbers.has(chord) }
   claim every other: Chord {
     other == chord or @numbers.get(other) == (old @numbers).get(other)
   }
 
   if @is_fixed(chord) { fail Refusal.fixed }
+  if @is_ink(chord) { fail Refusal.ink }
   _ = @numbers.swap_remove(chord)
+}
+
+// Returns false if the bead isn't blank, or a trial is open already.
+pub fn Board.open_trial(edit self, bead: Chord) -> ignorable Bool {
+  claim result
+    == ((old @trial) is none and bead.is_diagonal(@sides) and known(old self, bead) is none)
+  claim if result { @trial?.bead == bead } else { identical(self, old self) }
+  claim @numbers == old @numbers
+
+  // Every bead that shows a number is ink, and every other is free for pencil.
+  claim every chord in diagonals(@sides) {
+    if result { @is_ink(chord) == (known(old self, chord) is not none) }
+  }
+
+  trial = Trial { bead, blanks: blanks(self) }
+  if @trial is not none or not trial.blanks.has(bead) { return false }
+  @trial = trial
+  true
+}
+
+pub fn Board.keep_trial(edit self) {
+  claim identical(self, Board { ..old self, trial: none })
+
+  @trial = none
+}
+
+pub fn Board.drop_trial(edit self) {
+  claim @trial is none and every chord: Chord { @numbers.get(chord) == (old self).ink(chord) }
+
+  trial = @trial.take() else return
+  @numbers.retain((chord, _) => not trial.blanks.has(chord))
 }
