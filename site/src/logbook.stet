@@ -12,21 +12,38 @@ import ./species { Species }
 pub data Sighting { serials: List<Int> = [], triangles: List<Triangle> = [] }
 Sighting is Json
 
+// What a puzzle has beside its ink. `trial` is the name of the open trial's bead.
+pub data Margin { trial: Text? = none, pencil: Map<Text, Int> = Map() }
+Margin is Json
+
 pub data Logbook {
   last_played: Text = "",
   sheets: Map<Text, Map<Text, Int>> = Map(),  // By the puzzle's code, and then the chord's name.
+  margins: Map<Text, Margin> = Map(),         // By the puzzle's code. Empty ones are left out.
   sightings: Map<Text, Sighting> = Map(),     // By the species' name.
 }
 
 Logbook is Json
 
+fn Logbook.margin(self, code: Str) -> Margin { @margins.get(code) else Margin {} }
+
+// A sheet and its margin make one board, so they're always replaced together.
+fn Logbook.set_page(edit self, code: Str, sheet: Map<Text, Int>, margin: Margin) {
+  @sheets[code] = sheet
+  if margin == (Margin {}) { @margins.swap_remove(code) } else { @margins[code] = margin }
+}
+
 pub fn Logbook.record(edit self, id: PuzzleId, board: Board) {
-  var sheet = Map<Text, Int>()
+  var sheet = Map<Text, Int>(), margin = Margin { trial: board.trial?.bead.name() }
   for chord, number in board.numbers {
-    if not board.is_given(chord) { sheet[chord.name()] = number }
+    if board.is_pencil(chord) {
+      margin.pencil[chord.name()] = number
+    } else if not board.is_given(chord) {
+      sheet[chord.name()] = number
+    }
   }
 
-  @sheets[id.code()] = sheet
+  @set_page(id.code(), sheet, margin)
   @last_played = id.code()
   if is_solved(board) {
     edit sighting = @sightings.get_or_insert(id.species.name, Sighting {})
@@ -42,18 +59,29 @@ pub fn Logbook.board_for(self, puzzle: Puzzle) -> Board {
 
   var board = copy puzzle.start
   sheet = @sheets.get(puzzle.id.code()) else return board
-  for chord in diagonals(board.sides) {
-    saved = sheet.get(chord.name()) else continue
-    number = Entry.of(saved) else continue
-    board.write(chord, number) catch _ { continue }
+  margin = @margin(puzzle.id.code())
+  write_saved(edit board, sheet)
+  if diagonals(board.sides).first_where(it => margin.trial == it.name()) is some(bead)
+      and board.open_trial(bead) {
+    write_saved(edit board, margin.pencil)
+    if is_solved(board) { board.keep_trial() }
   }
 
   board
 }
 
-// Whether this logbook has a sheet for a puzzle, whose numbers aren't those in `earlier`.
+fn write_saved(edit board: Board, numbers: Map<Text, Int>) {
+  for chord in diagonals(board.sides) {
+    saved = numbers.get(chord.name()) else continue
+    number = Entry.of(saved) else continue
+    board.write(chord, number) catch _ { continue }
+  }
+}
+
+// Whether this logbook has a sheet for a puzzle, and that or its margin isn't as in `earlier`.
 fn Logbook.has_played(self, code: Str, earlier: Logbook) -> Bool {
   sheet = @sheets.get(code) else return false
+  if @margins.get(code) != earlier.margins.get(code) { return true }
   if earlier.sheets.get(code) is some(before) { sheet != before } else { not sheet.is_empty() }
 }
 
@@ -70,16 +98,18 @@ spec fn Logbook.has_all(self, species: Str, sighting: Sighting) -> Bool {
 // This logbook and the `saved` one were both `base` once. The result has what's been done in each,
 // and where both have played the same puzzle, it has the saved board.
 pub fn Logbook.merged(self, base: Logbook, saved: Logbook) -> Logbook {
-  // A saved sheet is replaced only if this tab had seen it, and has played on from there.
+  // A saved board is replaced only if this tab had seen it, and has played on from there.
   claim every code, sheet in saved.sheets {
-    result.sheets.get(code) == sheet
-      or (@has_played(code, base) and sheet == (base.sheets.get(code) else Map()))
+    (result.sheets.get(code) == sheet and result.margin(code) == saved.margin(code))
+      or (@has_played(code, base)
+        and sheet == (base.sheets.get(code) else Map())
+        and saved.margin(code) == base.margin(code))
   }
 
   // This tab's moves are lost only to another tab's in the same puzzle.
   claim every code, sheet in @sheets {
     if @has_played(code, base) and not saved.has_played(code, base) {
-      result.sheets.get(code) == sheet
+      result.sheets.get(code) == sheet and result.margin(code) == @margin(code)
     }
   }
 
@@ -91,7 +121,9 @@ pub fn Logbook.merged(self, base: Logbook, saved: Logbook) -> Logbook {
 
   var merged = copy saved
   for code, sheet in @sheets {
-    if @has_played(code, base) and not saved.has_played(code, base) { merged.sheets[code] = sheet }
+    if @has_played(code, base) and not saved.has_played(code, base) {
+      merged.set_page(code, sheet, @margin(code))
+    }
   }
 
   for species, sighting in @sightings {

@@ -1,5 +1,6 @@
 import json
 import test_tabs { css, open_blank_tab, open_tab, wait }
+import ./helpers { named, write_all }
 import ./play { advice, bead, cut, fill, frill }
 
 fn logbook_with(found: [Species]) -> Logbook {
@@ -13,19 +14,70 @@ test "the next puzzle is of a species that's still to be found, if there is one"
   expect logbook_with(Species.all).puzzle_after(:jade).code() == "jade-3"
 }
 
-test "any board comes back from a save as it was" (id: PuzzleId, moves: List<(u8, Entry?)>) {
+type Move = put(pick: u8, entry: Entry?) | open(pick: u8) | keep | drop
+
+test "any board comes back from a save as it was" (id: PuzzleId, moves: List<Move>) {
   set_time_limit(120s)
   puzzle = Puzzle.deal(id)
   chords = diagonals(id.species.sides)
   var board = copy puzzle.start, logbook = Logbook {}
   logbook.record(id, board)
-  for (pick, entry) in moves {
-    chord = chords[Int(pick) % chords.size]
-    (if entry is some(number) { board.write(chord, number) } else { board.erase(chord) }) catch _ {}
+  for move in moves {
+    match move {
+      :put(pick, entry) => {
+        chord = chords[Int(pick) % chords.size]
+        (if entry is some(it) { board.write(chord, it) } else { board.erase(chord) }) catch _ {}
+        if is_solved(board) { board.keep_trial() }
+      }
+      :open(pick) => board.open_trial(chords[Int(pick) % chords.size])
+      :keep => board.keep_trial()
+      :drop => board.drop_trial()
+    }
+
     logbook.record(id, board)
+    expect logbook.board_for(puzzle) == board
   }
 
   expect json.decode<Logbook>(json.encode(logbook)).board_for(puzzle) == board
+}
+
+fn first_puzzle() -> Puzzle { Puzzle.deal(PuzzleId { species: :apricot, serial: 1 }) }
+
+// A logbook in which the first puzzle has some ink, and then a trial on CF if `pencil` isn't none.
+fn playing(ink: Str, pencil: Str?) -> Logbook {
+  puzzle = first_puzzle()
+  var board = copy puzzle.start, logbook = Logbook {}
+  write_all(edit board, ink)
+  if pencil is some(entries) {
+    board.open_trial(named("CF"))
+    write_all(edit board, entries)
+  }
+
+  logbook.record(puzzle.id, board)
+  logbook
+}
+
+test "a merge never mixes one tab's ink with another's pencil" {
+  (base, inked, trying) = (playing("", none), playing("BD=1", none), playing("", "BD=2"))
+  expect inked.merged(base, trying) == trying and trying.merged(base, inked) == inked
+  expect trying.merged(base, base) == trying and base.merged(trying, trying) == base
+}
+
+test "opening a trial and dropping it are moves, though the ink is the same" {
+  (closed, open) = (playing("BD=1", none), playing("BD=1", ""))
+  expect open.has_moves_beyond(closed) and closed.has_moves_beyond(open)
+}
+
+test "a saved trial that breaks the rules is left out, and one that's finished is kept" {
+  (margin, expected) = each(
+    (`{"trial":"BD","pencil":{"CF":3}}`, playing("BD=1", none)),
+    (`{"trial":"AJ","pencil":{"CF":3}}`, playing("BD=1", none)),
+    (`{"pencil":{"CF":3}}`, playing("BD=1", none)),
+    (`{"trial":"CF","pencil":{"AC":9,"BD":2,"CF":1,"BE":0,"DF":7}}`, playing("BD=1", "DF=7")),
+    (`{"trial":"CF","pencil":{"BE":1,"BF":1,"CF":3}}`, playing("BD=1 BE=1 BF=1 CF=3", none)),
+  )
+  text = `{"sheets":{"apricot-1":{"BD":1}},"margins":{"apricot-1":` + margin + "}}"
+  expect json.decode<Logbook>(text).board_for(first_puzzle()) == expected.board_for(first_puzzle())
 }
 
 test "a species' sighting has its latest polygon" {
