@@ -14,6 +14,7 @@
   --cut: #ffd75e;
   --counted: #a5ecf2;
   --chosen: #6df5ff;
+  --trial: #ffa94d;
   --glass: #ffffff12;
   --glass-edge: #ffffff26;
   --wrong: #ff7b7b;

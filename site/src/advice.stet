@@ -10,6 +10,8 @@ pub type Notice =
   | not_a_cut(chord: Chord, given: Entry)
   | counted(corner: Corner)
   | nothing_selected
+  | no_blank_selected
+  | second_trial
   | zero
 
 pub data Advice { text: Text, is_warning: Bool = false }
@@ -30,6 +32,8 @@ pub fn Notice.advice(self, awaits_digit: Bool) -> Advice {
     :counted(corner) =>
       "That’s the count of the triangles at {letter(corner)}. To change it, mend a cut there."
     :nothing_selected => "Choose a bead on the frill first."
+    :no_blank_selected => "Choose a blank bead to try a number in."
+    :second_trial => "There’s one trial at a time. Keep this one, drop it or rule it out."
     :zero => "Every number in a frill is at least 1."
   })
 }
@@ -64,16 +68,30 @@ pub fn prompt(board: Board, selected: Chord?, picked: Corner?) -> Advice {
     )
   }
 
+  if board.trial is some(trial) and board.guess() is none {
+    return Advice { text: ask_for_guess(trial.bead) }
+  }
+
+  trying = if board.trial is some(trial) and board.guess() is some(guess) {
+    "You’re trying {trial.bead.name()} = {guess} in pencil. "
+  } else {
+    ""
+  }
+
   left = "You have {blanks(board).size.with_noun("number", "numbers")} to go."
   chord = selected else return Advice {
-    text: "Choose an empty bead and type its number, or join two corners to cut the polygon. {left}",
+    text: "{trying}Choose an empty bead and type its number, or join two corners to cut the polygon. {left}",
   }
 
   counts = chord.skipped_corner(board.sides)
     .map(corner => " It also counts the triangles at {letter(corner)}.")
   Advice {
-    text: "This bead is the diagonal {chord.name()}, which is cut if it’s 1.{counts else ""} {left}",
+    text: "{trying}This bead is the diagonal {chord.name()}, which is cut if it’s 1.{counts else ""} {left}",
   }
+}
+
+pub fn ask_for_guess(bead: Chord) -> Text {
+  "The trial is on {bead.name()}. Pencil in a guess there. Ink can’t change until the trial ends."
 }
 
 pub fn praise(name: Str, picked: Corner?) -> Advice {

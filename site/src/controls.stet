@@ -3,7 +3,7 @@ import icons { Icon }
 import ./game
 
 pub view Keypad() {
-  <div class="keypad" role="group" aria-label="Keypad">
+  <div class="keypad" class.short={game.board.trial is not none} role="group" aria-label="Keypad">
     for digit in [1, 2, 3, 4, 5, 6, 7, 8, 9, 0] {
       <button disabled={game.is_solved} on.click={game.type_digit(digit)}>"{digit}"</button>
     }
@@ -42,8 +42,21 @@ pub view Tools() {
     >
       <Icon name={icons.rotate_ccw}/>
     </button>
+    <TrialButtons/>
     <button class="hint" disabled={game.is_solved} on.click={game.show_hint()}>
       <Icon name={icons.lightbulb}/>"Hint"
     </button>
+  </div>
+}
+
+// The group takes the focus from a button that goes away.
+view TrialButtons() {
+  <div class="trial" class.open={game.board.trial is not none} role="group" aria-label="Trial" tabindex="-1">
+    if game.board.trial is none {
+      <button disabled={game.is_solved} on.click={game.open_trial()}><Icon name={icons.pencil}/>"Try"</button>
+    } else {
+      <button on.click={game.end_trial(:keep)}>"Keep"</button>
+      <button on.click={game.end_trial(:drop)}>"Drop"</button>
+    }
   </div>
 }

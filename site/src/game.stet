@@ -50,6 +50,9 @@ tested claim @board == @logbook.board_for(@puzzle)
 tested claim @has_unsaved_moves
   or @board == (if @saved.has_failed { @base } else { @saved.value }).board_for(@puzzle)
 
+// Finishing a puzzle keeps its trial.
+tested claim @board.trial is none or not @is_solved
+
 pub live species = @puzzle.id.species
 pub live sides = @board.sides
 pub live selected_chord = @selected.map(place => place.chord(@board.sides))
@@ -155,6 +158,7 @@ fn put(chord: Chord, number: Entry?) {
 
 // Makes a move, as one step that can be undone.
 fn advance_to(take next: Board) {
+  if next.trial is not none and diamonds.is_solved(next) { next.keep_trial() }
   before = copy @board
   if change_board(next) and @board != before { @history.record(before) }
 }
@@ -216,7 +220,7 @@ pub fn erase() {
 
   was_counted = is_counted(@board, chord)
   put(chord, none)
-  if was_counted and chord.skipped_corner(@sides) is some(corner) { @notice = :counted(corner) }
+  if was_counted and @notice is none and chord.skipped_corner(@sides) is some(corner) { @notice = :counted(corner) }
 }
 
 // The first corner that's picked begins a cut, and the second ends it. A neighbor can't, so it
@@ -245,6 +249,31 @@ pub fn join(a: Corner, b: Corner) {
   } else {
     put(chord, 1)
   }
+}
+
+pub fn open_trial() {
+  settle()
+  if @is_solved { return }
+  var next = copy @board
+  if @selected_chord is some(bead) and next.open_trial(bead) {
+    advance_to(next)
+  } else {
+    @notice = if @board.trial is none { :no_blank_selected } else { :second_trial }
+  }
+}
+
+pub type Ending = keep | drop
+
+pub fn end_trial(ending: Ending) {
+  if @board.trial is none { return }
+  settle()
+  var next = copy @board
+  match ending {
+    :keep => next.keep_trial()
+    :drop => next.drop_trial()
+  }
+
+  advance_to(next)
 }
 
 pub fn undo() {

@@ -2,15 +2,18 @@
 import widgets/shortcuts { Command, Listener }
 import ./band { Place }
 import ./cursor { Digit, Direction, moved }
-import ./game
+import ./game { Ending }
 import ./slug { cell_id }
 
-pub type Action = move(Direction) | erase | deselect | hint | undo | redo
+pub type Action = move(Direction) | erase | deselect | hint | open_trial | end_trial(Ending) | undo | redo
 
 pub const commands: List<Command<Action>> = [
   Command { id: :erase, label: "Erase a number", keys: "backspace" },
   Command { id: :deselect, label: "Let go of a bead or a corner", keys: "escape" },
   Command { id: :hint, label: "Show a hint, or follow it", keys: "h" },
+  Command { id: :open_trial, label: "Try a number in pencil", keys: "t" },
+  Command { id: :end_trial(:keep), label: "Keep the trial", keys: "k" },
+  Command { id: :end_trial(:drop), label: "Drop the trial", keys: "d" },
   Command { id: :undo, label: "Undo", keys: "mod+z" },
   Command { id: :redo, label: "Redo", keys: "mod+shift+z" },
 ]
@@ -38,6 +41,8 @@ pub fn press(event: KeyEvent) {
     :erase => game.erase()
     :deselect => game.select(none)
     :hint => if not event.repeat { hint() }
+    :open_trial => if not event.repeat { game.open_trial() }
+    :end_trial(ending) => if not event.repeat { game.end_trial(ending) }
     :undo => game.undo()
     :redo => game.redo()
   }

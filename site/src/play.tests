@@ -14,6 +14,14 @@ pub fn fill(tab: BrowserTab, entries: Str) {
   }
 }
 
+// Opens a trial on a bead such as "AC", or opens it and types a guess such as "AC=12".
+pub fn try_in(tab: BrowserTab, entry: Str) {
+  (name, guess) = entry.cut('=')
+  tab.click(bead(name))
+  tab.click("Try")
+  for digit in (guess else "").chars { tab.press("{digit}") }
+}
+
 // The inner rows from left to right and top to bottom, with a dot for each blank.
 pub fn frill(tab: BrowserTab) -> Text {
   tab.texts(css(".cell")).map(text => if text == "" { "." } else { text }).join("")
