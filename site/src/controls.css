@@ -19,8 +19,13 @@
 
 .trial { display: flex; gap: 4px; margin-left: auto; outline: none }
 .trial.open { flex: 1 0 100%; order: -1 }
-.trial.open button { flex: auto; border-color: var(--trial) }
+.trial.open button { flex: auto; color: var(--trial) }
 .trial.open + .hint { margin-left: auto }
+
+/* The trial's buttons make a fourth row in the same height, so that the frill stays where it is. */
+@media (width >= 36rem) {
+  .keypad.short button { height: 2rem; min-height: 0 }
+}
 
 @media (width < 36rem), (height < 30rem) {
   .tools, .trial { gap: 3px }
@@ -44,7 +49,5 @@
 @media (width >= 36rem) and (height < 30rem) {
   .keypad { gap: 3px }
   .keypad button { border-radius: 8px }
-
-  /* The trial's buttons make a fourth row in the same height. */
-  .keypad.short button, .tools:has(.open) button { height: 2rem; min-height: 0; padding-block: 0; border-radius: 8px }
+  .tools:has(.open) button { height: 2rem; min-height: 0; padding-block: 0; border-radius: 8px }
 }

@@ -11,6 +11,9 @@ path, polyline { fill: none; stroke-linecap: round }
 .edge { stroke: var(--skin); stroke-width: 10 }
 .line { stroke: var(--cut); stroke-width: 4 }
 
+/* These dashes are fractions of the cut's length. */
+.cut.pencil .line { stroke: var(--trial); stroke-linecap: butt; stroke-dasharray: 0.06 0.04; animation: none }
+
 @media (hover: hover) {
   .cut:not(.fixed):hover .line { stroke: var(--wrong) }
 }

@@ -93,7 +93,8 @@ view Cut(chord: Chord) {
 
   <g
     class="cut"
-    class.fixed={game.board.is_given(chord) or game.is_solved}
+    class.fixed={game.board.is_given(chord) or game.board.is_ink(chord) or game.is_solved}
+    class.pencil={game.board.is_pencil(chord)}
     data-chord={chord.name()}
     role="presentation"
     on.click={game.join(chord.low, chord.high)}

@@ -14,6 +14,9 @@ text { text-anchor: middle; dominant-baseline: central; font-weight: 700; pointe
 .knob[data-tally=wrong] .bead { fill: var(--wrong-dark); stroke: var(--wrong); stroke-dasharray: 5 3 }
 .knob[data-tally=wrong] text { fill: white }
 
+.knob.pencil .bead { stroke: var(--trial); stroke-width: 4; stroke-dasharray: 6 4 }
+.knob.pencil text { font-style: italic; font-weight: 500 }
+
 .knob.linked .halo { fill: var(--ink); stroke: var(--chosen); stroke-width: 2.5; stroke-dasharray: 5 4.8 }
 .knob:focus-visible .halo { stroke: white }
 .knob[aria-pressed=true] .halo { fill: var(--ink); stroke: var(--chosen) }

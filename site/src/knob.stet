@@ -1,4 +1,5 @@
 // A corner of the polygon, which shows its number from the frill's first inner row.
+import ./band { Place }
 import ./game
 import ./layout { corner_point }
 import ./polygon { Chord, Corner, letter }
@@ -9,6 +10,7 @@ pub fn knob_id(corner: Corner) -> HtmlName { "corner-{corner}" }
 // `on.grab` sends the id of the pointer that went down on it.
 pub view Knob(corner: Corner, on.grab: Int, on.press) {
   label = corner_point(game.sides, corner, radius: 185.0)
+  is_pencil = has_pencil_count(corner)
 
   <text class="letter" x={label.x} y={label.y} aria-hidden="true">{letter(corner)}</text>
   <g
@@ -19,6 +21,7 @@ pub view Knob(corner: Corner, on.grab: Int, on.press) {
     aria-label="Corner {letter(corner)}, {describe(corner)}"
     aria-pressed={game.picked == corner}
     data-tally={tally(game.board, corner).name}
+    class.pencil={is_pencil}
     class.counting={game.counted_from is not none}
     class.linked={game.selected_chord?.skipped_corner(game.sides) == corner}
     transform="translate({corner_point(game.sides, corner).text()})"
@@ -30,11 +33,19 @@ pub view Knob(corner: Corner, on.grab: Int, on.press) {
   >
     <circle class="reach" r="36"/>
     <circle class="halo" r="25"/>
-    <circle class="bead" r="19"/>
+    if is_pencil {
+      <rect class="bead" x="-18" y="-18" width="36" height="36" rx="4"/>
+    } else {
+      <circle class="bead" r="19"/>
+    }
     <text>
       if shown_number(corner) is some(it) { "{it}" }
     </text>
   </g>
+}
+
+fn has_pencil_count(corner: Corner) -> Bool {
+  game.board.is_pencil(Place.of_corner(corner).chord(game.sides))
 }
 
 fn shown_number(corner: Corner) -> Int? {
@@ -52,6 +63,11 @@ fn describe(corner: Corner) -> Text {
   }
 
   pieces = pieces_at(game.board, corner).with_noun("piece", "pieces")
-  count = count_at(game.board, corner) else return "has {pieces}"
-  "has {pieces} and needs {count.with_noun("triangle", "triangles")}"
+  cuts = game.board.cuts()
+    .filter(cut => cut.touches(corner) and game.board.is_pencil(cut))
+    .map(cut => ", pencil cut {cut.name()}")
+    .join("")
+  count = count_at(game.board, corner) else return "has {pieces}{cuts}"
+  medium = if has_pencil_count(corner) { " in pencil" } else { "" }
+  "has {pieces} and needs {count.with_noun("triangle", "triangles")}{medium}{cuts}"
 }

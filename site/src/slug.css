@@ -32,6 +32,14 @@ text { text-anchor: middle; dominant-baseline: central; font-weight: 700; pointe
 .cell.cut.given .bead { fill: var(--ink); stroke: var(--cut) }
 .cell.cut.given text { fill: var(--cut) }
 
+/* Pencil is square, dashed and slanted, so that it doesn't take color to tell it from ink. */
+.cell.pencil .bead { stroke: var(--trial); stroke-width: 4; stroke-dasharray: 6 4 }
+.cell.pencil text { font-style: italic; font-weight: 500 }
+
+.flag { pointer-events: none }
+.flag circle { fill: var(--trial); stroke: var(--ink); stroke-width: 2 }
+.flag text { font-size: 16px; fill: var(--ink) }
+
 /* The caret has a color of its own, so that it isn't read as a 1. */
 .caret { fill: #d1005d }
 .cell.blank .caret { fill: var(--chosen) }

@@ -1,11 +1,10 @@
 // The frill: its numbers, and the diamonds between them.
 import ./band { Place, last_column, places }
-import ./board { Entry }
 import ./creature { Creature }
 import ./diamonds { verdict }
 import ./game
 import ./layout { diamond_outline, on_slug, place_point, slug_overhang, slug_reach }
-import ./polygon { letter }
+import ./polygon { Chord, letter }
 import ./slices { is_counted, known }
 
 pub view Slug() {
@@ -75,6 +74,7 @@ view Cell(place: Place) {
   chord = place.chord(game.sides)
   number = known(game.board, chord)
   is_given = game.board.is_given(chord)
+  is_pencil = game.board.is_pencil(chord)
   is_tab_stop = place == (game.selected else Place.of_corner(0))
 
   <g
@@ -82,9 +82,10 @@ view Cell(place: Place) {
     class="cell"
     role="button"
     tabindex={if is_tab_stop { 0 } else { -1 }}
-    aria-label="{place.name(game.sides)}, {describe(number, is_given)}"
+    aria-label="{place.name(game.sides)}, {describe(chord)}"
     aria-pressed={game.selected == place}
     class.given={is_given}
+    class.pencil={is_pencil}
     class.blank={number is none}
     class.cut={number == 1}
     class.counted={is_counted(game.board, chord)}
@@ -95,11 +96,15 @@ view Cell(place: Place) {
     on.focus={if game.selected != place { game.select(place) }}
   >
     <circle class="halo" r="24"/>
-    <circle class="bead" r="18"/>
+    if is_pencil {
+      <rect class="bead" x="-17" y="-17" width="34" height="34" rx="4"/>
+    } else {
+      <circle class="bead" r="18"/>
+    }
     <text>
       if number is some(it) { "{it}" }
     </text>
-    if game.selected == place and game.awaits_digit and not is_given {
+    if game.selected == place and game.awaits_digit and not is_given and not game.board.is_ink(chord) {
       <rect
         class="caret"
         x={if number is some(1..=9) { 8 } else { 13 }}
@@ -112,9 +117,16 @@ view Cell(place: Place) {
   if number is none {
     <text class="chord" aria-hidden="true">{chord.name()}</text>
   }
+  if game.board.trial?.bead == chord {
+    <g class="flag" data-chord={chord.name()} aria-hidden="true" transform="translate(-18,-16)">
+      <circle r="10"/><text>"?"</text>
+    </g>
+  }
 }
 
-fn describe(number: Entry?, is_given: Bool) -> Text {
-  it = number else return "blank"
-  if is_given { "given {it}" } else { "{it}" }
+fn describe(chord: Chord) -> Text {
+  on_trial = if game.board.trial?.bead == chord { ", on trial" } else { "" }
+  number = known(game.board, chord) else return "blank{on_trial}"
+  if game.board.is_given(chord) { return "given {number}" }
+  if game.board.is_pencil(chord) { "pencil {number}{on_trial}" } else { "{number}" }
 }

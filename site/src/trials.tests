@@ -1,6 +1,7 @@
 // Trials, on the page.
 import test_tabs { BrowserTab, css, open_tab }
-import ./play { advice, bead, chords, cut, fill, frill, try_in }
+import ./play { advice, bead, chords, corner, cut, fill, frill, try_in }
+import ./polygon { diagonals }
 
 with test_tabs
 
@@ -93,4 +94,65 @@ test "a trial stays with its own puzzle" {
   expect tab.texts(bead("AF")) == ["2"]
   tab.click("Drop")
   expect tab.is_disabled("Start over")
+}
+
+// The names of the beads that match a selector, leaving out their twins.
+fn beads(tab: BrowserTab, selector: Str) -> List<Text> {
+  names = diagonals(10).map(chord => chord.name())
+  names.filter(name => tab.count(css("{selector}[aria-label^='{name},']")) > 0)
+}
+
+test "pencil has its own shape and its own words in both pictures, until it's kept" {
+  tab = open_tab("/?slug=ember-4")
+  fill(tab, "CE=5 AD=1")
+  try_in(tab, "AF")
+  expect tab.attribute(bead("FA"), "aria-label") == "FA, blank, on trial"
+  expect tab.count(css(".flag")) == 2 and chords(tab, ".flag") == ["AF"]
+  fill(tab, "AF=2")
+  cut(tab, "BD")
+
+  // AC is the count at B.
+  expect beads(tab, ".cell.pencil:has(rect.bead)") == ["AC", "AF", "BD"]
+  expect chords(tab, ".cut.pencil") == ["BD"] and chords(tab, ".cut.fixed") == ["AD"]
+  expect tab.texts(css(".knob.pencil:has(rect.bead)")) == ["2", "1", "2"]
+  for (target, label) in [
+    (bead("AF"), "AF, pencil 2, on trial"),
+    (bead("CA"), "CA, pencil 2"),
+    (bead("CE"), "CE, 5"),
+    (corner("A"), "Corner A, has 2 pieces and needs 2 triangles"),
+    (corner("B"), "Corner B, has 2 pieces and needs 2 triangles in pencil, pencil cut BD"),
+    (corner("D"), "Corner D, has 3 pieces and needs 5 triangles, pencil cut BD"),
+  ] {
+    expect tab.attribute(target, "aria-label") == label
+  }
+
+  shown = frill(tab)
+  tab.click("Keep")
+  expect frill(tab) == shown
+    and tab.count(css(".pencil, .flag, rect.bead, [aria-label*=pencil]")) == 0
+}
+
+test "pencil takes a caret, and ink doesn't" {
+  tab = open_tab("/?slug=ember-4")
+  fill(tab, "CE=5")
+  try_in(tab, "AF=2")
+  expect tab.count(css(".caret")) == 1
+  fill(tab, "CE=2")
+  expect tab.count(css(".caret")) == 0
+}
+
+test "a trial in one tab is finished in another, and both show it kept" {
+  tab = open_tab("/?slug=ember-4")
+  try_in(tab, "BD=1")
+  fill(tab, "CE=5 BF=3 AF=2 AE=3 AD=1 CG=3 DF=1")
+  other = open_tab("/?slug=ember-4")
+  expect frill(other) == frill(tab) and chords(other, ".flag") == ["BD"]
+  expect beads(other, ".pencil") == ["AC", "AD", "AE", "AF", "BD", "BF", "CE", "CG", "DF"]
+  cut(other, "DG")
+  for it in [tab, other] {
+    expect it.is_visible("Next slug") and not it.is_visible("Drop")
+    expect it.count(css(".pencil, .flag")) == 0
+    it.click(css("button", showing: "Field guide"))
+    expect it.texts(css("[data-species=ember] small")) == ["1 solved"]
+  }
 }
