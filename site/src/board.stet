@@ -15,11 +15,15 @@ pub type Refusal = fixed | ink | crossing(cut: Chord)
 // pencil, and all the others are ink.
 pub data Trial { bead: Chord, blanks: List<Chord> }
 
+// The player's note that a number doesn't go in a bead.
+pub data Strike { chord: Chord, number: Entry }
+
 pub type Board {
   pub readonly sides: Sides,
   pub readonly numbers: Map<Chord, Entry>,
   givens: List<Chord>,
   pub readonly trial: Trial? = none,
+  pub readonly strikes: Set<Strike> = Set(),
 }
   claim every chord, _ in @numbers { chord.is_diagonal(@sides) }
   // Every given is on show.
@@ -38,6 +42,11 @@ pub type Board {
     trial.blanks.has(trial.bead)
       and every chord in trial.blanks { chord.is_diagonal(@sides) and not @givens.has(chord) }
   }
+  claim every strike in @strikes {
+    strike.chord.is_diagonal(@sides) and not @givens.has(strike.chord)
+  }
+  // Strikes don't change while a trial is open.
+  claim every method { @trial is none or @strikes == old @strikes }
   // From a trial's opening to its end, only Keep can change the ink.
   claim every method except [keep_trial] {
     if @trial is not none or (old @trial) is not none {
@@ -53,7 +62,7 @@ pub fn Board.new(frill: Frill, givens: [Chord]) -> Board {
   claim every chord: Chord { result.numbers.has(chord) == givens.has(chord) }
   claim every chord: Chord { result.is_given(chord) == givens.has(chord) }
   claim every chord in givens { result.is_fixed(chord) }
-  claim result.trial is none
+  claim result.trial is none and result.strikes.is_empty()
   claim never panics
 
   var numbers = Map<Chord, Entry>()
@@ -78,6 +87,14 @@ pub fn Board.new(frill: Frill, givens: [Chord]) -> Board {
 // Whether every number on the board is this frill's, so that the frill could be its answer.
 pub spec fn Board.fits(self, frill: Frill) -> Bool {
   @sides == frill.sides and every chord, number in @numbers { number == frill.number(chord) }
+}
+
+// Whether the board has no mistake, if this frill is its answer. Its numbers are the frill's, and
+// no blank bead has the frill's number struck.
+pub spec fn Board.allows(self, frill: Frill) -> Bool {
+  @fits(frill) and every strike in @strikes {
+    known(self, strike.chord) is not none or strike.number != frill.number(strike.chord)
+  }
 }
 
 // Whether this board could have come from `start`: it has the same givens, with the same numbers.
@@ -116,6 +133,20 @@ pub spec fn Board.ink(self, chord: Chord) -> Entry? {
 
 pub fn Board.guess(self) -> Entry? { @numbers.get(try @trial?.bead) }
 
+// Strikes count only while their bead is blank.
+pub fn Board.is_struck(self, chord: Chord, number: Entry) -> Bool {
+  @strikes.has(Strike { chord, number }) and known(self, chord) is none
+}
+
+// The strikes that show on a bead, in rising order.
+pub fn Board.struck_from(self, chord: Chord) -> List<Entry> {
+  claim every number: Entry { result.has(number) == @is_struck(chord, number) }
+  claim every i in 1..result.size { result[i - 1] <= result[i] }
+
+  if known(self, chord) is not none { return [] }
+  @strikes.keys().filter(it => it.chord == chord).map(it => it.number).sorted()
+}
+
 pub fn Board.is_cut(self, chord: Chord) -> Bool { @numbers.get(chord) == 1 }
 
 pub fn Board.cuts(self) -> List<Chord> { diagonals(@sides).filter(chord => @is_cut(chord)) }
@@ -141,7 +172,7 @@ pub fn Board.write(edit self, chord: Chord, number: Entry) fails Refusal {
     other == chord or @numbers.get(other) == (old @numbers).get(other)
   }
 
-  claim @trial == old @trial
+  claim @trial == old @trial and @strikes == old @strikes
 
   // While the board has no mistake, a right number is never refused.
   spec is_free = not old @is_fixed(chord) and not old @is_ink(chord)
@@ -163,7 +194,7 @@ pub fn Board.write(edit self, chord: Chord, number: Entry) fails Refusal {
 
 pub fn Board.erase(edit self, chord: Chord) fails Refusal {
   claim fails == (old @is_fixed(chord) or old @is_ink(chord))
-  claim @trial == old @trial
+  claim @trial == old @trial and @strikes == old @strikes
   claim if fails { identical(self, old self) } else { not @numbers.has(chord) }
   claim every other: Chord {
     other == chord or @numbers.get(other) == (old @numbers).get(other)
@@ -200,7 +231,45 @@ pub fn Board.keep_trial(edit self) {
 
 pub fn Board.drop_trial(edit self) {
   claim @trial is none and every chord: Chord { @numbers.get(chord) == (old self).ink(chord) }
+  claim @strikes == old @strikes
 
   trial = @trial.take() else return
   @numbers.retain((chord, _) => not trial.blanks.has(chord))
+}
+
+// Drops the trial, and strikes its guess. Returns false if there's no guess.
+pub fn Board.rule_out(edit self) -> ignorable Bool {
+  claim result == ((old self).guess() is not none)
+  claim if result {
+    @trial is none and every chord: Chord { @numbers.get(chord) == (old self).ink(chord) }
+  } else {
+    identical(self, old self)
+  }
+
+  claim every it: Strike {
+    @strikes.has(it)
+      == ((old @strikes).has(it)
+        or ((old @trial)?.bead == it.chord and (old self).guess() == it.number))
+  }
+
+  chord = @trial?.bead else return false
+  number = @guess() else return false
+  @drop_trial()
+  @strike(Strike { chord, number })
+  true
+}
+
+// A given takes no strike, and nor does any bead during a trial.
+pub fn Board.strike(edit self, strike: Strike) {
+  if @trial is none and not @is_fixed(strike.chord) { @strikes.add(strike) }
+}
+
+// This does nothing during a trial.
+pub fn Board.lift(edit self, strike: Strike) {
+  claim @numbers == old @numbers and @trial == old @trial
+  claim every it: Strike {
+    @strikes.has(it) == ((old @strikes).has(it) and (it != strike or @trial is not none))
+  }
+
+  if @trial is none { @strikes.swap_remove(strike) }
 }

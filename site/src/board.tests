@@ -55,3 +55,36 @@ test "a trial's numbers and the counts that they make are pencil, until it's kep
   board.drop_trial()
   expect board == before
 }
+
+test "ruling out needs a guess, and leaves the board from before with one more strike" {
+  before = board_with(7, "AD=1 CE=5")
+  var board = copy before
+  expect not board.rule_out()
+  for guess in [12, 3, 12] {
+    board.open_trial(named("AF"))
+    write_all(edit board, "BD=1")
+    expect not board.rule_out()
+    write_all(edit board, "AF={guess}")
+    expect board.rule_out()
+  }
+
+  expect board.struck_from(named("AF")) == [3, 12]
+  for number in [3, 12] { board.lift(Strike { chord: named("AF"), number }) }
+  expect board == before
+}
+
+test "a strike is hidden by a number or a count, and can't be lifted in a trial" {
+  strike = Strike { chord: named("AC"), number: 2 }
+  var board = board_with(7, "AD=1")
+  board.strike(strike)
+  for entry in ["AC=2", "AC=7", "BD=1"] {
+    write_all(edit board, entry)
+    expect board.struck_from(strike.chord) == [] and not board.is_struck(strike.chord, 2)
+    board.erase(named(entry))
+    expect board.struck_from(strike.chord) == [2] and board.is_struck(strike.chord, 2)
+  }
+
+  board.open_trial(named("AF"))
+  board.lift(strike)
+  expect board.struck_from(strike.chord) == [2]
+}

@@ -1,7 +1,7 @@
 // What the browser remembers: the player's numbers in each puzzle, and the slugs that they've
 // found.
 import json { Json }
-import ./board { Board, Entry }
+import ./board { Board, Entry, Strike }
 import ./diamonds { is_solved }
 import ./polygon { diagonals }
 import ./puzzle { Puzzle, PuzzleId, Serial }
@@ -13,7 +13,12 @@ pub data Sighting { serials: List<Int> = [], triangles: List<Triangle> = [] }
 Sighting is Json
 
 // What a puzzle has beside its ink. `trial` is the name of the open trial's bead.
-pub data Margin { trial: Text? = none, pencil: Map<Text, Int> = Map() }
+pub data Margin {
+  trial: Text? = none,
+  pencil: Map<Text, Int> = Map(),
+  strikes: Map<Text, List<Int>> = Map(),
+}
+
 Margin is Json
 
 pub data Logbook {
@@ -43,6 +48,10 @@ pub fn Logbook.record(edit self, id: PuzzleId, board: Board) {
     }
   }
 
+  for strike in board.strikes.keys().sorted_by(it => it.number) {
+    margin.strikes.get_or_insert(strike.chord.name(), []).push(strike.number)
+  }
+
   @set_page(id.code(), sheet, margin)
   @last_played = id.code()
   if is_solved(board) {
@@ -61,6 +70,7 @@ pub fn Logbook.board_for(self, puzzle: Puzzle) -> Board {
   sheet = @sheets.get(puzzle.id.code()) else return board
   margin = @margin(puzzle.id.code())
   write_saved(edit board, sheet)
+  strike_saved(edit board, margin.strikes)
   if diagonals(board.sides).first_where(it => margin.trial == it.name()) is some(bead)
       and board.open_trial(bead) {
     write_saved(edit board, margin.pencil)
@@ -75,6 +85,14 @@ fn write_saved(edit board: Board, numbers: Map<Text, Int>) {
     saved = numbers.get(chord.name()) else continue
     number = Entry.of(saved) else continue
     board.write(chord, number) catch _ { continue }
+  }
+}
+
+fn strike_saved(edit board: Board, strikes: Map<Text, List<Int>>) {
+  for chord in diagonals(board.sides) {
+    for saved in strikes.get(chord.name()) else continue {
+      board.strike(Strike { chord, number: Entry.of(saved) else continue })
+    }
   }
 }
 

@@ -14,7 +14,13 @@ test "the next puzzle is of a species that's still to be found, if there is one"
   expect logbook_with(Species.all).puzzle_after(:jade).code() == "jade-3"
 }
 
-type Move = put(pick: u8, entry: Entry?) | open(pick: u8) | keep | drop
+type Move =
+  | put(pick: u8, entry: Entry?)
+  | open(pick: u8)
+  | keep
+  | drop
+  | strike(pick: u8, entry: Entry)
+  | lift(pick: u8)
 
 test "any board comes back from a save as it was" (id: PuzzleId, moves: List<Move>) {
   set_time_limit(120s)
@@ -32,6 +38,9 @@ test "any board comes back from a save as it was" (id: PuzzleId, moves: List<Mov
       :open(pick) => board.open_trial(chords[Int(pick) % chords.size])
       :keep => board.keep_trial()
       :drop => board.drop_trial()
+      :strike(pick, number) =>
+        board.strike(Strike { chord: chords[Int(pick) % chords.size], number })
+      :lift(pick) => if board.strikes.keys().get(pick) is some(strike) { board.lift(strike) }
     }
 
     logbook.record(id, board)
@@ -294,4 +303,23 @@ test "however a save is damaged, it opens or else it's reported and set aside" w
   expect (tab.stored(:local, "logbook.unread") == text) == is_lost
   tab.reload()
   expect not tab.is_visible(fresh_start)
+}
+
+test "saved strikes that break the rules are left out" {
+  strikes = `{"AC":[4],"AJ":[2],"CF":[7,0,100,2,7],"BD":[3]}`
+  text = `{"sheets":{"apricot-1":{"BD":1}},"margins":{"apricot-1":{"strikes":` + strikes + "}}}"
+  board = json.decode<Logbook>(text).board_for(first_puzzle())
+  expect board.strikes.map(it => "{it.chord.name()}={it.number}").sorted()
+    == ["BD=3", "CF=2", "CF=7"]
+}
+
+test "the order in which numbers were struck makes no difference to a save" {
+  [one, other] = [[2, 7], [7, 2]].map(numbers => {
+    var board = copy first_puzzle().start, logbook = Logbook {}
+    for number in numbers { board.strike(Strike { chord: named("CF"), number }) }
+    logbook.record(first_puzzle().id, board)
+    logbook
+  }) else panic("two logbooks")
+
+  expect not one.has_moves_beyond(other) and one.has_moves_beyond(playing("", none))
 }
