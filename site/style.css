@@ -15,6 +15,7 @@
   --counted: #a5ecf2;
   --chosen: #6df5ff;
   --trial: #ffa94d;
+  --struck: #f5b8e4;
   --glass: #ffffff12;
   --glass-edge: #ffffff26;
   --wrong: #ff7b7b;

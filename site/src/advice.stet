@@ -12,6 +12,7 @@ pub type Notice =
   | nothing_selected
   | no_blank_selected
   | second_trial
+  | no_guess(bead: Chord)
   | zero
 
 pub data Advice { text: Text, is_warning: Bool = false }
@@ -34,6 +35,7 @@ pub fn Notice.advice(self, awaits_digit: Bool) -> Advice {
     :nothing_selected => "Choose a bead on the frill first."
     :no_blank_selected => "Choose a blank bead to try a number in."
     :second_trial => "There’s one trial at a time. Keep this one, drop it or rule it out."
+    :no_guess(bead) => "There’s nothing to rule out until {bead.name()} has a guess."
     :zero => "Every number in a frill is at least 1."
   })
 }

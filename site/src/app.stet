@@ -14,6 +14,7 @@ import ./scenery { Scenery }
 import ./slug { Slug }
 import ./species { Species }
 import ./status { Status }
+import ./strikes { Strikes }
 
 const config = site.Config { base: "./" }
 
@@ -42,7 +43,7 @@ view Page() {
       <section class="slices" aria-label="The polygon behind it">
         <Polygon key={game.puzzle.id.code()}/>
       </section>
-      <section class="talk" aria-label="Advice"><Status/><Lens/></section>
+      <section class="talk" aria-label="Advice"><Status/><Strikes/><Lens/></section>
       <section class="pad" aria-label="Controls">
         if game.has_unsaved_moves { <span class="badge unsaved">"Not saved"</span> }
         <Keypad/>

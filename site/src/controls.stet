@@ -57,6 +57,7 @@ view TrialButtons() {
     } else {
       <button on.click={game.end_trial(:keep)}>"Keep"</button>
       <button on.click={game.end_trial(:drop)}>"Drop"</button>
+      <button disabled={game.board.guess() is none} on.click={game.end_trial(:rule_out)}>"Rule out"</button>
     }
   </div>
 }

@@ -35,10 +35,10 @@ pub spec fn is_blank(board: Board, chord: Chord) -> Bool {
   chord.is_diagonal(board.sides) and known(board, chord) is none
 }
 
-// Whether a step fills a blank with the number that it has in every frill that fits the board.
+// Whether a step fills a blank with the number that it has in every frill that the board allows.
 pub spec fn is_forced(board: Board, step: Step) -> Bool {
   is_blank(board, step.chord) and every frill: Frill {
-    if board.fits(frill) { step.number == frill.number(step.chord) }
+    if board.allows(frill) { step.number == frill.number(step.chord) }
   }
 }
 
@@ -91,6 +91,7 @@ pub spec fn is_only_answer(board: Board, answer: Frill) -> Bool {
 }
 
 pub fn can_solve(start: Board, method: Method) -> Bool {
+  require start.strikes.is_empty() and start.trial is none
   claim every frill: Frill {
     if result and start.fits(frill) { is_only_answer(start, frill) }
   }
@@ -101,7 +102,7 @@ pub fn can_solve(start: Board, method: Method) -> Bool {
   var board = copy start
   while next_step(board, method) is some(step) {
     decreases unwritten(board)
-    invariant board.sides == start.sides
+    invariant board.sides == start.sides and board.strikes.is_empty() and board.trial is none
     invariant every frill: Frill {
       if start.fits(frill) { board.fits(frill) }
     }
@@ -120,6 +121,11 @@ pub fn can_solve(start: Board, method: Method) -> Bool {
 
 fn diamond_step(board: Board) -> Step? {
   claim if result is some(step) { is_forced(board, step) and has_true_reason(board, step) }
+
+  // It doesn't rely on the strikes.
+  claim every frill: Frill {
+    if board.fits(frill) and result is some(step) { step.number == frill.number(step.chord) }
+  }
 
   for diamond in all_diamonds(board.sides) {
     :needs(number) = verdict(board, diamond) else continue
@@ -145,7 +151,7 @@ fn polygon_step(board: Board, open: [Chord]) -> Step? {
     left = open.filter(chord => chord.touches(corner))
     if left.first() is some(chord) and left.size == count - pieces_at(board, corner) {
       prove every frill: Frill {
-        if board.fits(frill) { frill.number(chord) == 1 }
+        if board.allows(frill) { frill.number(chord) == 1 }
       } by {
         needed_thread_is_cut(board, frill, corner, chord)
       }
@@ -156,7 +162,7 @@ fn polygon_step(board: Board, open: [Chord]) -> Step? {
 
   chord = try open.first_where(it => not open.any(other => other.crosses(it)))
   prove every frill: Frill {
-    if board.fits(frill) { frill.number(chord) == 1 }
+    if board.allows(frill) { frill.number(chord) == 1 }
   } by {
     uncrossed_thread_is_cut(board, frill, chord)
   }
@@ -175,7 +181,7 @@ fn trial_step(board: Board, open: [Chord]) -> Step? {
     prove is_pair(board, pair) and choices == factors(pair, open)
     if choices.filter(choice => survives(board, pair, choice)) is [(number, _)] {
       prove every frill: Frill {
-        if board.fits(frill) { number == frill.number(pair.first) }
+        if board.allows(frill) { number == frill.number(pair.first) }
       } by {
         right_factors_are_tried(board, frill, pair)
         prove survives(board, pair, (frill.number(pair.first), frill.number(pair.second)))
@@ -189,7 +195,7 @@ fn trial_step(board: Board, open: [Chord]) -> Step? {
 }
 
 proof fn right_factors_are_tried(board: Board, frill: Frill, pair: Pair) {
-  require board.fits(frill) and is_pair(board, pair)
+  require board.allows(frill) and is_pair(board, pair)
 
   spec (first, second) = (frill.number(pair.first), frill.number(pair.second))
   claim first <= 99 and second <= 99 and factors(pair, threads(board)).has((first, second))

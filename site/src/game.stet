@@ -6,7 +6,7 @@ import extra/undo { History }
 import widgets/toasts
 import ./advice { Notice }
 import ./band { Place }
-import ./board { Board, Entry }
+import ./board { Board, Entry, Strike }
 import ./cursor { Digit, join_digits, quick_time }
 import ./diamonds
 import ./hints { Hint, hint_for }
@@ -262,17 +262,29 @@ pub fn open_trial() {
   }
 }
 
-pub type Ending = keep | drop
+pub type Ending = keep | drop | rule_out
 
 pub fn end_trial(ending: Ending) {
-  if @board.trial is none { return }
+  bead = @board.trial?.bead else return
   settle()
   var next = copy @board
   match ending {
     :keep => next.keep_trial()
     :drop => next.drop_trial()
+    :rule_out => {
+      // Its bead is chosen, to show the strike and be ready for another try.
+      if @selected_chord != bead { select(Place.of_chord(bead)) }
+      if not next.rule_out() { @notice = :no_guess(bead) }
+    }
   }
 
+  advance_to(next)
+}
+
+pub fn lift(strike: Strike) {
+  settle()
+  var next = copy @board
+  next.lift(strike)
   advance_to(next)
 }
 
@@ -307,5 +319,8 @@ pub fn show_hint() {
 pub fn follow_hint() {
   shown = @shown_hint else return
   select(shown.place(@sides))
-  put(shown.chord(), shown.number())
+  match shown {
+    :mistake(_) | :step(_) => put(shown.chord(), shown.number())
+    :wrong_strike(strike) => lift(strike)
+  }
 }

@@ -1,12 +1,12 @@
 // A hint points out a mistake if there is one, and otherwise explains the next step.
 import ./band { Diamond, Place }
-import ./board { Board, Entry }
+import ./board { Board, Entry, Strike }
 import ./deduce { Step, has_true_reason, is_forced, next_step }
 import ./polygon { Chord, Sides, letter }
 import ./puzzle { Puzzle }
 import ./slices { count_at, known }
 
-pub type Hint = mistake(Chord) | step(Step)
+pub type Hint = mistake(Chord) | wrong_strike(Strike) | step(Step)
 
 pub fn hint_for(puzzle: Puzzle, board: Board) -> Hint? {
   spec is_its_board = board.continues(puzzle.start)
@@ -21,6 +21,16 @@ pub fn hint_for(puzzle: Puzzle, board: Board) -> Hint? {
       and number != puzzle.answer.number(chord)
   }
 
+  // Once the numbers are right, so is a strike that's on show, and is of the answer's number.
+  claim if is_its_board {
+    (result is some(:mistake(_) | :wrong_strike(_))) == not board.allows(puzzle.answer)
+  }
+
+  claim if is_its_board and result is some(:wrong_strike(strike)) {
+    board.is_struck(strike.chord, strike.number)
+      and strike.number == puzzle.answer.number(strike.chord)
+  }
+
   claim if is_its_board and result is some(:step(step)) {
     is_forced(board, step)
       and has_true_reason(board, step)
@@ -31,12 +41,19 @@ pub fn hint_for(puzzle: Puzzle, board: Board) -> Hint? {
     if number != puzzle.answer.number(chord) { return :mistake(chord) }
   }
 
+  for strike in board.strikes {
+    if strike.number == puzzle.answer.number(strike.chord) and known(board, strike.chord) is none {
+      return :wrong_strike(strike)
+    }
+  }
+
   :step(try next_step(board, :trial))
 }
 
 pub fn Hint.chord(self) -> Chord {
   match self {
     :mistake(chord) => chord
+    :wrong_strike(strike) => strike.chord
     :step(step) => step.chord
   }
 }
@@ -64,17 +81,28 @@ pub fn Hint.place(self, sides: Sides) -> Place {
   tile.around().first_where(it => it.chord(sides) == @chord()) else panic("not on its diamond")
 }
 
+// The words on the button that follows the hint.
+pub fn Hint.offer(self) -> Text? {
+  match self {
+    :mistake(_) => "Take it out"
+    :wrong_strike(_) => "Lift it"
+    :step(_) => "Fill it in"
+  }
+}
+
 // Where there's a sum to do, the words leave it to the player.
 pub fn Hint.explain(self, board: Board) -> Text {
   name = @chord().name()
-  :step(step) = self else {
-    return if board.is_cut(@chord()) {
-      "The cut {name} is a mistake."
-    } else {
-      "The number in {name} is a mistake."
-    }
+  match self {
+    :mistake(chord) if board.is_cut(chord) => "The cut {name} is a mistake."
+    :mistake(_) => "The number in {name} is a mistake."
+    :wrong_strike(strike) => "Striking {strike.number} from {name} is a mistake."
+    :step(step) => explain_step(board, step)
   }
+}
 
+fn explain_step(board: Board, step: Step) -> Text {
+  name = step.chord.name()
   match step.reason {
     :diamond(diamond) => {
       [left, right, top, bottom] =

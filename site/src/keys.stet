@@ -14,6 +14,7 @@ pub const commands: List<Command<Action>> = [
   Command { id: :open_trial, label: "Try a number in pencil", keys: "t" },
   Command { id: :end_trial(:keep), label: "Keep the trial", keys: "k" },
   Command { id: :end_trial(:drop), label: "Drop the trial", keys: "d" },
+  Command { id: :end_trial(:rule_out), label: "Rule out the trial’s guess", keys: "r" },
   Command { id: :undo, label: "Undo", keys: "mod+z" },
   Command { id: :redo, label: "Redo", keys: "mod+shift+z" },
 ]
@@ -42,7 +43,7 @@ pub fn press(event: KeyEvent) {
     :deselect => game.select(none)
     :hint => if not event.repeat { hint() }
     :open_trial => if not event.repeat { game.open_trial() }
-    :end_trial(ending) => if not event.repeat { game.end_trial(ending) }
+    :end_trial(ending) => if not event.repeat { end_trial(ending) }
     :undo => game.undo()
     :redo => game.redo()
   }
@@ -61,6 +62,12 @@ fn move(direction: Direction) {
 
 fn hint() {
   if game.shown_hint is none { game.show_hint() } else { game.follow_hint() }
+  focus_selected()
+}
+
+fn end_trial(ending: Ending) {
+  if game.board.trial is none { return }
+  game.end_trial(ending)
   focus_selected()
 }
 

@@ -22,6 +22,17 @@ pub fn try_in(tab: BrowserTab, entry: Str) {
   for digit in (guess else "").chars { tab.press("{digit}") }
 }
 
+// Tries and rules out entries such as "AC=1 BE=12".
+pub fn strike(tab: BrowserTab, entries: Str) {
+  for entry in entries.words() {
+    try_in(tab, entry.utf8_lossy())
+    tab.click("Rule out")
+  }
+}
+
+// The strikes that are listed for the chosen bead.
+pub fn strikes(tab: BrowserTab) -> Text { tab.texts(css(".strikes button")).join(" ") }
+
 // The inner rows from left to right and top to bottom, with a dot for each blank.
 pub fn frill(tab: BrowserTab) -> Text {
   tab.texts(css(".cell")).map(text => if text == "" { "." } else { text }).join("")

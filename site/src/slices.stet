@@ -166,8 +166,8 @@ pub fn tally(board: Board, corner: Corner) -> Tally {
   if pieces > count or is_closed(board, corner) { :wrong } else { :short }
 }
 
-// The diagonals that could still be cut. Each is blank, crosses no cut, and ends at corners that
-// have room for another triangle.
+// The diagonals that could still be cut. Each is blank, crosses no cut, hasn't had its 1 struck, and
+// ends at corners that have room for another triangle.
 pub fn threads(board: Board) -> List<Chord> {
   claim result.all_distinct(chord => chord)
   claim every chord: Chord {
@@ -175,6 +175,7 @@ pub fn threads(board: Board) -> List<Chord> {
       == (chord.is_diagonal(board.sides)
         and known(board, chord) is none
         and board.cut_across(chord) is none
+        and not board.is_struck(chord, 1)
         and tally(board, chord.low) is :unknown | :short
         and tally(board, chord.high) is :unknown | :short)
   }
@@ -185,12 +186,13 @@ pub fn threads(board: Board) -> List<Chord> {
       and has_room[chord.high]
       and known(board, chord) is none
       and board.cut_across(chord) is none
+      and not board.is_struck(chord, 1)
   })
 }
 
 // While the board has no mistake, every cut that's still to be made has a thread.
 pub proof fn right_cut_keeps_its_thread(board: Board, frill: Frill, chord: Chord) {
-  require board.fits(frill) and chord.is_diagonal(board.sides)
+  require board.allows(frill) and chord.is_diagonal(board.sides)
   require frill.number(chord) == 1 and not board.is_cut(chord)
   claim threads(board).has(chord)
 
@@ -202,7 +204,7 @@ pub proof fn right_cut_keeps_its_thread(board: Board, frill: Frill, chord: Chord
 
 // If a corner has just as many threads as it lacks pieces, each of them is a cut.
 pub proof fn needed_thread_is_cut(board: Board, frill: Frill, corner: Corner, chord: Chord) {
-  require board.fits(frill) and threads(board).has(chord) and chord.touches(corner)
+  require board.allows(frill) and threads(board).has(chord) and chord.touches(corner)
   require count_at(board, corner) is some(count)
     and count == pieces_at(board, corner) + threads(board).count(it => it.touches(corner))
   claim frill.number(chord) == 1
@@ -211,7 +213,7 @@ pub proof fn needed_thread_is_cut(board: Board, frill: Frill, corner: Corner, ch
 }
 
 pub proof fn uncrossed_thread_is_cut(board: Board, frill: Frill, chord: Chord) {
-  require board.fits(frill) and threads(board).has(chord)
+  require board.allows(frill) and threads(board).has(chord)
   require every other in threads(board) { not other.crosses(chord) }
   claim frill.number(chord) == 1
 

@@ -36,7 +36,9 @@ text { text-anchor: middle; dominant-baseline: central; font-weight: 700; pointe
 .cell.pencil .bead { stroke: var(--trial); stroke-width: 4; stroke-dasharray: 6 4 }
 .cell.pencil text { font-style: italic; font-weight: 500 }
 
-.flag { pointer-events: none }
+.flag, .struck { pointer-events: none }
+.struck circle { fill: var(--struck); stroke: var(--ink); stroke-width: 2 }
+.struck path { stroke: var(--ink); stroke-width: 2.5; stroke-linecap: round }
 .flag circle { fill: var(--trial); stroke: var(--ink); stroke-width: 2 }
 .flag text { font-size: 16px; fill: var(--ink) }
 

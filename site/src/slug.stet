@@ -117,6 +117,11 @@ view Cell(place: Place) {
   if number is none {
     <text class="chord" aria-hidden="true">{chord.name()}</text>
   }
+  if not game.board.struck_from(chord).is_empty() {
+    <g class="struck" data-chord={chord.name()} aria-hidden="true" transform="translate(17,-15)">
+      <circle r="9"/><path d="M-4,-4 4,4 M4,-4 -4,4"/>
+    </g>
+  }
   if game.board.trial?.bead == chord {
     <g class="flag" data-chord={chord.name()} aria-hidden="true" transform="translate(-18,-16)">
       <circle r="10"/><text>"?"</text>
@@ -126,7 +131,8 @@ view Cell(place: Place) {
 
 fn describe(chord: Chord) -> Text {
   on_trial = if game.board.trial?.bead == chord { ", on trial" } else { "" }
-  number = known(game.board, chord) else return "blank{on_trial}"
+  struck = game.board.struck_from(chord).map(it => ", {it} struck").join("")
+  number = known(game.board, chord) else return "blank{struck}{on_trial}"
   if game.board.is_given(chord) { return "given {number}" }
   if game.board.is_pencil(chord) { "pencil {number}{on_trial}" } else { "{number}" }
 }

@@ -3,7 +3,7 @@ import ./address { link_to }
 import ./advice { Advice, praise, prompt, trouble }
 import ./game
 
-type Offer = fill_in | take_out | ripple | next_slug
+type Offer = follow_hint(label: Text) | ripple | next_slug
 
 live saying = what_to_say()
 
@@ -14,7 +14,7 @@ fn what_to_say() -> (Advice, Offer?) {
 
   if game.notice is some(notice) { return (notice.advice(game.awaits_digit), none) }
   if game.shown_hint is some(hint) {
-    offer: Offer = if hint is :mistake(_) { :take_out } else { :fill_in }
+    offer = hint.offer().map(label => Offer.follow_hint(label))
     return (Advice { text: hint.explain(game.board) }, offer)
   }
 
@@ -33,10 +33,7 @@ pub view Status() {
   <div class="saying" tabindex="-1">
     <p class="advice" role="status" class.warning={advice.is_warning}>{advice.text}</p>
     match offer {
-      some(:fill_in) => <button class="primary" on.click={game.follow_hint()}>"Fill it in"</button>
-      some(:take_out) => <button class="primary" on.click={game.follow_hint()}>
-        "Take it out"
-      </button>
+      some(:follow_hint(label)) => <button class="primary" on.click={game.follow_hint()}>{label}</button>
       some(:ripple) => <button class="primary" on.click={game.ripple()}>"Let it ripple"</button>
       some(:next_slug) => {
         <a class="button primary" href={link_to(game.logbook.puzzle_after(game.species))}>

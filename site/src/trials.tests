@@ -85,6 +85,35 @@ test "finishing keeps a trial, whether it's by a number, the ripple or an erasur
   expect tab.is_visible("Drop") and tab.texts(css(".masthead .badge")) == ["1/16"]
 }
 
+test "a trial can't touch the ink, and after a reload Drop gives back the board from before" {
+  tab = open_tab("/?slug=ember-4")
+  fill(tab, "CE=5")
+  cut(tab, "AD")
+  before = frill(tab)
+  try_in(tab, "AF")
+  expect tab.is_disabled("Rule out")
+  tab.press("2")
+  guessed = frill(tab)
+
+  fill(tab, "CE=7")
+  expect advice(tab) == "CE is in ink, and ink can’t change during a trial."
+  tab.click("Erase")
+  expect advice(tab) == "CE is in ink, and ink can’t change during a trial."
+  cut(tab, "AD")
+  expect advice(tab) == "AD is in ink, and ink can’t change during a trial."
+  cut(tab, "BF")
+  expect advice(tab) == "A 1 in BF is a cut, and it would cross the cut AD."
+    and frill(tab) == guessed
+
+  cut(tab, "BD")
+  tried = frill(tab)
+  tab.reload()
+  expect frill(tab) == tried and tab.attribute(bead("AC"), "aria-label") == "AC, pencil 2"
+  expect beads(tab, ".pencil") == ["AC", "AF", "BD"] and chords(tab, ".flag") == ["AF"]
+  tab.click("Drop")
+  expect frill(tab) == before and beads(tab, ".cell:not(.given, .blank)") == ["AD", "CE"]
+}
+
 test "a trial stays with its own puzzle" {
   tab = open_tab("/?slug=ember-4")
   try_in(tab, "AF=2")

@@ -157,7 +157,7 @@ proof fn missing_cut_leaves_room(board: Board, frill: Frill, chord: Chord, corne
 
 // A corner's cuts are all either on the board or among its threads, so any other thread is extra.
 proof fn spare_thread_is_one_too_many(board: Board, frill: Frill, corner: Corner, chord: Chord) {
-  require board.fits(frill) and threads(board).has(chord) and chord.touches(corner)
+  require board.allows(frill) and threads(board).has(chord) and chord.touches(corner)
   require frill.number(chord) != 1
   claim frill.number(Place.of_corner(corner).chord(board.sides))
     < pieces_at(board, corner) + threads(board).count(it => it.touches(corner))

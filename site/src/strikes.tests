@@ -1,0 +1,99 @@
+// Ruling out, and the strikes that it leaves.
+import test_tabs { css, open_tab }
+import ./play { advice, bead, chords, cut, fill, frill, look_away, strike, strikes, try_in }
+
+with test_tabs
+
+test "a bead and its twin list their strikes in rising order, and pressing one lifts it" {
+  tab = open_tab("/?slug=empress-2")
+  strike(tab, "AI=12 IA=6 AI=1 AI=6 BJ=3")
+  expect strikes(tab) == "3"
+    and chords(tab, ".struck") == ["AI", "BJ"]
+    and tab.count(css(".struck")) == 4
+  for name in ["AI", "IA"] {
+    tab.click(bead(name))
+    expect strikes(tab) == "1 6 12"
+    expect tab.attribute(bead(name), "aria-label") == "{name}, blank, 1 struck, 6 struck, 12 struck"
+  }
+
+  expect not chords(tab, ".thread").has("AI") and chords(tab, ".thread").has("BJ")
+  tab.click("Lift the strike on 1")
+  expect strikes(tab) == "6 12" and chords(tab, ".thread").has("AI")
+  tab.click("Undo")
+  expect strikes(tab) == "1 6 12"
+  tab.click("Redo")
+  tab.reload()
+  tab.click(bead("AI"))
+  expect strikes(tab) == "6 12"
+}
+
+test "in a trial, strikes show until their bead has a number, and can't be lifted" {
+  tab = open_tab("/?slug=empress-2")
+  strike(tab, "AI=6")
+  try_in(tab, "AI")
+  expect strikes(tab) == "6" and tab.is_disabled("Lift the strike on 6")
+  tab.press("6")
+  expect tab.texts(bead("AI")) == ["6"] and tab.count(css(".strikes, .struck")) == 0
+  tab.click("Keep")
+  tab.click("Erase")
+  expect strikes(tab) == "6" and tab.is_enabled("Lift the strike on 6")
+}
+
+test "R rules out a guess and chooses its bead, but a corner's count is no guess" {
+  tab = open_tab("/?slug=ember-4")
+  try_in(tab, "AC")
+  fill(tab, "AD=1 BD=1")
+  expect tab.texts(bead("AC")) == ["2"] and tab.is_disabled("Rule out")
+  tab.press("r")
+  expect advice(tab) == "There’s nothing to rule out until AC has a guess."
+  fill(tab, "AC=2 CE=5")
+  tab.press("r")
+  look_away(tab)
+  expect tab.attribute(bead("AC"), "aria-pressed") == "true" and strikes(tab) == "2"
+  expect tab.count(css(".cell:not(.given, .blank)")) == 0
+}
+
+test "striking the answer is a mistake, but only while its bead is blank" {
+  tab = open_tab("/?slug=ember-4")
+  expect chords(tab, ".thread").has("BD")
+  strike(tab, "BD=1")
+  tab.click("Hint")
+  expect not chords(tab, ".thread").has("BD") and advice(tab) == "Striking 1 from BD is a mistake."
+
+  cut(tab, "BD")
+  tab.click("Hint")
+  expect chords(tab, ".polygon .cut") == ["BD"] and tab.count(css(".struck")) == 0
+  expect not advice(tab).contains("mistake") and tab.is_visible("Fill it in")
+
+  cut(tab, "BD")
+  expect strikes(tab) == "1" and not chords(tab, ".thread").has("BD")
+  tab.click("Hint")
+  tab.click("Lift it")
+  expect tab.count(css(".strikes, .struck")) == 0 and chords(tab, ".thread").has("BD")
+}
+
+test "a wrong number is pointed out before a wrong strike" {
+  tab = open_tab("/?slug=ember-4")
+  strike(tab, "BD=1")
+  fill(tab, "EG=7")
+  for words in ["The number in EG is a mistake.", "Striking 1 from BD is a mistake."] {
+    tab.press("h")
+    expect advice(tab) == words
+    tab.press("h")
+  }
+
+  expect tab.is_disabled("Start over")
+}
+
+test "a strike is shared between tabs, and is marked when it can't be saved" {
+  (tab, other) = (open_tab("/?slug=ember-4"), open_tab("/?slug=ember-4"))
+  strike(tab, "CE=5")
+  expect chords(other, ".struck") == ["CE"] and frill(other) == frill(tab)
+  tab.set_storage_full(true)
+  tab.click("Lift the strike on 5")
+  expect tab.is_visible("Not saved") and chords(other, ".struck") == ["CE"]
+  tab.set_storage_full(false)
+  tab.click("Try")
+  expect not tab.is_visible("Not saved") and chords(other, ".struck") == []
+  expect other.is_visible("Drop")
+}
