@@ -175,10 +175,10 @@ fn trial_step(board: Board, open: [Chord]) -> Step? {
   proved require open == threads(board)
   claim if result is some(step) { is_forced(board, step) and has_true_reason(board, step) }
 
-  trials = pairs(board).map(pair => (pair, factors(pair, open)))
+  trials = pairs(board).map(pair => (pair, factors(board, pair, open)))
   for (pair, choices) in trials.sorted_by(((_, choices)) => choices.size) {
     if choices.size > most_pairs_to_try { break }
-    prove is_pair(board, pair) and choices == factors(pair, open)
+    prove is_pair(board, pair) and choices == factors(board, pair, open)
     if choices.filter(choice => survives(board, pair, choice)) is [(number, _)] {
       prove every frill: Frill {
         if board.allows(frill) { number == frill.number(pair.first) }
@@ -198,7 +198,7 @@ proof fn right_factors_are_tried(board: Board, frill: Frill, pair: Pair) {
   require board.allows(frill) and is_pair(board, pair)
 
   spec (first, second) = (frill.number(pair.first), frill.number(pair.second))
-  claim first <= 99 and second <= 99 and factors(pair, threads(board)).has((first, second))
+  claim first <= 99 and second <= 99 and factors(board, pair, threads(board)).has((first, second))
 
   // Only factors up to 99 are tried, and neither of the right ones is larger.
   numbers_are_small(frill, pair.first)
@@ -261,25 +261,48 @@ fn pairs(board: Board) -> List<Pair> {
   found
 }
 
-spec fn could_fill(pair: Pair, open: [Chord], numbers: (Entry, Entry)) -> Bool {
+spec fn could_fill(board: Board, pair: Pair, open: [Chord], numbers: (Entry, Entry)) -> Bool {
   (first, second) = numbers
   first * second == pair.product
     and (first != 1 or open.has(pair.first))
     and (second != 1 or open.has(pair.second))
+    and not board.is_struck(pair.first, first)
+    and not board.is_struck(pair.second, second)
 }
 
-// The ways to fill a pair's two blanks. A 1 is a cut, so it can only go on an open thread.
-fn factors(pair: Pair, open: [Chord]) -> List<(Entry, Entry)> {
-  claim every it: (Entry, Entry) { result.has(it) == could_fill(pair, open, it) }
+// The numbers that are left to try in a pair's first blank, in rising order.
+pub fn numbers_to_try(board: Board, pair: Pair) -> List<Entry> {
+  claim every first: Entry {
+    result.has(first) == any second: Entry { could_fill(board, pair, threads(board), (first, second)) }
+  }
+
+  claim every i in 1..result.size { result[i - 1] < result[i] }
+
+  // While the board has no mistake, the right number is among them.
+  claim every frill: Frill {
+    if board.allows(frill) and is_pair(board, pair) { any it in result { it == frill.number(pair.first) } }
+  } by {
+    right_factors_are_tried(board, frill, pair)
+  }
+
+  factors(board, pair, threads(board)).map(choice => choice.0)
+}
+
+// The ways to fill a pair's two blanks with numbers that aren't struck. A 1 is a cut, so it can only
+// go on an open thread.
+fn factors(board: Board, pair: Pair, open: [Chord]) -> List<(Entry, Entry)> {
+  claim every it: (Entry, Entry) { result.has(it) == could_fill(board, pair, open, it) }
+  claim every i in 1..result.size { result[i - 1].0 < result[i].0 }
 
   var found = List<(Entry, Entry)>()
   for first in 1..min(pair.product, 99) + 1 {
     invariant every it: (Entry, Entry) {
-      found.has(it) == (could_fill(pair, open, it) and it.0 < first)
+      found.has(it) == (could_fill(board, pair, open, it) and it.0 < first)
     }
 
     if pair.product % first != 0 { continue }
     second = Entry.of(pair.product / first) else continue
+    if board.is_struck(pair.first, first) or board.is_struck(pair.second, second) { continue }
     if (first > 1 or open.has(pair.first)) and (second > 1 or open.has(pair.second)) {
       found.push((first, second))
     }

@@ -1,7 +1,7 @@
 // A hint points out a mistake if there is one, and otherwise explains the next step.
 import ./band { Diamond, Place }
 import ./board { Board, Entry, Strike }
-import ./deduce { Step, has_true_reason, is_forced, next_step }
+import ./deduce { Step, has_true_reason, is_forced, next_step, numbers_to_try }
 import ./polygon { Chord, Sides, letter }
 import ./puzzle { Puzzle }
 import ./slices { count_at, known }
@@ -116,8 +116,15 @@ fn explain_step(board: Board, step: Step) -> Text {
     :uncrossed =>
       "No thread crosses {name}, so there’s no way to finish the triangles without cutting it."
     :trial(pair) => {
-      "In the outlined diamond, {name} × {pair.second.name()} = {pair.product}. Try its factors. "
-        + "All but one pair need a cut that has no thread, or go on to spoil a diamond."
+      product = "In the outlined diamond, {name} × {pair.second.name()} = {pair.product}."
+      numbers = numbers_to_try(board, pair)
+      if numbers is [only] {
+        return "{product} The only number left to try in {name} is {only}."
+      }
+
+      // With commas between them, these could be read as one number.
+      choices = numbers.map(number => "{number}").join(" or ")
+      "{product} Try {choices} in {name}. All but one lead to a dead end."
     }
   }
 }

@@ -1,8 +1,9 @@
 import test_tabs { css, open_tab }
 import ./band { places }
+import ./deduce { Pair }
 import ./diamonds { all_diamonds, is_solved, verdict }
 import ./helpers { board_with, named }
-import ./play { advice, bead, cut, fill, frill, look_away }
+import ./play { advice, bead, cut, fill, frill, look_away, strike }
 import ./polygon { diagonals }
 import ./puzzle { PuzzleId }
 import ./slices { threads }
@@ -89,6 +90,28 @@ test "all of a trial's factors but the right ones come to grief, as its words sa
   expect trials > 0
 }
 
+// Each pick strikes a wrong number. It's a 1 half of the time, since those take threads away.
+test "hints finish a puzzle whichever wrong numbers are struck" (
+  id: PuzzleId,
+  picks: List<(u8, u8)>,
+) {
+  set_time_limit(120s)
+  puzzle = Puzzle.deal(id)
+  chords = diagonals(id.species.sides)
+  var board = copy puzzle.start
+  for (pick, size) in picks {
+    chord = chords[Int(pick) % chords.size]
+    number: Entry = if size % 2 == 0 { 1 } else { 2 + Int(size) / 2 % 8 }
+    if number != puzzle.answer.number(chord) { board.strike(Strike { chord, number }) }
+  }
+
+  while hint_for(puzzle, board) is some(hint) {
+    board.write(hint.chord(), hint.number() else panic("there's no mistake"))
+  }
+
+  expect is_solved(board)
+}
+
 fn explain_next(sides: Sides, entries: Str) -> Text {
   board = board_with(sides, entries)
   Hint.step(next_step(board, :trial) else panic("no step")).explain(board)
@@ -108,6 +131,34 @@ test "a thread that nothing crosses is put into words" {
   step = Step { chord: named("CG"), number: 1, reason: :uncrossed }
   expect Hint.step(step).explain(board_with(8, "AC=1 CE=1 EG=1 AG=1 AE=2"))
     == "No thread crosses CG, so there’s no way to finish the triangles without cutting it."
+}
+
+test "a corner's hint counts only the threads on show" {
+  var board = board_with(6, "BF=3")
+  board.strike(Strike { chord: named("AC"), number: 1 })
+  expect next_step(board, :polygon) == Step { chord: named("AD"), number: 1, reason: :corner(0) }
+  expect next_step(board_with(6, "BF=3"), :polygon) is none
+}
+
+test "a factor hint lists the numbers that the strikes have left" with test_tabs {
+  tab = open_tab("/?slug=empress-2")
+  for (entries, words) in [
+    ("", "Try 1 or 2 or 3 or 6 in AI. All but one lead to a dead end."),
+    ("AI=1 BJ=3", "Try 3 or 6 in AI. All but one lead to a dead end."),
+    ("AI=6", "The only number left to try in AI is 3."),
+  ] {
+    strike(tab, entries)
+    tab.click("Hint")
+    expect advice(tab) == "In the outlined diamond, AI × BJ = 6. {words}"
+  }
+}
+
+test "a factor hint leaves out a 1 whose thread is crossed, in either bead" {
+  board = board_with(10, "BI=5 AH=1")
+  diamond = Place.of_chord(named("AI")).diamond(10)
+  (one, other) = (named("AI"), named("BJ"))
+  expect numbers_to_try(board, Pair { diamond, first: one, second: other, product: 6 }) == [1, 2, 3]
+  expect numbers_to_try(board, Pair { diamond, first: other, second: one, product: 6 }) == [2, 3, 6]
 }
 
 test "a hint outlines a diamond, and stays until the board changes" with test_tabs {
