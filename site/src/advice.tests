@@ -23,6 +23,6 @@ test "no prompt or hint, from a puzzle's start to its end, runs two numbers toge
     var texts: List<Text> = [hint.explain(board), prompt(board, none, none).text]
     for chord in diagonals(board.sides) { texts.push(prompt(board, chord, none).text) }
     expect texts.filter(text => runs_numbers_together(text)) == []
-    board.write(hint.chord(), hint.number() else panic("there's no mistake"))
+    board.write(hint.chord(board.sides), hint.number() else panic("there's no mistake"))
   }
 }

@@ -50,6 +50,7 @@ pub spec fn is_stuck(board: Board, diamond: Diamond) -> Bool {
     })
 }
 
+// What the page already warns of comes first.
 pub fn dead_end(board: Board) -> DeadEnd? {
   claim if result is some(end) { is_on_board(board, end) }
   claim if result is none {
@@ -75,11 +76,12 @@ pub fn dead_end(board: Board) -> DeadEnd? {
     if tally(board, corner) is :wrong { return :corner(corner) }
   }
 
+  if wrong_slicing(board) is some(end) { return end }
   for diamond in diamonds {
     if blocked(board, diamond) is some(end) { return end }
   }
 
-  wrong_slicing(board)
+  none
 }
 
 fn blocked(board: Board, diamond: Diamond) -> DeadEnd? {

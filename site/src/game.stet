@@ -320,7 +320,9 @@ pub fn follow_hint() {
   shown = @shown_hint else return
   select(shown.place(@sides))
   match shown {
-    :mistake(_) | :step(_) => put(shown.chord(), shown.number())
+    :mistake(_) | :step(_) => put(shown.chord(@sides), shown.number())
     :wrong_strike(strike) => lift(strike)
+    :dead_end(_) => end_trial(:rule_out)
+    :no_guess(_) | :no_further(_) => {}
   }
 }

@@ -18,12 +18,12 @@ test "hints finish a puzzle, whatever right and wrong numbers the player has put
     board.write(chord, puzzle.answer.number(chord)) catch _ {}
     board.write(chords[(first * 7 + 3) % chords.size], 1 + first % 3) catch _ {}
     while hint_for(puzzle, board) is some(hint) {
-      expect hint.explain(board).contains(hint.chord().name())
+      expect hint.explain(board).contains(hint.chord(board.sides).name())
       expect places(board.sides).has(hint.place(board.sides))
       if hint.number() is some(it) {
-        board.write(hint.chord(), it)
+        board.write(hint.chord(board.sides), it)
       } else {
-        board.erase(hint.chord())
+        board.erase(hint.chord(board.sides))
       }
     }
 
@@ -44,8 +44,8 @@ test "hints finish a puzzle from any right numbers" (id: PuzzleId, picks: List<u
   }
 
   while hint_for(puzzle, board) is some(hint) {
-    expect hint.place(board.sides).chord(board.sides) == hint.chord()
-    board.write(hint.chord(), hint.number() else panic("there's no mistake"))
+    expect hint.place(board.sides).chord(board.sides) == hint.chord(board.sides)
+    board.write(hint.chord(board.sides), hint.number() else panic("there's no mistake"))
   }
 
   expect is_solved(board)
@@ -106,7 +106,7 @@ test "hints finish a puzzle whichever wrong numbers are struck" (
   }
 
   while hint_for(puzzle, board) is some(hint) {
-    board.write(hint.chord(), hint.number() else panic("there's no mistake"))
+    board.write(hint.chord(board.sides), hint.number() else panic("there's no mistake"))
   }
 
   expect is_solved(board)

@@ -53,6 +53,12 @@ pub fn chords(tab: BrowserTab, selector: Str) -> List<Text> {
   names.filter(name => tab.count(css("{selector}[data-chord={name}]")) > 0)
 }
 
+// The names of the beads that match a selector, leaving out their twins.
+pub fn beads(tab: BrowserTab, selector: Str) -> List<Text> {
+  names = diagonals(10).map(chord => chord.name())
+  names.filter(name => tab.count(css("{selector}[aria-label^='{name},']")) > 0)
+}
+
 // When the player comes back from another window, the browser gives the focus again to whatever had
 // it.
 pub fn look_away(tab: BrowserTab) {

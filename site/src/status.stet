@@ -14,7 +14,7 @@ fn what_to_say() -> (Advice, Offer?) {
 
   if game.notice is some(notice) { return (notice.advice(game.awaits_digit), none) }
   if game.shown_hint is some(hint) {
-    offer = hint.offer().map(label => Offer.follow_hint(label))
+    offer = hint.offer(game.board).map(label => Offer.follow_hint(label))
     return (Advice { text: hint.explain(game.board) }, offer)
   }
 

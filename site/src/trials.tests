@@ -1,7 +1,6 @@
 // Trials, on the page.
-import test_tabs { BrowserTab, css, open_tab }
-import ./play { advice, bead, chords, corner, cut, fill, frill, try_in }
-import ./polygon { diagonals }
+import test_tabs { css, open_tab }
+import ./play { advice, bead, beads, chords, corner, cut, fill, frill, try_in }
 
 with test_tabs
 
@@ -91,7 +90,8 @@ test "a trial can't touch the ink, and after a reload Drop gives back the board 
   cut(tab, "AD")
   before = frill(tab)
   try_in(tab, "AF")
-  expect tab.is_disabled("Rule out")
+  tab.click("Hint")
+  expect tab.is_disabled("Rule out") and advice(tab).contains("Pencil in a guess")
   tab.press("2")
   guessed = frill(tab)
 
@@ -123,12 +123,6 @@ test "a trial stays with its own puzzle" {
   expect tab.texts(bead("AF")) == ["2"]
   tab.click("Drop")
   expect tab.is_disabled("Start over")
-}
-
-// The names of the beads that match a selector, leaving out their twins.
-fn beads(tab: BrowserTab, selector: Str) -> List<Text> {
-  names = diagonals(10).map(chord => chord.name())
-  names.filter(name => tab.count(css("{selector}[aria-label^='{name},']")) > 0)
 }
 
 test "pencil has its own shape and its own words in both pictures, until it's kept" {
