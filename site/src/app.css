@@ -37,6 +37,13 @@ h1 { margin: 0 auto 0 0; font-size: 1.2rem; letter-spacing: 0.02em }
   .pad { align-self: center }
 }
 
+/* Here a taller panel would move the frill, so the strikes go beside the advice. */
+@media (width >= 56rem) and (height >= 30rem) and (orientation: landscape) {
+  .talk { grid-template-columns: minmax(0, 1fr) fit-content(45%); column-gap: 0 }
+  .talk > :global(.strikes) { margin-left: 0.75rem }
+  .talk > :global(.lens) { grid-column: 1 / -1 }
+}
+
 @media (width < 36rem), (width < 52rem) and (height < 30rem) {
   .masthead { gap: 0 }
   .words { position: absolute; width: 1px; height: 1px; overflow: hidden; clip-path: inset(50%) }
@@ -50,7 +57,7 @@ h1 { margin: 0 auto 0 0; font-size: 1.2rem; letter-spacing: 0.02em }
   hgroup { min-height: 4.2rem; padding-left: 4rem; align-content: center; font-size: 0.85rem }
   .name { font-size: 1.35rem }
   .slices { order: 1; width: 18.5rem }
-  .talk { padding: 0.5rem }
+  .talk { gap: 0.3rem; padding: 0.5rem }
   .pad { order: 2; position: sticky; bottom: 0; align-self: stretch; gap: 0.3rem; margin: auto -0.75rem 0; padding: 0.5rem; border-radius: 18px 18px 0 0 }
 
   /* Whatever gets the focus is scrolled clear of the keypad. */

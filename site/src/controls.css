@@ -24,6 +24,7 @@
 
 /* The trial's buttons make a fourth row in the same height, so that the frill stays where it is. */
 @media (width >= 36rem) {
+  .keypad.short { row-gap: 3px }
   .keypad.short button { height: 2rem; min-height: 0 }
 }
 
@@ -31,7 +32,7 @@
   .tools, .trial { gap: 3px }
   .tools button { padding-inline: 0.4rem; font-size: 0.9rem }
   .tools .icon { width: 2.1rem; min-width: 0; padding: 0 }
-  .trial :global(svg), .trial.open + .hint :global(svg) { display: none }
+  .trial.open + .hint :global(svg) { display: none }
   .trial button { min-width: 2.75rem }
 }
 

@@ -53,7 +53,7 @@ pub view Tools() {
 view TrialButtons() {
   <div class="trial" class.open={game.board.trial is not none} role="group" aria-label="Trial" tabindex="-1">
     if game.board.trial is none {
-      <button disabled={game.is_solved} on.click={game.open_trial()}><Icon name={icons.pencil}/>"Try"</button>
+      <button disabled={game.is_solved} on.click={game.open_trial()}>"Try"</button>
     } else {
       <button on.click={game.end_trial(:keep)}>"Keep"</button>
       <button on.click={game.end_trial(:drop)}>"Drop"</button>

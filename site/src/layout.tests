@@ -1,5 +1,5 @@
 import test_tabs { BoundingBox, BrowserTab, css, open_tab }
-import ./play { bead, corner }
+import ./play { bead, corner, strike, try_in }
 
 fn middle(tab: BrowserTab, target: Str) -> Point {
   box = tab.bounding_box(target)
@@ -92,6 +92,8 @@ test "at any width, nothing spills out of the page, a dialog or a part of one" w
   tab.resize(width, 640)
   tab.click("Hint")
   expect not tab.overflows_horizontally(css("html, .talk, .pad"))
+  for key in ["t", "9", "r", "t"] { tab.press(key) }
+  expect tab.is_visible("Rule out") and not tab.overflows_horizontally(css("html, .talk, .pad"))
   for title in ["How to play", "Field guide"] {
     tab.click(css("button", showing: title))
     expect not tab.overflows_horizontally(css("dialog, dialog section, dialog a"))
@@ -115,4 +117,14 @@ test "the keypad takes the focus without scrolling the frill away" with test_tab
   tab.focus(css(".keypad button", text: "1"))
   tab.press("tab")
   expect tab.bounding_box(bead("AC")) == before
+}
+
+test "in a wide window, neither a trial nor a list of strikes moves the frill" with test_tabs {
+  tab = open_tab("/?slug=empress-2")
+  tab.resize(1280, 800)
+  before = tab.bounding_box(css(".slug"))
+  strike(tab, "AI=1 AI=2")
+  expect (tab.bounding_box(css(".slug")).y - before.y).abs() < 1.0
+  try_in(tab, "AI")
+  expect (tab.bounding_box(css(".slug")).y - before.y).abs() < 1.0
 }

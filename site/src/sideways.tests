@@ -1,10 +1,10 @@
-// A phone that's held sideways.
+// A phone that's held sideways, and a trial on one that's held either way.
 import test_tabs { BoundingBox, BrowserTab, css, open_blank_tab }
-import ./play { bead, corner, cut, fill }
+import ./play { advice, bead, corner, cut, fill, strike, strikes, try_in }
 
 with test_tabs
 
-fn open_sideways(code: Str, screen: (Int, Int)) -> BrowserTab {
+fn open_phone(code: Str, screen: (Int, Int)) -> BrowserTab {
   tab = open_blank_tab()
   tab.add_touch_screen()
   tab.resize(screen.0, screen.1)
@@ -18,7 +18,7 @@ fn is_on_screen(box: BoundingBox, screen: (Int, Int)) -> Bool {
 
 test "a number can be tapped in with no scroll" {
   screen = each((844, 390), (667, 375))
-  tab = open_sideways("empress-2", screen)
+  tab = open_phone("empress-2", screen)
   tab.tap("Hint")
   before = tab.bounding_box(bead("CH"))
   for target in [bead("CH"), css(".keypad button", text: "1"), css(".keypad button", text: "9")] {
@@ -32,10 +32,11 @@ test "a number can be tapped in with no scroll" {
 
 fn expect_one_screen(tab: BrowserTab, screen: (Int, Int)) {
   beads = tab.bounding_boxes(css(".cell .bead"))
-  expect beads.filter(box => box.width < 22.0 or not is_on_screen(box, screen)) == []
+  expect beads.filter(box => not is_on_screen(box, screen)) == []
+  if screen.0 > screen.1 { expect beads.filter(box => box.width < 22.0) == [] }
 
   var seen = copy beads
-  for box in tab.bounding_boxes(css(".pad button, .saying > *")) {
+  for box in tab.bounding_boxes(css(".pad button, .saying > *, .strikes button")) {
     expect is_on_screen(box, screen) and not seen.any(other => other.overlaps(box))
     seen.push(box)
   }
@@ -48,7 +49,7 @@ fn expect_one_screen(tab: BrowserTab, screen: (Int, Int)) {
 
 test "in a frill of any size, the beads, the controls and the advice share one screen" {
   set_time_limit(120s)
-  tab = open_sideways("{each("apricot", "ember", "ghost", "aurora", "empress")}-2", (844, 390))
+  tab = open_phone("{each("apricot", "ember", "ghost", "aurora", "empress")}-2", (844, 390))
   tab.tap("Hint")
   for screen in [(844, 390), (667, 375), (740, 360), (932, 430)] {
     tab.resize(screen.0, screen.1)
@@ -59,7 +60,7 @@ test "in a frill of any size, the beads, the controls and the advice share one s
 test "so do the longest things that the advice says" {
   set_time_limit(120s)
   screen = each((844, 390), (667, 375))
-  tab = open_sideways("apricot-1", screen)
+  tab = open_phone("apricot-1", screen)
   expect_one_screen(tab, screen)
   fill(tab, "BD=1")
   expect_one_screen(tab, screen)
@@ -71,11 +72,63 @@ test "so do the longest things that the advice says" {
 
 test "the polygon is a scroll away, whole and uncovered" {
   screen = each((844, 390), (667, 375))
-  tab = open_sideways("empress-2", screen)
+  tab = open_phone("empress-2", screen)
   tab.scroll_by(css(".cell[tabindex='0']"), 0.0, 1000.0)
   polygon = tab.bounding_box(css(".polygon"))
   expect is_on_screen(polygon, screen)
   expect not tab.bounding_boxes(css(".talk, .pad")).any(panel => panel.overlaps(polygon))
   cut(tab, "AD")
   expect tab.texts(bead("AD")) == ["1"]
+}
+
+fn expect_sums_too(tab: BrowserTab, screen: (Int, Int)) {
+  expect_one_screen(tab, screen)
+  panel = tab.bounding_box(css(".talk"))
+  for box in tab.bounding_boxes(css(".lens li, .strikes button")) {
+    expect box.y + box.height <= panel.y + panel.height
+    expect not box.overlaps(tab.bounding_box(css(".pad")))
+  }
+}
+
+test "either way up, a trial's buttons and three strikes join all the rest on one screen" {
+  set_time_limit(120s)
+  screen = each((390, 844), (844, 390), (667, 375))
+  tab = open_phone("empress-2", screen)
+  for digit in ["1", "2", "6"] {
+    for target in [bead("AI"), "Try", css(".keypad button", text: digit), "Rule out"] {
+      tab.tap(target)
+    }
+  }
+
+  tab.tap(bead("AI"))
+  expect_sums_too(tab, screen)
+  before = tab.bounding_box(bead("AI"))
+  tab.tap("Try")
+  expect ["Undo", "Hint", "Keep", "Drop", "Rule out"].all(label => tab.is_visible(label))
+  expect strikes(tab) == "1 2 6" and tab.bounding_box(bead("AI")) == before
+  expect_sums_too(tab, screen)
+
+  tab.tap("Drop")
+  tab.tap("Lift the strike on 2")
+  expect strikes(tab) == "1 6"
+}
+
+test "so do eight strikes, with the longest things that a trial says" {
+  set_time_limit(120s)
+  screen = each((390, 844), (667, 375))
+  tab = open_phone("empress-2", screen)
+  strike(tab, "AI=2 AI=4 AI=5 AI=7 AI=8")
+  for more in ["", "AI=10 AI=20 AI=99"] {
+    strike(tab, more)
+    try_in(tab, "CE=12")
+    tab.tap(bead("AI"))
+    expect advice(tab).starts_with("You’re trying CE = 12")
+      and advice(tab).contains("It also counts")
+    expect_sums_too(tab, screen)
+    fill(tab, "BJ=6 EJ=1")
+    tab.tap("Hint")
+    expect advice(tab).contains("would cross") and strikes(tab).starts_with("2 4 5 7 8")
+    expect_sums_too(tab, screen)
+    tab.tap("Drop")
+  }
 }

@@ -89,5 +89,6 @@ text { text-anchor: middle; dominant-baseline: central; font-weight: 700; pointe
   .cell text { font-size: 23px }
   .chord { font-size: 15px }
   .bead { r: 21px }
+  rect.bead { scale: 1.15 }
   .halo { r: 27px }
 }

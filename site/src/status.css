@@ -13,4 +13,7 @@
 @media (width >= 36rem) and (height < 30rem) {
   .saying { flex-direction: column; align-items: stretch; gap: 0.3rem; min-height: auto }
   .advice { font-size: 0.85rem; line-height: 1.25 }
+
+  /* The button gives up some height to a row of strikes. */
+  .saying:has(+ :global(.strikes)) button { height: 2rem; min-height: 0; padding-block: 0 }
 }
