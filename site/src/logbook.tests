@@ -129,9 +129,30 @@ test "a save from the first version still opens" with test_tabs {
   tab.visit("/")
   expect tab.address() == "/?slug=empress-2"
   expect tab.texts(bead("AD")) == ["12"] and tab.texts(bead("BE")) == ["1"]
+  expect tab.count(css(".pencil, .flag, .struck")) == 0
   tab.click(css("button", showing: "Field guide"))
   expect tab.texts(css("[data-species=apricot] small")) == ["2 solved"]
   expect tab.attribute(css("[data-species=apricot] .triangle"), "data-corners") == "BCD"
+}
+
+const second_save = `{"sheets":{"empress-2":{"AD":12}},"margins":{"empress-2":`
+  + `{"trial":"AI","pencil":{"AI":3},"strikes":{"BJ":[1,6]}}}}`
+
+test "a save with a trial and strikes still opens" with test_tabs {
+  tab = open_blank_tab()
+  tab.store(:local, "logbook", second_save)
+  tab.visit("/?slug=empress-2")
+  expect ["AD", "AI", "BJ"].filter_map(name => tab.attribute(bead(name), "aria-label"))
+    == ["AD, 12", "AI, pencil 3, on trial", "BJ, blank, 1 struck, 6 struck"]
+}
+
+test "a tab that missed the end of a trial can't end it again" with test_tabs {
+  tab = open_blank_tab()
+  tab.store(:local, "logbook", second_save)
+  tab.visit("/?slug=empress-2")
+  tab.store(:local, "logbook", `{"sheets":{"empress-2":{"AD":12,"AI":3}}}`, is_heard: false)
+  tab.click(each("Drop", "Rule out"))
+  expect tab.attribute(bead("AI"), "aria-label") == "AI, 3" and tab.is_disabled("Undo")
 }
 
 test "a move that's redone is saved" with test_tabs {

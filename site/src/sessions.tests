@@ -2,7 +2,7 @@
 import json
 import test_tabs { BrowserTab, css, open_tab }
 import ./logbook { Logbook }
-import ./play { bead, corner, cut, fill, frill, look_away }
+import ./play { bead, corner, cut, fill, frill, look_away, strike, try_in }
 
 with test_tabs
 
@@ -14,16 +14,20 @@ table Spot | chord: Str {
   ad       | "AD"
 }
 
-table Key | label: Str {
-  zero    | "0"
-  one     | "1"
-  two     | "2"
-  erase   | "backspace"
-  escape  | "escape"
-  right   | "right"
-  hint    | "h"
-  undo    | "control+z"
-  redo    | "control+y"
+table Key  | label: Str {
+  zero     | "0"
+  one      | "1"
+  two      | "2"
+  erase    | "backspace"
+  escape   | "escape"
+  right    | "right"
+  hint     | "h"
+  trial    | "t"
+  keep     | "k"
+  drop     | "d"
+  rule_out | "r"
+  undo     | "control+z"
+  redo     | "control+y"
 }
 
 table Button | label: Str {
@@ -31,6 +35,9 @@ table Button | label: Str {
   fill_in    | "Fill it in"
   take_out   | "Take it out"
   start_over | "Start over"
+  trial      | "Try"
+  rule_out   | "Rule out"
+  lift       | "Lift the strike on 1"
 }
 
 type Move = choose(Spot) | join(Spot) | press(Key) | click(Button)
@@ -55,6 +62,13 @@ fn chosen(tab: BrowserTab) -> Text? {
   if tab.count(target) == 0 { none } else { tab.attribute(target, "aria-label") }
 }
 
+// How many beads are in pencil, have strikes, and are on trial.
+fn marks(tab: BrowserTab) -> Text {
+  ["pencil", "struck", "on trial"]
+    .map(word => "{tab.count(css(".cell[aria-label*='{word}']"))}")
+    .join(" ")
+}
+
 test "whatever is chosen stays chosen through a look at another window" (moves: Moves) {
   set_time_limit(120s)
   tab = open_coral()
@@ -72,15 +86,15 @@ test "H changes the frill just when a hint offers to" (moves: Moves) {
   tab.press("h")
   for move in moves { make(tab, move) }
 
-  is_offered = tab.is_visible("Fill it in") or tab.is_visible("Take it out")
-  before = frill(tab)
+  is_offered = tab.count(css(".saying button")) > 0 and not tab.is_visible("Let it ripple")
+  before = (frill(tab), marks(tab))
   tab.press("h")
-  expect (frill(tab) != before) == is_offered
+  expect ((frill(tab), marks(tab)) != before) == is_offered
 }
 
 // The arrows, Undo and Redo are meant to repeat.
 test "a key that's held does no more than one that's pressed" {
-  key = each("1", "backspace", "escape", "h", "enter", "space")
+  key = each("1", "backspace", "escape", "h", "t", "enter", "space")
   target = each(bead("AC"), corner("B"))
   tab = open_coral()
   tab.focus(target)
@@ -104,6 +118,42 @@ test "no move erases a number that this tab hasn't heard of" (moves: Moves, last
   make(tab, last)
   tab.reload()
   expect tab.texts(bead("DH")) == ["99"]
+}
+
+type TrialMove = type_in(Spot, Numeral) | join(Spot) | erase | hint | reload
+type TrialMoves = List<TrialMove> where it.size <= 5
+
+test "whatever is done in a trial, Drop gives back the board, and Rule out adds one strike" (
+  moves: TrialMoves,
+  rules_out: Bool,
+) {
+  set_time_limit(120s)
+  tab = open_coral()
+  fill(tab, "BE=2")
+  strike(tab, "BD=2")
+  before = (frill(tab), tab.count(css(".thread")))
+  try_in(tab, "DH=7")
+  for move in moves {
+    match move {
+      :type_in(spot, numeral) => fill(tab, "{spot.chord}={numeral.digits}")
+      :join(spot) => cut(tab, spot.chord)
+      :erase => tab.press("backspace")
+      :hint => {
+        tab.click("Hint")
+        if tab.is_visible("Pencil it in") { tab.click("Pencil it in") }
+      }
+      :reload => tab.reload()
+    }
+  }
+
+  if rules_out { fill(tab, "DH=8") }
+  tab.click(if rules_out { "Rule out" } else { "Drop" })
+  expect (frill(tab), tab.count(css(".thread"))) == before
+  expect marks(tab) == if rules_out { "0 4 0" } else { "0 2 0" }
+  expect tab.attribute(bead("BD"), "aria-label") == "BD, blank, 2 struck"
+  if rules_out {
+    expect tab.attribute(bead("DH"), "aria-label") == "DH, blank, 8 struck"
+  }
 }
 
 table Numeral | digits: Str {

@@ -40,16 +40,13 @@ test "ten numbers lead to a dead end, and ruling it out is one step" with test_t
   expect chords(tab, ".struck") == ["DF"] and strikes(tab) == "5"
   tab.click("Undo")
   expect beads(tab, ".pencil") == ten and chords(tab, ".flag") == ["DF"]
-  tab.click("Erase")
-  expect chords(tab, ".struck") == []
-}
-
-test "Redo rules a guess out again" with test_tabs {
-  tab = open_tab("/?slug=ghost-1")
-  strike(tab, "DF=5")
-  tab.click("Undo")
   tab.click("Redo")
-  expect strikes(tab) == "5" and not tab.is_visible("Drop")
+  expect frill(tab) == start and strikes(tab) == "5" and not tab.is_visible("Drop")
+
+  // The guess would hide its strike, if Undo had left that.
+  tab.click("Undo")
+  tab.click("Erase")
+  expect tab.texts(bead("DF")) == [""] and chords(tab, ".struck") == []
 }
 
 test "hints pencil in what the diamonds give, and then say that they go no further" with test_tabs {
