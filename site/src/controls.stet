@@ -51,13 +51,21 @@ pub view Tools() {
 
 // The group takes the focus from a button that goes away.
 view TrialButtons() {
-  <div class="trial" class.open={game.board.trial is not none} role="group" aria-label="Trial" tabindex="-1">
+  <div
+    class="trial"
+    class.open={game.board.trial is not none}
+    role="group"
+    aria-label="Trial"
+    tabindex="-1"
+  >
     if game.board.trial is none {
       <button disabled={game.is_solved} on.click={game.open_trial()}>"Try"</button>
     } else {
       <button on.click={game.end_trial(:keep)}>"Keep"</button>
       <button on.click={game.end_trial(:drop)}>"Drop"</button>
-      <button disabled={game.board.guess() is none} on.click={game.end_trial(:rule_out)}>"Rule out"</button>
+      <button disabled={game.board.guess() is none} on.click={game.end_trial(:rule_out)}>
+        "Rule out"
+      </button>
     }
   </div>
 }

@@ -85,6 +85,14 @@ pub fn dead_end(board: Board) -> DeadEnd? {
 }
 
 fn blocked(board: Board, diamond: Diamond) -> DeadEnd? {
+  proved require is_listed(board.sides, diamond)
+  claim every frill: Frill {
+    if board.allows(frill) { result is none }
+  } by {
+    verdict_is_right(board, frill, diamond)
+    if result is some(:crossing(_, chord, cut)) { cuts_never_cross(frill, cut, chord) }
+  }
+
   :needs(number) = verdict(board, diamond) else return none
   blank = try diamond.chords().first_where(it => known(board, it) is none)
   if board.is_struck(blank, number) { return :struck(diamond, blank, number) }
@@ -107,9 +115,43 @@ fn wrong_slicing(board: Board) -> DeadEnd? {
 // The number that the corners' counts make a diagonal. Along a slanting line of the frill, each is
 // a count times the number before it, less the one before that.
 fn number_from_counts(board: Board, chord: Chord) -> Int? {
+  require chord.high < board.sides
+  claim every frill: Frill {
+    if board.fits(frill) and result is some(number) { number == frill.number(chord) }
+  } by {
+    across_is_number(frill, chord.low, chord.high)
+  }
+
+  prove every frill: Frill {
+    if board.fits(frill) {
+      frill.across(chord.low, chord.low) == 0 and frill.across(chord.low, chord.low + 1) == 1
+    }
+  } by {
+    across_is_positive(frill, chord.low, chord.low)
+    across_is_positive(frill, chord.low, chord.low + 1)
+  }
+
   var before = 0, number = 1
   for corner in chord.low + 1..chord.high {
-    (before, number) = (number, (try count_at(board, corner)) * number - before)
+    invariant every frill: Frill {
+      if board.fits(frill) {
+        before == frill.across(chord.low, corner - 1) and number == frill.across(chord.low, corner)
+      }
+    }
+
+    count = try count_at(board, corner)
+    prove every frill: Frill {
+      if board.fits(frill) {
+        frill.across(chord.low, corner + 1) == count * number - before
+      }
+    } by {
+      across_is_positive(frill, corner - 1, corner)
+      across_is_positive(frill, corner, corner + 1)
+      across_is_number(frill, corner - 1, corner + 1)
+      ptolemy_round(frill, chord.low, corner - 1, corner, corner + 1)
+    }
+
+    (before, number) = (number, count * number - before)
   }
 
   number

@@ -59,9 +59,15 @@ pub spec fn has_true_reason(board: Board, step: Step) -> Bool {
 }
 
 pub fn next_step(board: Board, method: Method) -> Step? {
+  // The player's own trial is given only the diamonds' steps.
+  require board.trial is none or method == :diamonds
   claim never panics
   claim terminates
   claim if result is some(step) { is_forced(board, step) and has_true_reason(board, step) }
+  claim if method == :diamonds and result is some(step) { step.reason is :diamond(_) }
+  claim if result is none {
+    every diamond in all_diamonds(board.sides) { verdict(board, diamond) is not :needs(_) }
+  }
 
   if diamond_step(board) is some(step) { return step }
   if method == :diamonds { return none }
@@ -172,7 +178,7 @@ fn polygon_step(board: Board, open: [Chord]) -> Step? {
 
 // The pairs that have the fewest factors are tried first, since they're the least work.
 fn trial_step(board: Board, open: [Chord]) -> Step? {
-  proved require open == threads(board)
+  proved require open == threads(board) and board.trial is none
   claim if result is some(step) { is_forced(board, step) and has_true_reason(board, step) }
 
   trials = pairs(board).map(pair => (pair, factors(board, pair, open)))
@@ -273,14 +279,17 @@ spec fn could_fill(board: Board, pair: Pair, open: [Chord], numbers: (Entry, Ent
 // The numbers that are left to try in a pair's first blank, in rising order.
 pub fn numbers_to_try(board: Board, pair: Pair) -> List<Entry> {
   claim every first: Entry {
-    result.has(first) == any second: Entry { could_fill(board, pair, threads(board), (first, second)) }
+    result.has(first)
+      == any second: Entry { could_fill(board, pair, threads(board), (first, second)) }
   }
 
   claim every i in 1..result.size { result[i - 1] < result[i] }
 
   // While the board has no mistake, the right number is among them.
   claim every frill: Frill {
-    if board.allows(frill) and is_pair(board, pair) { any it in result { it == frill.number(pair.first) } }
+    if board.allows(frill) and is_pair(board, pair) {
+      any it in result { it == frill.number(pair.first) }
+    }
   } by {
     right_factors_are_tried(board, frill, pair)
   }
@@ -288,8 +297,8 @@ pub fn numbers_to_try(board: Board, pair: Pair) -> List<Entry> {
   factors(board, pair, threads(board)).map(choice => choice.0)
 }
 
-// The ways to fill a pair's two blanks with numbers that aren't struck. A 1 is a cut, so it can only
-// go on an open thread.
+// The ways to fill a pair's two blanks with numbers that aren't struck. A 1 is a cut, so it can
+// only go on an open thread.
 fn factors(board: Board, pair: Pair, open: [Chord]) -> List<(Entry, Entry)> {
   claim every it: (Entry, Entry) { result.has(it) == could_fill(board, pair, open, it) }
   claim every i in 1..result.size { result[i - 1].0 < result[i].0 }
@@ -313,6 +322,7 @@ fn factors(board: Board, pair: Pair, open: [Chord]) -> List<(Entry, Entry)> {
 
 spec fn is_right(board: Board, frill: Frill, pair: Pair, choice: (Entry, Entry)) -> Bool {
   board.fits(frill)
+    and board.trial is none
     and is_blank(board, pair.first)
     and is_blank(board, pair.second)
     and choice.0 == frill.number(pair.first)

@@ -220,7 +220,9 @@ pub fn erase() {
 
   was_counted = is_counted(@board, chord)
   put(chord, none)
-  if was_counted and @notice is none and chord.skipped_corner(@sides) is some(corner) { @notice = :counted(corner) }
+  if was_counted and @notice is none and chord.skipped_corner(@sides) is some(corner) {
+    @notice = :counted(corner)
+  }
 }
 
 // The first corner that's picked begins a cut, and the second ends it. A neighbor can't, so it

@@ -44,17 +44,28 @@ pub view Help(on.close) {
       <section>
         <h3>"Try a number in pencil"</h3>
         <p>
-          "Choose a blank bead, press "<b>"Try"</b>", and type a guess there. Until the trial ends, your new numbers and cuts are dashed pencil, and the ink from before can’t change."
+          "Choose a blank bead, press "
+          <b>"Try"</b>
+          ", and type a guess there. Until the trial ends, your new numbers and cuts are dashed pencil, and the ink from before can’t change."
         </p>
         <p>
-          <b>"Keep"</b>" turns the pencil to ink, and so does finishing the puzzle. "<b>"Drop"</b>" removes it. "<b>"Rule out"</b>" removes it, and strikes the guess from its bead."
+          <b>"Keep"</b>
+          " turns the pencil to ink, and so does finishing the puzzle. "
+          <b>"Drop"</b>
+          " removes it. "
+          <b>"Rule out"</b>
+          " removes it, and strikes the guess from its bead."
         </p>
-        <p>"In a trial, a hint follows the diamonds or shows a dead end, and never looks at the answer."</p>
+        <p>
+          "In a trial, a hint follows the diamonds or shows a dead end, and never looks at the answer."
+        </p>
       </section>
       <section>
         <h3>"Strikes"</h3>
         <p>
-          "A blank bead with strikes is marked ×. Choose it to list them, and "<b>"press a strike to lift it"</b>", though not during a trial."
+          "A blank bead with strikes is marked ×. Choose it to list them, and "
+          <b>"press a strike to lift it"</b>
+          ", though not during a trial."
         </p>
         <p>
           "A struck 1 takes its thread away, and hints leave struck numbers out. You can still write one, since a strike counts only while its bead is blank."

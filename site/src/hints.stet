@@ -5,6 +5,7 @@ import ./band { Diamond, Place }
 import ./board { Board, Entry, Strike }
 import ./dead_ends { DeadEnd, dead_end }
 import ./deduce { Step, has_true_reason, is_forced, next_step, numbers_to_try }
+import ./diamonds { all_diamonds, verdict }
 import ./polygon { Chord, Sides, letter }
 import ./puzzle { Puzzle }
 import ./slices { count_at, known }
@@ -70,6 +71,10 @@ fn trial_hint(board: Board, bead: Chord) -> Hint {
   claim if result is :dead_end(end) { dead_end(board) == end }
   claim if result is :step(step) {
     step.reason is :diamond(_) and is_forced(board, step) and has_true_reason(board, step)
+  }
+
+  claim if result is :no_further(_) {
+    every diamond in all_diamonds(board.sides) { verdict(board, diamond) is :waiting | :holds }
   }
 
   if board.guess() is none { return :no_guess(bead) }

@@ -5,7 +5,15 @@ import ./cursor { Digit, Direction, moved }
 import ./game { Ending }
 import ./slug { cell_id }
 
-pub type Action = move(Direction) | erase | deselect | hint | open_trial | end_trial(Ending) | undo | redo
+pub type Action =
+  | move(Direction)
+  | erase
+  | deselect
+  | hint
+  | open_trial
+  | end_trial(Ending)
+  | undo
+  | redo
 
 pub const commands: List<Command<Action>> = [
   Command { id: :erase, label: "Erase a number", keys: "backspace" },

@@ -20,6 +20,7 @@ pub type Puzzle { pub readonly id: PuzzleId, pub readonly answer: Frill, pub rea
   // Every given comes from the answer.
   claim @start.sides == @answer.sides
   claim every chord, number in @start.numbers { number == @answer.number(chord) }
+  claim @start.trial is none and @start.strikes.is_empty()
   // All that's on the board at the start is fixed, and no other frill has those numbers.
   claim every chord, _ in @start.numbers { @start.is_given(chord) }
   claim is_only_answer(@start, @answer)

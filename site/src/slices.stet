@@ -166,8 +166,8 @@ pub fn tally(board: Board, corner: Corner) -> Tally {
   if pieces > count or is_closed(board, corner) { :wrong } else { :short }
 }
 
-// The diagonals that could still be cut. Each is blank, crosses no cut, hasn't had its 1 struck, and
-// ends at corners that have room for another triangle.
+// The diagonals that could still be cut. Each is blank, crosses no cut, hasn't had its 1 struck,
+// and ends at corners that have room for another triangle.
 pub fn threads(board: Board) -> List<Chord> {
   claim result.all_distinct(chord => chord)
   claim every chord: Chord {

@@ -104,7 +104,10 @@ view Cell(place: Place) {
     <text>
       if number is some(it) { "{it}" }
     </text>
-    if game.selected == place and game.awaits_digit and not is_given and not game.board.is_ink(chord) {
+    if game.selected == place
+        and game.awaits_digit
+        and not is_given
+        and not game.board.is_ink(chord) {
       <rect
         class="caret"
         x={if number is some(1..=9) { 8 } else { 13 }}

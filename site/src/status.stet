@@ -33,7 +33,9 @@ pub view Status() {
   <div class="saying" tabindex="-1">
     <p class="advice" role="status" class.warning={advice.is_warning}>{advice.text}</p>
     match offer {
-      some(:follow_hint(label)) => <button class="primary" on.click={game.follow_hint()}>{label}</button>
+      some(:follow_hint(label)) => <button class="primary" on.click={game.follow_hint()}>
+        {label}
+      </button>
       some(:ripple) => <button class="primary" on.click={game.ripple()}>"Let it ripple"</button>
       some(:next_slug) => {
         <a class="button primary" href={link_to(game.logbook.puzzle_after(game.species))}>
