@@ -122,15 +122,6 @@ fn number_from_counts(board: Board, chord: Chord) -> Int? {
     across_is_number(frill, chord.low, chord.high)
   }
 
-  prove every frill: Frill {
-    if board.fits(frill) {
-      frill.across(chord.low, chord.low) == 0 and frill.across(chord.low, chord.low + 1) == 1
-    }
-  } by {
-    across_is_positive(frill, chord.low, chord.low)
-    across_is_positive(frill, chord.low, chord.low + 1)
-  }
-
   var before = 0, number = 1
   for corner in chord.low + 1..chord.high {
     invariant every frill: Frill {
@@ -140,6 +131,8 @@ fn number_from_counts(board: Board, chord: Chord) -> Int? {
     }
 
     count = try count_at(board, corner)
+
+    // This is Ptolemy's rule, for the chord's first corner and three that are in a row.
     prove every frill: Frill {
       if board.fits(frill) {
         frill.across(chord.low, corner + 1) == count * number - before
@@ -147,7 +140,6 @@ fn number_from_counts(board: Board, chord: Chord) -> Int? {
     } by {
       across_is_positive(frill, corner - 1, corner)
       across_is_positive(frill, corner, corner + 1)
-      across_is_number(frill, corner - 1, corner + 1)
       ptolemy_round(frill, chord.low, corner - 1, corner, corner + 1)
     }
 

@@ -34,7 +34,7 @@ pub fn hint_for(puzzle: Puzzle, board: Board) -> Hint? {
       and number != puzzle.answer.number(chord)
   }
 
-  // Once the numbers are right, so is a strike that's on show, and is of the answer's number.
+  // Striking the answer's number from a blank bead is a mistake too.
   claim if is_judged {
     (result is some(:mistake(_) | :wrong_strike(_))) == not board.allows(puzzle.answer)
   }

@@ -47,10 +47,6 @@ pub fn triangles(board: Board) -> List<Triangle> {
   var found = List<Triangle>()
   for a in 0..board.sides {
     for b in a + 1..board.sides {
-      invariant every it: Triangle {
-        found.has(it) == (is_triangle(board, it) and (it.a, it.b) < (a, b))
-      }
-
       if not are_joined(board, a, b) { continue }
       for c in b + 1..board.sides {
         invariant every it: Triangle {

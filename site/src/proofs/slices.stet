@@ -63,7 +63,6 @@ proof fn count_cuts_round(board: Board, corner: Corner) {
     far => leads_to(cuts, board.sides, corner, far),
     far => joins(board, corner, far),
   )
-  prove joins(board, corner, last)
 }
 
 proof fn board_joins_are_right(board: Board, frill: Frill, from: Int, to: Int) {
@@ -93,7 +92,6 @@ proof fn walk_round(board: Board, frill: Frill, corner: Corner, near: Int, far: 
   prove joins(board, corner, corner + board.sides - 1)
 
   if far == corner + board.sides { return }
-  range_list_join(corner + 2, far, far + 1)
   if joins(board, corner, far) {
     prove bound_a_piece(board, corner, near, far)
     board_joins_are_right(board, frill, corner, near)
