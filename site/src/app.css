@@ -61,7 +61,7 @@ h1 { margin: 0 auto 0 0; font-size: 1.2rem; letter-spacing: 0.02em }
   .pad { order: 2; position: sticky; bottom: 0; align-self: stretch; gap: 0.3rem; margin: auto -0.75rem 0; padding: 0.5rem; border-radius: 18px 18px 0 0 }
 
   /* Whatever gets the focus is scrolled clear of the keypad. */
-  main :global(:is(.cell, .knob, .saying > *)) { scroll-margin-bottom: 8rem }
+  main :global(:is(.cell, .knob, .saying > *, .strikes button)) { scroll-margin-bottom: 8rem }
 }
 
 /* Held sideways, it has the advice and the keypad down one side, and the pictures scroll beside them. */

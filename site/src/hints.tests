@@ -3,7 +3,7 @@ import ./band { places }
 import ./deduce { Pair }
 import ./diamonds { all_diamonds, is_solved, verdict }
 import ./helpers { board_with, named }
-import ./play { advice, bead, cut, fill, frill, look_away, strike }
+import ./play { advice, bead, chords, cut, fill, frill, look_away, strike, strikes }
 import ./polygon { diagonals }
 import ./puzzle { PuzzleId }
 import ./slices { threads }
@@ -151,6 +151,12 @@ test "a factor hint lists the numbers that the strikes have left" with test_tabs
     tab.click("Hint")
     expect advice(tab) == "In the outlined diamond, AI × BJ = 6. {words}"
   }
+
+  tab.click(bead("IA"))
+  expect strikes(tab) == "1 6" and not chords(tab, ".thread").has("AI")
+  tab.click("Lift the strike on 1")
+  tab.click("Hint")
+  expect chords(tab, ".thread").has("AI") and advice(tab).contains("Try 1 or 3 in AI.")
 }
 
 test "a factor hint leaves out a 1 whose thread is crossed, in either bead" {

@@ -128,3 +128,14 @@ test "in a wide window, neither a trial nor a list of strikes moves the frill" w
   try_in(tab, "AI")
   expect (tab.bounding_box(css(".slug")).y - before.y).abs() < 1.0
 }
+
+test "on a short phone, Tab brings a strike out from under the keypad" with test_tabs {
+  tab = open_tab("/?slug=empress-2")
+  tab.resize(360, 600)
+  strike(tab, "AI=2")
+  tab.focus(corner("J"))
+  tab.scroll_by(css(".pad"), 0.0, -1000.0)
+  tab.press("tab")
+  expect tab.is_focused("Lift the strike on 2")
+  expect not tab.bounding_box(css(":focus")).overlaps(tab.bounding_box(css(".pad")))
+}

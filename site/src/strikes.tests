@@ -1,6 +1,7 @@
 // Ruling out, and the strikes that it leaves.
-import test_tabs { css, open_tab }
+import test_tabs { css, open_blank_tab, open_tab }
 import ./play { advice, bead, chords, cut, fill, frill, look_away, strike, strikes, try_in }
+import ./polygon { diagonals }
 
 with test_tabs
 
@@ -96,4 +97,23 @@ test "a strike is shared between tabs, and is marked when it can't be saved" {
   tab.click("Try")
   expect not tab.is_visible("Not saved") and chords(other, ".struck") == []
   expect other.is_visible("Drop")
+}
+
+test "with every number struck from every bead, each is still listed and can be lifted" {
+  set_time_limit(120s)
+  numbers = List.filled_by(99, i => "{i + 1}")
+  all = diagonals(10).map(chord => "\"{chord.name()}\":[{numbers.join(",")}]").join(",")
+  tab = open_blank_tab()
+  tab.store(
+    :local,
+    "logbook",
+    `{"sheets":{"empress-2":{}},"margins":{"empress-2":{"strikes":{` + all + "}}}}",
+  )
+  tab.visit("/?slug=empress-2")
+  tab.click(bead("AI"))
+  expect strikes(tab) == numbers.join(" ") and tab.count(css(".thread")) == 0
+  tab.click("Lift the strike on 99")
+  tab.click("Hint")
+  expect advice(tab).starts_with("Striking")
+    and tab.count(css(".struck")) == tab.count(css(".blank.cell"))
 }

@@ -1,5 +1,5 @@
 // Trials, on the page.
-import test_tabs { css, open_tab }
+import test_tabs { css, open_tab, role }
 import ./play { advice, bead, beads, chords, corner, cut, fill, frill, try_in }
 
 with test_tabs
@@ -199,4 +199,13 @@ test "the keys alone can strike a number, and lift it" {
   expect tab.is_focused("Lift the strike on 7")
   tab.press("enter")
   expect chords(tab, ".struck") == []
+}
+
+test "a trial's button that goes away leaves the focus with the others" {
+  tab = open_tab("/")
+  tab.click(bead("CF"))
+  for label in ["Try", "Drop"] {
+    tab.press_in(label, "enter")
+    expect tab.is_focused(role(:group, "Trial")) and not tab.is_visible(label)
+  }
 }
