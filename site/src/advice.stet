@@ -26,8 +26,8 @@ pub fn Notice.advice(self, awaits_digit: Bool) -> Advice {
   warning(match self {
     :refused(chord, :fixed) => "{chord.name()} is a given, so it stays as it is."
     :refused(chord, :ink) => "{chord.name()} is in ink, and ink can’t change during a trial."
-    :refused(chord, :crossing(cut)) =>
-      "A 1 in {chord.name()} is a cut, and it would cross the cut {cut.name()}.{go_on}"
+    :refused(chord, :crossing(cuts)) =>
+      "A 1 in {chord.name()} is a cut, and it would cross {name_cuts(cuts)}.{go_on}"
     :not_a_cut(chord, given) =>
       "{chord.name()} is given as {given}, and only a diagonal whose number is 1 can be cut."
     :counted(corner) =>
@@ -38,6 +38,13 @@ pub fn Notice.advice(self, awaits_digit: Bool) -> Advice {
     :no_guess(bead) => "There’s nothing to rule out until {bead.name()} has a guess."
     :zero => "Every number in a frill is at least 1."
   })
+}
+
+// As in "the cuts AC, AD and AE".
+fn name_cuts(cuts: [Chord]) -> Text {
+  var names = cuts.map(cut => cut.name())
+  last = names.pop() else panic("a crossing has a cut")
+  if names.is_empty() { "the cut {last}" } else { "the cuts {names.join(", ")} and {last}" }
 }
 
 // What's plainly wrong with a board, if anything is.

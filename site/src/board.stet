@@ -9,7 +9,7 @@ import ./triangulation { numbers_are_small }
 // No frill of ten columns goes past 34, so two digits are enough.
 pub type Entry = Int where 1 <= it <= 99
 
-pub type Refusal = fixed | ink | crossing(cut: Chord)
+pub type Refusal = fixed | ink | crossing(cuts: List<Chord>)
 
 // `blanks` are the beads that showed no number when the trial was opened. Whatever they hold now is
 // pencil, and all the others are ink.
@@ -164,6 +164,13 @@ pub fn Board.cut_across(self, chord: Chord) -> Chord? {
   none
 }
 
+// All the cuts that a chord crosses, in alphabetical order.
+pub fn Board.cuts_across(self, chord: Chord) -> List<Chord> {
+  claim every cut: Chord { result.has(cut) == (@is_cut(cut) and cut.crosses(chord)) }
+
+  @cuts().filter(cut => cut.crosses(chord))
+}
+
 pub fn Board.write(edit self, chord: Chord, number: Entry) fails Refusal {
   spec would_cross = number == 1 and any cut, it in old @numbers { it == 1 and cut.crosses(chord) }
   claim fails == (old @is_fixed(chord) or old @is_ink(chord) or would_cross)
@@ -188,7 +195,7 @@ pub fn Board.write(edit self, chord: Chord, number: Entry) fails Refusal {
 
   if @is_fixed(chord) { fail Refusal.fixed }
   if @is_ink(chord) { fail Refusal.ink }
-  if number == 1 and @cut_across(chord) is some(cut) { fail Refusal.crossing(cut) }
+  if number == 1 and @cut_across(chord) is not none { fail Refusal.crossing(@cuts_across(chord)) }
   @numbers[chord] = number
 }
 

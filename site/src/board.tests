@@ -2,10 +2,15 @@ import ./helpers { board_with, named, some_frill, write_all }
 
 test "a cut can't cross another, though it can share a corner or cross a larger number" {
   var board = board_with(6, "AC=1 BE=2")
-  expect board.write(named("BD"), 1) fails Refusal.crossing(named("AC"))
+  expect board.write(named("BD"), 1) fails Refusal.crossing([named("AC")])
   board.write(named("BD"), 2)
   board.write(named("AD"), 1)
   expect board.cuts() == [named("AC"), named("AD")]
+}
+
+test "a refusal lists just the cuts in the way, in alphabetical order, whichever came first" {
+  var board = board_with(8, "EG=1 CE=1 AG=1 BD=2 AE=1 AC=1")
+  expect board.write(named("DH"), 1) fails Refusal.crossing([named("AE"), named("AG"), named("CE")])
 }
 
 test "erasing a cut makes way for one that crossed it" {

@@ -42,6 +42,14 @@ test "a cut is refused if it would cross another, or replace a given" {
   expect chords(tab, ".polygon .cut") == ["BE"]
 }
 
+test "a refusal names all the cuts in the way, in alphabetical order" {
+  tab = open_tab("/?slug=ember-4")
+  cut(tab, "AE AC BF")
+  expect advice(tab) == "A 1 in BF is a cut, and it would cross the cuts AC and AE."
+  cut(tab, "AF AD BF")
+  expect advice(tab) == "A 1 in BF is a cut, and it would cross the cuts AC, AD and AE."
+}
+
 test "a corner whose count can't be met is marked" {
   tab = open_tab("/")
   cut(tab, "CF DF")
