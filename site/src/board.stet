@@ -212,6 +212,42 @@ pub fn Board.erase(edit self, chord: Chord) fails Refusal {
   _ = @numbers.swap_remove(chord)
 }
 
+// Whether a player could mend each cut that's in the way, and then make this one.
+pub fn Board.can_cut_through(self, chord: Chord) -> Bool {
+  ([chord] + @cuts_across(chord)).all(it => not @is_fixed(it) and not @is_ink(it))
+}
+
+// Mends every cut that a chord crosses, and cuts it. Returns false if that would change a given, or
+// ink during a trial.
+pub fn Board.cut_through(edit self, chord: Chord) -> ignorable Bool {
+  claim result == (old self).can_cut_through(chord)
+  claim result
+    == (not old @is_fixed(chord) and not old @is_ink(chord) and every cut, number in old @numbers {
+      if number == 1 and cut.crosses(chord) {
+        not (old self).is_given(cut) and not (old self).is_ink(cut)
+      }
+    })
+
+  claim if result { @is_cut(chord) } else { identical(self, old self) }
+  claim every cut, number in old @numbers {
+    if result and number == 1 and cut.crosses(chord) { not @numbers.has(cut) }
+  }
+
+  // It costs the player nothing that wasn't in the way, and writes nothing else.
+  claim every other: Chord {
+    other == chord
+      or ((old self).is_cut(other) and other.crosses(chord))
+      or @numbers.get(other) == (old @numbers).get(other)
+  }
+
+  claim @trial == old @trial and @strikes == old @strikes
+
+  if not @can_cut_through(chord) { return false }
+  @numbers.retain((cut, number) => number != 1 or not cut.crosses(chord))
+  @numbers[chord] = 1
+  true
+}
+
 // Returns false if the bead isn't blank, or a trial is open already.
 pub fn Board.open_trial(edit self, bead: Chord) -> ignorable Bool {
   claim result

@@ -20,12 +20,46 @@ test "erasing a cut makes way for one that crossed it" {
   expect board.cuts() == [named("BD")]
 }
 
+test "cutting through mends just the cuts in the way, and replaces the bead's own number" {
+  var board = board_with(7, "AC=1 AD=1 DF=1 CG=3 BD=5 CE=7")
+  expect board.cut_through(named("CE"))
+  expect board == board_with(7, "AC=1 CG=3 BD=5 CE=1")
+}
+
+test "a given can't be cut through, and then no other cut is mended either" {
+  frill = some_frill(6)
+  given = diagonals(6).first_where(it => frill.number(it) == 1) else panic("a frill has cuts")
+  for chord in diagonals(6).filter(it => it.crosses(given)) {
+    var board = Board(frill, [given])
+    for other in diagonals(6).filter(it => it != given and it.crosses(chord)) {
+      board.write(other, 1) catch _ { continue }
+    }
+
+    before = copy board
+    expect not board.cut_through(chord) and board == before
+  }
+}
+
+test "in a trial, pencil can be cut through unless there's ink in the way too" {
+  var board = board_with(7, "AE=1 CG=3")
+  board.open_trial(named("AC"))
+  write_all(edit board, "AC=1 AD=1")
+  before = copy board
+  for name in ["BF", "CG"] {
+    expect not board.cut_through(named(name)) and board == before
+  }
+
+  expect board.cut_through(named("BD")) and board.is_pencil(named("BD"))
+  expect board.cuts() == [named("AD"), named("AE"), named("BD")] and board.guess() is none
+}
+
 test "givens, sides and chords outside the polygon can't be changed" {
   frill = some_frill(6)
   var board = Board(frill, [named("AD")])
   chord = named(each("AD", "AB", "AF", "AG"))
   expect board.write(chord, 7) fails Refusal.fixed
   expect board.erase(chord) fails Refusal.fixed
+  expect not board.cut_through(chord)
   expect board.numbers.size == 1 and board.number(named("AD")) == frill.number(named("AD"))
 }
 
