@@ -66,6 +66,12 @@ pub live can_ripple = not @is_solved and @puzzle.is_uncovered(@board)
 // A notice covers the hint's words, and a hint can be followed only while they show.
 pub live shown_hint = if @notice is none { @hint } else { none }
 
+// The cut that Cut through would make. It's on offer only while its refusal shows.
+pub live offered_cut = match @notice {
+  some(:refused(chord, :crossing(_))) if @board.can_cut_through(chord) => some(chord)
+  else => none
+}
+
 // On a finished puzzle, picking a corner shows the numbers of the chords that leave it.
 pub live counted_from = if @is_solved { @picked } else { none }
 
@@ -251,6 +257,14 @@ pub fn join(a: Corner, b: Corner) {
   } else {
     put(chord, 1)
   }
+}
+
+// The refused cut's bead is chosen already, and stays so.
+pub fn cut_through() {
+  chord = @offered_cut else return
+  settle()
+  var next = copy @board
+  if next.cut_through(chord) { advance_to(next) }
 }
 
 pub fn open_trial() {

@@ -32,6 +32,11 @@ pub view Help(on.close) {
         <p>
           "Click two corners to cut, or drag between them, and click a cut to mend it. The dotted threads are the cuts that are still possible."
         </p>
+        <p>
+          "A cut that would cross others is refused. "
+          <b>"Cut through"</b>
+          " then mends them all and makes it, unless one is a given, or ink during a trial."
+        </p>
       </section>
       <section>
         <h3>"Each feeds the other"</h3>

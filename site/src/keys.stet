@@ -9,6 +9,7 @@ pub type Action =
   | move(Direction)
   | erase
   | deselect
+  | cut_through
   | hint
   | open_trial
   | end_trial(Ending)
@@ -18,6 +19,7 @@ pub type Action =
 pub const commands: List<Command<Action>> = [
   Command { id: :erase, label: "Erase a number", keys: "backspace" },
   Command { id: :deselect, label: "Let go of a bead or a corner", keys: "escape" },
+  Command { id: :cut_through, label: "Cut through, after a cut is refused", keys: "x" },
   Command { id: :hint, label: "Show a hint, or follow it", keys: "h" },
   Command { id: :open_trial, label: "Try a number in pencil", keys: "t" },
   Command { id: :end_trial(:keep), label: "Keep the trial", keys: "k" },
@@ -49,6 +51,7 @@ pub fn press(event: KeyEvent) {
     :move(direction) => move(direction)
     :erase => game.erase()
     :deselect => game.select(none)
+    :cut_through => if not event.repeat { game.cut_through() }
     :hint => if not event.repeat { hint() }
     :open_trial => if not event.repeat { game.open_trial() }
     :end_trial(ending) => if not event.repeat { end_trial(ending) }

@@ -53,6 +53,8 @@ pub fn chords(tab: BrowserTab, selector: Str) -> List<Text> {
   names.filter(name => tab.count(css("{selector}[data-chord={name}]")) > 0)
 }
 
+pub fn cuts(tab: BrowserTab) -> List<Text> { chords(tab, ".polygon .cut") }
+
 // The names of the beads that match a selector, leaving out their twins.
 pub fn beads(tab: BrowserTab, selector: Str) -> List<Text> {
   names = diagonals(10).map(chord => chord.name())

@@ -86,7 +86,7 @@ test "H changes the frill just when a hint offers to" (moves: Moves) {
   tab.press("h")
   for move in moves { make(tab, move) }
 
-  is_offered = tab.count(css(".saying button")) > 0 and not tab.is_visible("Let it ripple")
+  is_offered = tab.texts(css(".saying button")).any(it => it is not "Let it ripple" | "Cut through")
   before = (frill(tab), marks(tab))
   tab.press("h")
   expect ((frill(tab), marks(tab)) != before) == is_offered

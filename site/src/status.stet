@@ -3,7 +3,7 @@ import ./address { link_to }
 import ./advice { Advice, praise, prompt, trouble }
 import ./game
 
-type Offer = follow_hint(label: Text) | ripple | next_slug
+type Offer = cut_through | follow_hint(label: Text) | ripple | next_slug
 
 live saying = what_to_say()
 
@@ -12,7 +12,10 @@ fn what_to_say() -> (Advice, Offer?) {
     return (praise(game.species.title, game.picked), Offer.next_slug)
   }
 
-  if game.notice is some(notice) { return (notice.advice(game.awaits_digit), none) }
+  if game.notice is some(notice) {
+    return (notice.advice(game.awaits_digit), game.offered_cut.map(_ => Offer.cut_through))
+  }
+
   if game.shown_hint is some(hint) {
     offer = hint.offer(game.board).map(label => Offer.follow_hint(label))
     return (Advice { text: hint.explain(game.board) }, offer)
@@ -33,6 +36,9 @@ pub view Status() {
   <div class="saying" tabindex="-1">
     <p class="advice" role="status" class.warning={advice.is_warning}>{advice.text}</p>
     match offer {
+      some(:cut_through) => <button class="primary" on.click={game.cut_through()}>
+        "Cut through"
+      </button>
       some(:follow_hint(label)) => <button class="primary" on.click={game.follow_hint()}>
         {label}
       </button>

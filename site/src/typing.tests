@@ -1,11 +1,9 @@
 // How digits make up a number, on the page.
 import test_tabs { BrowserTab, css, open_tab, wait }
 import ./cursor { Digit }
-import ./play { advice, bead, chords, cut, fill }
+import ./play { advice, bead, cut, cuts, fill }
 
 with test_tabs
-
-fn cuts(tab: BrowserTab) -> List<Text> { chords(tab, ".polygon .cut") }
 
 fn has_caret(tab: BrowserTab, name: Str) -> Bool {
   tab.is_visible(css(".cell[aria-label^='{name},'] .caret"))
