@@ -19,15 +19,14 @@ pub data Advice { text: Text, is_warning: Bool = false }
 
 fn warning(text: Str) -> Advice { Advice { text, is_warning: true } }
 
-pub fn Notice.advice(self, awaits_digit: Bool) -> Advice {
+pub fn Notice.advice(self, board: Board, awaits_digit: Bool) -> Advice {
   // The 1 that was refused may have been the start of a 12.
   go_on = if awaits_digit { " For 10 or more, just type the second digit." } else { "" }
 
   warning(match self {
-    :refused(chord, :fixed) => "{chord.name()} is a given, so it stays as it is."
-    :refused(chord, :ink) => "{chord.name()} is in ink, and ink can’t change during a trial."
-    :refused(chord, :crossing(cuts)) =>
-      "A 1 in {chord.name()} is a cut, and it would cross {name_cuts(cuts)}.{go_on}"
+    :refused(chord, :fixed) => explain_given(chord)
+    :refused(chord, :ink) => explain_ink(chord)
+    :refused(chord, :crossing(cuts)) => "A 1 in {chord.name()} is a cut, and it would cross {name_cuts(cuts)}.{why_unmendable(board, cuts)}{go_on}"
     :not_a_cut(chord, given) =>
       "{chord.name()} is given as {given}, and only a diagonal whose number is 1 can be cut."
     :counted(corner) =>
@@ -38,6 +37,18 @@ pub fn Notice.advice(self, awaits_digit: Bool) -> Advice {
     :no_guess(bead) => "There’s nothing to rule out until {bead.name()} has a guess."
     :zero => "Every number in a frill is at least 1."
   })
+}
+
+fn explain_given(chord: Chord) -> Text { "{chord.name()} is a given, so it stays as it is." }
+
+fn explain_ink(chord: Chord) -> Text {
+  "{chord.name()} is in ink, and ink can’t change during a trial."
+}
+
+// Why Cut through isn't offered, if it isn't. A given comes first, since it outlasts a trial.
+fn why_unmendable(board: Board, cuts: [Chord]) -> Text {
+  if cuts.first_where(it => board.is_given(it)) is some(cut) { return " {explain_given(cut)}" }
+  if cuts.first_where(it => board.is_ink(it)) is some(cut) { " {explain_ink(cut)}" } else { "" }
 }
 
 // As in "the cuts AC, AD and AE".

@@ -1,4 +1,4 @@
-// Cut through, on the page. These play ember-4, whose givens are BE = 4, BG = 2 and CF = 4.
+// Cut through, on the page. Most of these play ember-4, whose givens are BE = 4, BG = 2 and CF = 4.
 import test_tabs { BrowserTab, css, open_tab, wait }
 import ./play { advice, bead, chords, corner, cut, cuts, fill, frill, look_away, strike, try_in }
 
@@ -113,6 +113,36 @@ test "finishing by Cut through keeps a trial, and one Undo opens it again" {
   expect tab.is_visible("Next slug") and not tab.is_visible("Drop")
   tab.click("Undo")
   expect tab.attribute(bead("AC"), "aria-label") == "AC, pencil 1, on trial"
+}
+
+test "ink in the way means no offer until the trial ends, and the words say why" {
+  tab = open_ember()
+  cut(tab, "AE")
+  try_in(tab, "AC=1")
+  cut(tab, "BF")
+  expect advice(tab)
+    == "A 1 in BF is a cut, and it would cross the cuts AC and AE. AE is in ink, and ink can’t change during a trial."
+  expect not is_offered(tab)
+  tab.press("x")
+  expect cuts(tab) == ["AC", "AE"] and advice(tab).starts_with("A 1 in BF")
+  tab.click("Keep")
+  cut(tab, "BF")
+  tab.press("x")
+  expect cuts(tab) == ["BF"]
+}
+
+// In dragon-1, the cut AE is a given.
+test "a given in the way means no offer, in a trial or not, and a second digit still joins" {
+  tab = open_tab("/?slug=dragon-1")
+  cut(tab, "AD")
+  if each(false, true) { try_in(tab, "CF") }
+  fill(tab, "CF=1")
+  expect advice(tab).starts_with(
+    "A 1 in CF is a cut, and it would cross the cuts AD and AE. AE is a given, so it stays as it is. For 10"
+  )
+  expect not is_offered(tab)
+  for key in ["x", "2"] { tab.press(key) }
+  expect cuts(tab) == ["AD", "AE"] and numbers(tab, "CF") == ["12"]
 }
 
 test "the offer outlasts a pause and a look away, and goes when the words do" {

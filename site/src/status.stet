@@ -13,7 +13,10 @@ fn what_to_say() -> (Advice, Offer?) {
   }
 
   if game.notice is some(notice) {
-    return (notice.advice(game.awaits_digit), game.offered_cut.map(_ => Offer.cut_through))
+    return (
+      notice.advice(game.board, game.awaits_digit),
+      game.offered_cut.map(_ => Offer.cut_through),
+    )
   }
 
   if game.shown_hint is some(hint) {

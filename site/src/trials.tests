@@ -102,8 +102,9 @@ test "a trial can't touch the ink, and after a reload Drop gives back the board 
   cut(tab, "AD")
   expect advice(tab) == "AD is in ink, and ink can’t change during a trial."
   cut(tab, "BF")
-  expect advice(tab) == "A 1 in BF is a cut, and it would cross the cut AD."
-    and frill(tab) == guessed
+  expect advice(tab)
+    == "A 1 in BF is a cut, and it would cross the cut AD. AD is in ink, and ink can’t change during a trial."
+  expect frill(tab) == guessed
 
   cut(tab, "BD")
   tried = frill(tab)
