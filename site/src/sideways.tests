@@ -1,6 +1,6 @@
-// A phone that's held sideways, and a trial on one that's held either way.
-import test_tabs { BoundingBox, BrowserTab, css, open_blank_tab }
-import ./play { advice, bead, corner, cut, fill, strike, strikes, try_in }
+// A phone that's held sideways, and a trial or a refused cut on one that's held either way.
+import test_tabs { BoundingBox, BrowserTab, css, open_blank_tab, wait }
+import ./play { advice, bead, corner, cut, cuts, fill, strike, strikes, try_in }
 
 with test_tabs
 
@@ -131,4 +131,63 @@ test "so do eight strikes, with the longest things that a trial says" {
     expect_sums_too(tab, screen)
     tab.tap("Drop")
   }
+}
+
+fn tap_one_in(tab: BrowserTab, name: Str) {
+  tab.scroll_by(css(".pad"), 0.0, -1000.0)
+  for target in [bead(name), css(".keypad button", text: "1")] { tab.tap(target) }
+}
+
+test "either way up, Cut through and the names of seven cuts join all the rest on one screen" {
+  set_time_limit(120s)
+  screen = each((390, 844), (844, 390), (667, 375))
+  tab = open_phone("empress-2", screen)
+  cut(tab, "AC AD AE AF AG AH AI")
+  tap_one_in(tab, "BJ")
+  expect advice(tab).contains("the cuts AC, AD, AE, AF, AG, AH and AI.")
+  expect_sums_too(tab, screen)
+  tab.tap("Cut through")
+  expect cuts(tab) == ["BJ"]
+}
+
+// A seventh cut would give BJ a count, which hides its strikes.
+test "so does a long refusal in a trial, with eight strikes, whether the cuts are pencil or ink" {
+  set_time_limit(120s)
+  screen = each((390, 844), (667, 375))
+  tab = open_phone("empress-2", screen)
+  strike(tab, "BJ=2 BJ=3 BJ=4 BJ=5 BJ=6 BJ=7 BJ=10 BJ=99")
+  try_in(tab, "BJ")
+  fill(tab, "AC=1 AD=1 AE=1 AF=1 AG=1 AH=1")
+  tap_one_in(tab, "BJ")
+  expect tab.is_visible("Cut through") and strikes(tab) == "2 3 4 5 6 7 10 99"
+  expect_sums_too(tab, screen)
+
+  for label in ["Keep", "Try"] { tab.tap(label) }
+  tap_one_in(tab, "BJ")
+  expect advice(tab).contains("AC is in ink")
+  expect_sums_too(tab, screen)
+}
+
+test "Cut through is on screen with its words after a cut on the polygon, too" {
+  set_time_limit(120s)
+  screen = each((390, 844), (360, 640), (667, 375))
+  tab = open_phone("empress-2", screen)
+  fill(tab, "AC=1 AD=1 AE=1 AF=1 AG=1 AH=1 AI=1")
+  tab.scroll_by(css(".pad"), 0.0, 1000.0)
+  for letter in ["B", "J"] { tab.tap(corner(letter)) }
+  pad = tab.bounding_box(css(".pad"))
+  for box in [tab.bounding_box(css(".advice")), tab.bounding_box("Cut through")] {
+    expect is_on_screen(box, screen) and not box.overlaps(pad)
+  }
+}
+
+test "Cut through stays under the finger when the words stop asking for a second digit" {
+  screen = each((390, 844), (667, 375))
+  tab = open_phone("ember-4", screen)
+  fill(tab, "AC=1 AD=1 AE=1")
+  tap_one_in(tab, "BF")
+  expect advice(tab).ends_with("second digit.")
+  before = tab.bounding_box("Cut through")
+  wait(3s)
+  expect advice(tab).ends_with("AE.") and tab.bounding_box("Cut through") == before
 }

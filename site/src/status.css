@@ -14,6 +14,9 @@
   .saying { flex-direction: column; align-items: stretch; gap: 0.3rem; min-height: auto }
   .advice { font-size: 0.85rem; line-height: 1.25 }
 
+  /* A refusal's words get shorter once no second digit can join, and its button mustn't move. */
+  .advice:has(+ .through) { min-height: 4lh }
+
   /* The button gives up some height to a row of strikes. */
   .saying:has(+ :global(.strikes)) button { height: 2rem; min-height: 0; padding-block: 0 }
 }

@@ -39,7 +39,7 @@ pub view Status() {
   <div class="saying" tabindex="-1">
     <p class="advice" role="status" class.warning={advice.is_warning}>{advice.text}</p>
     match offer {
-      some(:cut_through) => <button class="primary" on.click={game.cut_through()}>
+      some(:cut_through) => <button class="primary through" on.click={game.cut_through()}>
         "Cut through"
       </button>
       some(:follow_hint(label)) => <button class="primary" on.click={game.follow_hint()}>
