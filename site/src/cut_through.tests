@@ -1,6 +1,12 @@
 // Cut through, on the page. Most of these play ember-4, whose givens are BE = 4, BG = 2 and CF = 4.
-import test_tabs { BrowserTab, css, open_tab, wait }
+import json
+import test_tabs { BrowserTab, css, open_blank_tab, open_tab, wait }
+import ./board { Board, Strike }
+import ./diamonds { blanks }
+import ./logbook { Logbook }
 import ./play { advice, bead, chords, corner, cut, cuts, fill, frill, look_away, strike, try_in }
+import ./polygon { Chord, diagonals }
+import ./puzzle { Puzzle, PuzzleId }
 
 with test_tabs
 
@@ -206,4 +212,67 @@ test "How to play mentions Cut through and its key" {
   tab.click("How to play")
   expect tab.count(css("dialog b", text: "Cut through")) == 1
   expect tab.is_visible("Cut through, after a cut is refused")
+}
+
+// A number to write on one of the board's diagonals.
+data Mark { pick: u8, is_cut: Bool }
+
+fn write_marks(edit board: Board, marks: [Mark]) {
+  all = diagonals(board.sides)
+  for mark in marks {
+    board.write(all[Int(mark.pick) % all.size], if mark.is_cut { 1 } else { 9 }) catch _ {
+      continue
+    }
+  }
+}
+
+// What a player would be left with, after mending each cut in the way and then making this one.
+fn by_hand(before: Board, chord: Chord) -> Board? {
+  var board = copy before
+  for other in before.cuts().filter(it => it.crosses(chord)) {
+    board.erase(other) catch _ { return none }
+  }
+
+  board.write(chord, 1) catch _ { return none }
+  board
+}
+
+fn saved_board(tab: BrowserTab, puzzle: Puzzle) -> Board {
+  json.decode<Logbook>(tab.stored(:local, "logbook") else panic("nothing is saved"))
+    .board_for(puzzle)
+}
+
+// In lilac-2, the cut DG is a given.
+test "on any board, Cut through does just what could be done by hand, and one Undo takes it back" (
+  inked: [Mark; 4],
+  penciled: [Mark; 4],
+  is_trial: Bool,
+  pick: u8,
+  is_typed: Bool,
+) {
+  set_time_limit(120s)
+  puzzle = Puzzle.deal(PuzzleId { species: :lilac, serial: 2 })
+  var before = copy puzzle.start
+  for chord in diagonals(before.sides) { before.strike(Strike { chord, number: 3 }) }
+  write_marks(edit before, inked)
+  if is_trial { before.open_trial(blanks(before)[0]) }
+  write_marks(edit before, penciled)
+  crossed = diagonals(before.sides).filter(it => before.cut_across(it) is not none)
+  chord = crossed[Int(pick) % crossed.size]
+
+  var logbook = Logbook {}
+  logbook.record(puzzle.id, before)
+  tab = open_blank_tab()
+  tab.store(:local, "logbook", json.encode(logbook))
+  tab.visit("/?slug=lilac-2")
+  shown = frill(tab)
+  if is_typed { fill(tab, "{chord.name()}=1") } else { cut(tab, chord.name()) }
+  expect saved_board(tab, puzzle) == before and frill(tab) == shown and tab.is_disabled("Undo")
+
+  after = by_hand(before, chord)
+  expect is_offered(tab) == (after is not none)
+  tab.press("x")
+  expect saved_board(tab, puzzle) == (after else before) and is_chosen(tab, chord.name())
+  tab.press("control+z")
+  expect saved_board(tab, puzzle) == before and frill(tab) == shown and tab.is_disabled("Undo")
 }

@@ -21,6 +21,7 @@ table Key  | label: Str {
   erase    | "backspace"
   escape   | "escape"
   right    | "right"
+  through  | "x"
   hint     | "h"
   trial    | "t"
   keep     | "k"
@@ -120,7 +121,7 @@ test "no move erases a number that this tab hasn't heard of" (moves: Moves, last
   expect tab.texts(bead("DH")) == ["99"]
 }
 
-type TrialMove = type_in(Spot, Numeral) | join(Spot) | erase | hint | reload
+type TrialMove = type_in(Spot, Numeral) | join(Spot) | cut_through(Spot) | erase | hint | reload
 type TrialMoves = List<TrialMove> where it.size <= 5
 
 test "whatever is done in a trial, Drop gives back the board, and Rule out adds one strike" (
@@ -137,6 +138,10 @@ test "whatever is done in a trial, Drop gives back the board, and Rule out adds 
     match move {
       :type_in(spot, numeral) => fill(tab, "{spot.chord}={numeral.digits}")
       :join(spot) => cut(tab, spot.chord)
+      :cut_through(spot) => {
+        cut(tab, spot.chord)
+        tab.press("x")
+      }
       :erase => tab.press("backspace")
       :hint => {
         tab.click("Hint")
