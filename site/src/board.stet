@@ -2,7 +2,7 @@
 // a cut is a diagonal whose number is 1, so the two pictures can't disagree.
 import ./diamonds { blanks }
 import ./frill { Frill, cuts_never_cross }
-import ./polygon { Chord, Sides, diagonals }
+import ./polygon { Chord, Sides, diagonals, diagonals_are_in_order }
 import ./slices { known }
 import ./triangulation { numbers_are_small }
 
@@ -167,14 +167,20 @@ pub fn Board.cut_across(self, chord: Chord) -> Chord? {
 // All the cuts that a chord crosses, in alphabetical order.
 pub fn Board.cuts_across(self, chord: Chord) -> List<Chord> {
   claim every cut: Chord { result.has(cut) == (@is_cut(cut) and cut.crosses(chord)) }
+  claim every i in 1..result.size { result[i - 1].comes_before(result[i]) }
 
-  @cuts().filter(cut => cut.crosses(chord))
+  proof diagonals_are_in_order(@sides)
+  diagonals(@sides).filter(cut => @is_cut(cut) and cut.crosses(chord))
 }
 
 pub fn Board.write(edit self, chord: Chord, number: Entry) fails Refusal {
   spec would_cross = number == 1 and any cut, it in old @numbers { it == 1 and cut.crosses(chord) }
   claim fails == (old @is_fixed(chord) or old @is_ink(chord) or would_cross)
   claim if fails { identical(self, old self) } else { @numbers.get(chord) == number }
+  claim if would_cross and not old @is_fixed(chord) and not old @is_ink(chord) {
+    fails Refusal.crossing(cuts) and cuts == @cuts_across(chord)
+  }
+
   claim every other: Chord {
     other == chord or @numbers.get(other) == (old @numbers).get(other)
   }

@@ -28,6 +28,11 @@ pub fn Chord.between(a: Corner, b: Corner) -> Chord {
 
 pub fn Chord.name(self) -> Text { "{letter(@low)}{letter(@high)}" }
 
+// Whether this chord's name is the earlier in the alphabet.
+pub spec fn Chord.comes_before(self, other: Chord) -> Bool {
+  (@low, @high) < (other.low, other.high)
+}
+
 pub fn Chord.touches(self, corner: Corner) -> Bool { @low == corner or @high == corner }
 
 pub fn Chord.is_side(self, sides: Sides) -> Bool {
@@ -58,6 +63,18 @@ pub fn diagonals(sides: Sides) -> List<Chord> {
 
   proof all_chords_are_listed_once()
   all_chords.filter(chord => chord.is_diagonal(sides))
+}
+
+pub proof fn diagonals_are_in_order(sides: Sides) {
+  spec chords = diagonals(sides)
+  claim every j in 0..chords.size {
+    every i in 0..j { chords[i].comes_before(chords[j]) }
+  }
+
+  prove every i, chord in all_chords { position_of(chord) == i }
+  prove every j in 0..all_chords.size {
+    every i in 0..j { all_chords[i].comes_before(all_chords[j]) }
+  }
 }
 
 const all_chords: List<Chord> = list_chords()
