@@ -37,3 +37,43 @@ These look deliberate, and README.md allows them, but each could cost a player s
 - Cut through by a double click, behind How to play, with storage full, and with three tabs open and then undone. "Let it ripple" and Start over during a trial. Odd, huge and empty codes in the address.
 
 Not tried: a real phone, a pen, a screen reader, any browser but Chromium, a killed browser, two saves in the same few milliseconds, and a tab that's running the page from before trials.
+
+## 2027-01-09, a second look
+
+The same code, where the review above didn't look. Two bugs, both in the layout or colors, and none in the rules. The two above haven't been fixed.
+
+### Bugs
+
+**1. On an upright tablet, the keypad jumps between two digits, so tapping 19 can press Start over.**
+
+- Input: open `?slug=empress-2` in Chromium, on a touch screen of 768 by 1024. Write AC = 3 and CE = 2. Choose CH, and press Try, 2 and Rule out. Now tap 1, and 0.3 seconds later tap the middle of where 9 was.
+- Right answer: CH is 19, which is its answer, and the rest stays. README.md says that a second digit within two seconds always joins the first. The same taps do give 19 if CH has no strike, and at 390 by 844, 844 by 390 and 1024 by 768.
+- What it did: after the 1, the keypad moved up 40 pixels, which is nearly a whole key. The second tap pressed Start over, and AC, CE and the strike all went, without a word. Undo brings them back, but not after a reload.
+- With the strike on CI, tapping 1 and 2 writes 18 where the answer is 12. On DG, 1 and 5 presses Erase. In a second trial on CH, 1 and 9 presses Drop.
+- The polygon jumps too. Just after Rule out, tap corner B and then where D was: it has moved 44 pixels, and nothing is cut.
+- The keypad does the same at 768 by 950 and 820 by 1100, and 12 becomes 18 by mouse at 683 by 900. At 820 by 1180, 800 by 1280 and 1024 by 1366 it moves 20 pixels, and a tap on a key's middle still lands. It doesn't move if the 1 is refused for crossing a cut or two.
+
+**2. In a light high-contrast theme, the polygon's corner letters can't be seen.**
+
+- Input: open `?slug=ember-4` at 1366 by 768, with Chromium emulating `forced-colors: active` and `prefers-color-scheme: light`. That's what a light contrast theme in Windows asks for.
+- Right answer: A to G can be read round the polygon. Hints and refusals name corners and cuts by those letters, and someone who picks this theme needs more contrast than most.
+- What it did: the sea turns white, and the letters stay #fbf6ec, a contrast of about 1.1 to 1. The frill's letters can still be read, and the dark theme is fine.
+
+### For the owner to decide
+
+I saw each of these. README.md names all but the first.
+
+- **A small tablet held sideways opens with no keypad in sight.** At 853 by 533, it begins 163 pixels below the screen, and no scroll shows all of empress-2's beads with all ten digits. It's much the same at 800 by 480 and 854 by 480. An earlier ticket had this mended for phones only.
+- **A tab from before trials wipes the pencil and strikes of puzzles that it hasn't opened.** I built 1b7eab9, and made one move there in lemon-1. Today's page, open on ember-4, lost its trial and its strike as I watched, and said nothing. The lost text is kept under "logbook.replaced", but the page has no way to get it back.
+- **A killed browser loses moves that were never marked "Not saved".** Two, made 17 and 2 seconds before the kill, were both gone. `stet doc PAGES.saving` describes a kind of storage that outlasts a crash.
+- **Two saves at once lose a move, even in different puzzles.** It happened 8 times of 8 with no gap, once in 8 at 5 milliseconds, and never at 20 or 50. One player could hardly do it.
+- **Larger species repeat early too.** leaf-14 is leaf-13, and lilac-23 is lilac-22, so the very next puzzle is the one just finished. mint-11 is mint-5.
+
+### What I tried, and found nothing in
+
+- Played 24,000 random moves by scripted clicks on the built page, over three puzzles of each species, against a model of my own that finds the answer by listing every slicing. After each move I compared the beads, pencil, strikes, cuts, threads, corners, diamonds' marks, and whether Undo and Redo were on. That took in 542 Cut throughs, 379 Rule outs and 5,117 hints. Each puzzle had one answer, and came back from a reload as it was.
+- Opened the first 150 puzzles of each species on the page. The slowest took 55 milliseconds to deal and draw.
+- Storage that the browser blocks outright, a damaged save while storage is full, and a save that's damaged twice. A frozen tab, and one brought back by Back, after another had played. The site served from a subfolder.
+- Double clicks or taps on Try, Keep, Drop, Rule out and "Let it ripple", at seven sizes. Drags by a simulated pen, and a drag that leaves the window. Keys after the focused button is disabled or a dialog closes. Caps Lock, shifted digits, Undo on a Russian layout, and 24-pixel text on a laptop.
+
+Not tried: a real phone, tablet, pen or contrast theme, a screen reader, and any browser but Chromium.
