@@ -1,6 +1,17 @@
 // What the page tests share.
-import test_tabs { BrowserTab, css }
+import test_tabs { BrowserTab, css, open_blank_tab }
 import ./polygon { diagonals }
+
+pub fn open_touch_screen(code: Str, screen: (Int, Int)) -> BrowserTab {
+  tab = open_blank_tab()
+  tab.add_touch_screen()
+  tab.resize(screen.0, screen.1)
+  tab.visit("/?slug={code}")
+  tab
+}
+
+// The keypad's key for a digit.
+pub fn digit_key(digit: Str) -> Text { css(".keypad button", text: digit) }
 
 // The bead with a name such as "AC", whatever number it has.
 pub fn bead(name: Str) -> Text { css(".cell[aria-label^='{name},']") }

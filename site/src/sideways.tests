@@ -1,16 +1,8 @@
 // A phone that's held sideways, and a trial or a refused cut on one that's held either way.
-import test_tabs { BoundingBox, BrowserTab, css, open_blank_tab, wait }
-import ./play { advice, bead, corner, cut, cuts, fill, strike, strikes, try_in }
+import test_tabs { BoundingBox, BrowserTab, css, wait }
+import ./play { advice, bead, corner, cut, cuts, fill, open_touch_screen, strike, strikes, try_in }
 
 with test_tabs
-
-fn open_phone(code: Str, screen: (Int, Int)) -> BrowserTab {
-  tab = open_blank_tab()
-  tab.add_touch_screen()
-  tab.resize(screen.0, screen.1)
-  tab.visit("/?slug={code}")
-  tab
-}
 
 fn is_on_screen(box: BoundingBox, screen: (Int, Int)) -> Bool {
   0.0 <= box.x <= F64(screen.0) - box.width and 0.0 <= box.y <= F64(screen.1) - box.height
@@ -18,7 +10,7 @@ fn is_on_screen(box: BoundingBox, screen: (Int, Int)) -> Bool {
 
 test "a number can be tapped in with no scroll" {
   screen = each((844, 390), (667, 375))
-  tab = open_phone("empress-2", screen)
+  tab = open_touch_screen("empress-2", screen)
   tab.tap("Hint")
   before = tab.bounding_box(bead("CH"))
   for target in [bead("CH"), css(".keypad button", text: "1"), css(".keypad button", text: "9")] {
@@ -49,7 +41,7 @@ fn expect_one_screen(tab: BrowserTab, screen: (Int, Int)) {
 
 test "in a frill of any size, the beads, the controls and the advice share one screen" {
   set_time_limit(120s)
-  tab = open_phone("{each("apricot", "ember", "ghost", "aurora", "empress")}-2", (844, 390))
+  tab = open_touch_screen("{each("apricot", "ember", "ghost", "aurora", "empress")}-2", (844, 390))
   tab.tap("Hint")
   for screen in [(844, 390), (667, 375), (740, 360), (932, 430)] {
     tab.resize(screen.0, screen.1)
@@ -60,7 +52,7 @@ test "in a frill of any size, the beads, the controls and the advice share one s
 test "so do the longest things that the advice says" {
   set_time_limit(120s)
   screen = each((844, 390), (667, 375))
-  tab = open_phone("apricot-1", screen)
+  tab = open_touch_screen("apricot-1", screen)
   expect_one_screen(tab, screen)
   fill(tab, "BD=1")
   expect_one_screen(tab, screen)
@@ -72,7 +64,7 @@ test "so do the longest things that the advice says" {
 
 test "the polygon is a scroll away, whole and uncovered" {
   screen = each((844, 390), (667, 375))
-  tab = open_phone("empress-2", screen)
+  tab = open_touch_screen("empress-2", screen)
   tab.scroll_by(css(".cell[tabindex='0']"), 0.0, 1000.0)
   polygon = tab.bounding_box(css(".polygon"))
   expect is_on_screen(polygon, screen)
@@ -93,7 +85,7 @@ fn expect_sums_too(tab: BrowserTab, screen: (Int, Int)) {
 test "either way up, a trial's buttons and three strikes join all the rest on one screen" {
   set_time_limit(120s)
   screen = each((390, 844), (844, 390), (667, 375))
-  tab = open_phone("empress-2", screen)
+  tab = open_touch_screen("empress-2", screen)
   for digit in ["1", "2", "6"] {
     for target in [bead("AI"), "Try", css(".keypad button", text: digit), "Rule out"] {
       tab.tap(target)
@@ -116,7 +108,7 @@ test "either way up, a trial's buttons and three strikes join all the rest on on
 test "so do eight strikes, with the longest things that a trial says" {
   set_time_limit(120s)
   screen = each((390, 844), (667, 375))
-  tab = open_phone("empress-2", screen)
+  tab = open_touch_screen("empress-2", screen)
   strike(tab, "AI=2 AI=4 AI=5 AI=7 AI=8")
   for more in ["", "AI=10 AI=20 AI=99"] {
     strike(tab, more)
@@ -141,7 +133,7 @@ fn tap_one_in(tab: BrowserTab, name: Str) {
 test "either way up, Cut through and the names of seven cuts join all the rest on one screen" {
   set_time_limit(120s)
   screen = each((390, 844), (844, 390), (667, 375))
-  tab = open_phone("empress-2", screen)
+  tab = open_touch_screen("empress-2", screen)
   cut(tab, "AC AD AE AF AG AH AI")
   tap_one_in(tab, "BJ")
   expect advice(tab).contains("the cuts AC, AD, AE, AF, AG, AH and AI.")
@@ -154,7 +146,7 @@ test "either way up, Cut through and the names of seven cuts join all the rest o
 test "so does a long refusal in a trial, with eight strikes, whether the cuts are pencil or ink" {
   set_time_limit(120s)
   screen = each((390, 844), (667, 375))
-  tab = open_phone("empress-2", screen)
+  tab = open_touch_screen("empress-2", screen)
   strike(tab, "BJ=2 BJ=3 BJ=4 BJ=5 BJ=6 BJ=7 BJ=10 BJ=99")
   try_in(tab, "BJ")
   fill(tab, "AC=1 AD=1 AE=1 AF=1 AG=1 AH=1")
@@ -171,7 +163,7 @@ test "so does a long refusal in a trial, with eight strikes, whether the cuts ar
 test "Cut through is on screen with its words after a cut on the polygon, too" {
   set_time_limit(120s)
   screen = each((390, 844), (360, 640), (667, 375))
-  tab = open_phone("empress-2", screen)
+  tab = open_touch_screen("empress-2", screen)
   fill(tab, "AC=1 AD=1 AE=1 AF=1 AG=1 AH=1 AI=1")
   tab.scroll_by(css(".pad"), 0.0, 1000.0)
   for letter in ["B", "J"] { tab.tap(corner(letter)) }
@@ -183,7 +175,7 @@ test "Cut through is on screen with its words after a cut on the polygon, too" {
 
 test "Cut through stays under the finger when the words stop asking for a second digit" {
   screen = each((390, 844), (667, 375))
-  tab = open_phone("ember-4", screen)
+  tab = open_touch_screen("ember-4", screen)
   fill(tab, "AC=1 AD=1 AE=1")
   tap_one_in(tab, "BF")
   expect advice(tab).ends_with("second digit.")
