@@ -1,5 +1,7 @@
 // No key and no corner moves between two taps that belong together. These play empress-2.
-import test_tabs { BoundingBox, BrowserTab, css, wait }
+import json
+import test_tabs { BoundingBox, BrowserTab, css, open_blank_tab, wait }
+import ./logbook { Logbook, Margin }
 import ./play { bead, corner, cuts, digit_key, fill, open_touch_screen, strike, strikes }
 
 with test_tabs
@@ -38,4 +40,47 @@ test "on an upright tablet, two corners can be tapped just after Rule out" {
   strike(tab, "CH=2")
   tap_both(tab, corner("B"), corner("D"))
   expect cuts(tab) == ["BD"]
+}
+
+// The least of each layout, and common phones, tablets and windows.
+const screens: List<(Int, Int)> = [
+  (320, 568), (375, 553), (390, 844), (575, 900), (568, 320), (667, 375), (1000, 479), (576, 480),
+  (683, 900), (768, 1024), (853, 533), (1024, 1366), (896, 480), (1024, 768), (1366, 768),
+  (1920, 1200),
+]
+
+// Six cuts are in BJ's way, and none in HJ's. The beads have from no strikes to all 99.
+fn open_crowded(trial: Text?) -> BrowserTab {
+  var logbook = Logbook {}, margin = Margin { trial }
+  logbook.sheets["empress-2"] = Map.of(["AC", "AD", "AE", "AF", "AG", "AH"], it => (Text(it), 1))
+  for (name, count) in [("HJ", 1), ("BJ", 8), ("CH", 99)] {
+    margin.strikes[name] = List.filled_by(count, i => i + 1)
+  }
+
+  logbook.margins["empress-2"] = margin
+  tab = open_blank_tab()
+  tab.store(:local, "logbook", json.encode(logbook))
+  tab.visit("/?slug=empress-2")
+  tab
+}
+
+// These are bare clicks, since `click` would scroll to its target.
+test "on every screen, whatever the advice shows, a first digit moves no key and a first corner no corner" {
+  set_time_limit(240s)
+  tab = open_crowded(each(none, Text("CI")))
+  (keys, corners) = (css(".pad button"), css(".knob"))
+  for (width, height) in screens {
+    tab.resize(width, height)
+    for (name, digit) in [("CI", "1"), ("HJ", "1"), ("BJ", "1"), ("CH", "2")] {
+      tab.fire_event(bead(name), "click")
+      keys_before = tab.bounding_boxes(keys)
+      tab.press(digit)
+      expect (width, height, tab.bounding_boxes(keys)) == (width, height, keys_before)
+
+      if name != "BJ" { tab.press("backspace") }
+      corners_before = tab.bounding_boxes(corners)
+      tab.fire_event(corner("B"), "click")
+      expect (width, height, tab.bounding_boxes(corners)) == (width, height, corners_before)
+    }
+  }
 }
