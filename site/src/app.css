@@ -20,8 +20,21 @@ hgroup > * { margin: 0 }
 
 .slices { grid-area: slices; place-self: center; width: min(100%, max(17rem, 100dvh - 18rem)) }
 .talk, .pad { padding: 0.9rem 1rem; border: 1px solid var(--glass-edge); border-radius: 18px; background: #11202f }
-.talk { grid-area: talk; display: grid; gap: 0.5rem; align-content: space-between; container-type: inline-size }
 .pad { grid-area: pad; position: relative; display: grid; gap: 0.6rem; align-content: space-between }
+
+/* As a size container, it takes no size from what's in it, so no advice can move a key or a corner. */
+.talk {
+  grid-area: talk;
+  container-type: size;
+  min-height: 11.3rem;
+  overflow-y: auto;
+  display: grid;
+  grid-template: max-content 1fr / 100%;
+  gap: 0.5rem;
+}
+
+/* The strikes go beside the advice if there's room, and otherwise below it. */
+.remarks { display: flex; flex-wrap: wrap; gap: inherit }
 
 h1 { margin: 0 auto 0 0; font-size: 1.2rem; letter-spacing: 0.02em }
 .masthead button { color: var(--pearl) }
@@ -37,13 +50,6 @@ h1 { margin: 0 auto 0 0; font-size: 1.2rem; letter-spacing: 0.02em }
   .pad { align-self: center }
 }
 
-/* Here a taller panel would move the frill, so the strikes go beside the advice. */
-@media (width >= 56rem) and (height >= 30rem) and (orientation: landscape) {
-  .talk { grid-template-columns: minmax(0, 1fr) fit-content(45%); column-gap: 0 }
-  .talk > :global(.strikes) { margin-left: 0.75rem }
-  .talk > :global(.lens) { grid-column: 1 / -1 }
-}
-
 @media (width < 36rem), (width < 52rem) and (height < 30rem) {
   .masthead { gap: 0 }
   .words { position: absolute; width: 1px; height: 1px; overflow: hidden; clip-path: inset(50%) }
@@ -57,7 +63,7 @@ h1 { margin: 0 auto 0 0; font-size: 1.2rem; letter-spacing: 0.02em }
   hgroup { min-height: 4.2rem; padding-left: 4rem; align-content: center; font-size: 0.85rem }
   .name { font-size: 1.35rem }
   .slices { order: 1; width: 18.5rem }
-  .talk { gap: 0.3rem; padding: 0.5rem }
+  .talk { min-height: 12rem; gap: 0.3rem; padding: 0.5rem }
   .pad { order: 2; position: sticky; bottom: 0; align-self: stretch; gap: 0.3rem; margin: auto -0.75rem 0; padding: 0.5rem; border-radius: 18px 18px 0 0 }
 
   /* Whatever gets the focus is scrolled clear of the keypad. */
@@ -75,6 +81,6 @@ h1 { margin: 0 auto 0 0; font-size: 1.2rem; letter-spacing: 0.02em }
   .name { font-size: 1.15rem }
   .slices { width: min(100% - 6rem, 100dvh - 1rem); margin: 0.5rem auto }  /* A finger scrolls beside it. */
   .talk, .pad { position: fixed; right: 0.25rem; width: var(--side); gap: 0.25rem; padding: 0.4rem; border-radius: 14px }
-  .talk { top: 0.25rem; bottom: calc(var(--pad-height) + 0.5rem); padding-bottom: 0.8rem; overflow-y: auto }
+  .talk { top: 0.25rem; bottom: calc(var(--pad-height) + 0.5rem); min-height: 0; padding-bottom: 0.8rem; grid-template-rows: none; align-content: space-between }
   .pad { bottom: 0.25rem; height: var(--pad-height) }
 }

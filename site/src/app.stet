@@ -43,7 +43,10 @@ view Page() {
       <section class="slices" aria-label="The polygon behind it">
         <Polygon key={game.puzzle.id.code()}/>
       </section>
-      <section class="talk" aria-label="Advice"><Status/><Strikes/><Lens/></section>
+      <section class="talk" aria-label="Advice">
+        <div class="remarks"><Status/><Strikes/></div>
+        <Lens/>
+      </section>
       <section class="pad" aria-label="Controls">
         if game.has_unsaved_moves { <span class="badge unsaved">"Not saved"</span> }
         <Keypad/>

@@ -35,6 +35,16 @@ text.blank { fill: var(--hollow-edge); font-size: 10px; font-weight: 500 }
   svg { width: 3.7rem }
 }
 
+/* The sums have the height that the advice leaves, and drop their pictures if that's too little. */
+@container (width >= 32rem) {
+  .lens { container: lens / size; min-height: 2.25rem; align-content: end }
+}
+
+@container lens (height < 5.85rem) {
+  li.rule { min-height: 0; font-size: 1rem }
+  svg { width: 0; height: 0 }  /* `display: none` would move most page tests to Chromium. */
+}
+
 @container (width < 32rem) {
   .lens { grid-template: 1.6rem 1.6rem / 1fr 1fr; gap: 0.25rem }
   li { padding: 0; border-radius: 8px; font-size: 0.9rem }

@@ -1,4 +1,4 @@
-.slug { display: block; width: 100%; max-height: max(20rem, 100dvh - 19.5rem); user-select: none; -webkit-user-select: none }
+.slug { display: block; width: 100%; max-height: max(20rem, 100dvh - 19.75rem); user-select: none; -webkit-user-select: none }
 
 text { text-anchor: middle; dominant-baseline: central; font-weight: 700; pointer-events: none }
 

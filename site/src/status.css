@@ -1,5 +1,5 @@
-/* There's room for the longest advice, so that the page doesn't jump as the advice changes. */
-.saying { display: flex; align-items: center; gap: 0.75rem; min-height: 3rem; outline: none }
+/* There's room for most advice, so that the sums below it seldom move. */
+.saying { flex: 1 1 26rem; display: flex; align-items: center; gap: 0.75rem; min-height: 3rem; outline: none }
 .saying :is(button, a) { flex: none }
 
 .advice { flex: 1; margin: 0; font-size: 1.05rem; line-height: 1.4; color: var(--pearl) }

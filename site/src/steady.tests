@@ -84,3 +84,16 @@ test "on every screen, whatever the advice shows, a first digit moves no key and
     }
   }
 }
+
+test "on a tablet or a laptop, the panel holds a long refusal, eight strikes and the sums" {
+  set_time_limit(120s)
+  tab = open_crowded(each(none, Text("CI")))
+  for (width, height) in [(683, 900), (768, 1024), (896, 480), (1024, 768), (1366, 768)] {
+    tab.resize(width, height)
+    fill(tab, "BJ=1")
+    panel = tab.bounding_box(css(".talk"))
+    for box in tab.bounding_boxes(css(".saying > *, .strikes button, .lens li")) {
+      expect panel.y <= box.y and box.y + box.height <= panel.y + panel.height
+    }
+  }
+}
