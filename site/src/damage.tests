@@ -1,5 +1,7 @@
 // A save that's damaged while tabs are open.
-import test_tabs { BrowserTab, css, open_tab }
+import json
+import test_tabs { BrowserTab, css, open_blank_tab, open_tab }
+import ./logbook { Logbook }
 import ./play { bead, cut, cuts, fill, try_in }
 
 with test_tabs
@@ -58,4 +60,56 @@ test "nor is clearing the browser's storage" {
   cut(tab, "AD")
   tab.store(:local, "logbook", none)
   expect cuts(tab) == [] and tab.stored(:local, "logbook") is none
+}
+
+// The last three leave text that can be read, but that has lost something.
+table Damage | text: Str {
+  cut_short  | `{"sheets":{"empress-2":{"AD":12}`
+  emptied    | ""
+  wrong_type | `{"sheets":[1]}`
+  bare       | "\{}"
+  no_boards  | `{"sightings":{"lemon":{"serials":[1,3]}}}`
+  one_lost   | `{"sightings":{"lemon":{"serials":[1]}}}`
+}
+
+// Both of these puzzles have a blank in BD, and neither is finished by it.
+type Slug = apricot | mint
+type Event = damage(Damage, is_heard: Bool) | visit(Slug) | play(is_first: Bool, is_erasing: Bool)
+type Events = List<Event> where it.size <= 6
+
+const earlier_progress = `{"sheets":{"empress-2":{"AD":12}},"margins":{"empress-2":`
+  + `{"trial":"AI","pencil":{"AI":3},"strikes":{"BJ":[1,6]}}},"sightings":{"lemon":{"serials":[1,3]}}}`
+
+// The first tab stays open, and the second comes and goes. The plain model ignores the damage.
+test "while a tab stays open, no run of damage, visits and moves loses anything" (events: Events) {
+  set_time_limit(180s)
+  tabs = [open_blank_tab(), open_blank_tab()]
+  tabs[0].store(:local, "logbook", earlier_progress)
+  for tab in tabs { tab.visit("/?slug=apricot-1") }
+  var open = [Slug.apricot, Slug.apricot], numbers = ["", ""]
+  for event in events + [Event.play(is_first: true, is_erasing: false)] {
+    match event {
+      :damage(damage, is_heard) => tabs[0].store(:local, "logbook", damage.text, is_heard: is_heard)
+      :visit(slug) => {
+        tabs[1].visit("/?slug={slug.name}-1")
+        open[1] = slug
+      }
+      :play(is_first, is_erasing) => {
+        player = if is_first { 0 } else { 1 }
+        tabs[player].click(bead("BD"))
+        tabs[player].press(if is_erasing { "backspace" } else { "2" })
+        numbers[Int(open[player])] = if is_erasing { "" } else { "2" }
+      }
+    }
+
+    for i, tab in tabs {
+      expect tab.texts(bead("BD")) == [numbers[Int(open[i])]] and found(tab) == "1/16"
+    }
+  }
+
+  before = json.decode<Logbook>(earlier_progress)
+  after = json.decode<Logbook>(tabs[0].stored(:local, "logbook") else panic("nothing is saved"))
+  expect after.sheets.get("empress-2") == before.sheets.get("empress-2")
+  expect after.margins == before.margins and after.sightings == before.sightings
+  expect not tabs[0].is_visible("Not saved") and not tabs[1].is_visible("Not saved")
 }
