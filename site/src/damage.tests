@@ -62,6 +62,80 @@ test "nor is clearing the browser's storage" {
   expect cuts(tab) == [] and tab.stored(:local, "logbook") is none
 }
 
+// apricot-1 is finished, and ember-4 has the cut AD.
+fn tab_with_progress() -> BrowserTab {
+  tab = open_tab("/")
+  fill(tab, "BD=1 BE=1 BF=1 CF=3")
+  tab.visit("/?slug=ember-4")
+  cut(tab, "AD")
+  tab
+}
+
+test "what was lost is saved again at once, so the first tab can be closed" {
+  tab = tab_with_progress()
+  cut_short(tab)
+  other = open_tab("/?slug=ember-4")
+  expect not tab.is_visible("Not saved") and other.stored(:local, "logbook.unread") is not none
+  tab.close()
+  other.reload()
+  expect cuts(other) == ["AD"] and found(other) == "1/16"
+}
+
+test "a tab that missed the fresh start takes its boards and finds, even an emptied board" {
+  (sheet, expected) = each((`{"BD":1}`, "BD"), ("\{}", ""))
+  tab = tab_with_progress()
+  text = `{"sheets":{"ember-4":` + sheet + `},"sightings":{"apricot":{"serials":[2]}}}`
+  tab.store(:local, "logbook", text, is_heard: false)
+  fill(tab, "CG=3")
+  tab.reload()
+  expect cuts(tab).join("") == expected
+  tab.click(css("button", showing: "Field guide"))
+  expect tab.texts(css("[data-species=apricot] small")) == ["2 solved"]
+}
+
+test "if there's no room to save it again, it's marked until a move does" {
+  tab = tab_with_progress()
+  tab.set_storage_full(true)
+  for text in [Text("\{}"), "spoiled"] {
+    tab.store(:local, "logbook", text)
+    expect tab.is_visible("Not saved") and cuts(tab) == ["AD"] and found(tab) == "1/16"
+  }
+
+  tab.set_storage_full(false)
+  fill(tab, "CG=3")
+  expect not tab.is_visible("Not saved")
+  tab.reload()
+  expect cuts(tab) == ["AD"] and found(tab) == "1/16"
+}
+
+test "clearing storage after damage doesn't cost what was marked as not saved" {
+  tab = tab_with_progress()
+  cut_short(tab)
+  expect tab.is_visible("Not saved")
+  tab.store(:local, "logbook", none)
+  expect cuts(tab) == ["AD"] and found(tab) == "1/16" and tab.is_visible("Not saved")
+}
+
+test "typing a number over itself doesn't pass for a save" {
+  tab = open_tab("/")
+  fill(tab, "BD=2")
+  cut_short(tab, is_heard: each(true, false))
+  fill(tab, "BD=2")
+  expect tab.is_visible("Not saved")
+  fill(tab, "BD=3")
+  expect not tab.is_visible("Not saved")
+}
+
+test "an unsaved move outlasts damage, and another tab's saving the board from before it" {
+  (tab, other) = (tab_with_progress(), open_tab("/?slug=mint-1"))
+  tab.set_storage_full(true)
+  cut(tab, "BD")
+  tab.store(:local, "logbook", "\{}")
+  tab.set_storage_full(false)
+  cut(other, "AC")
+  expect cuts(tab) == ["AD", "BD"] and tab.is_visible("Not saved")
+}
+
 // The last three leave text that can be read, but that has lost something.
 table Damage | text: Str {
   cut_short  | `{"sheets":{"empress-2":{"AD":12}`
@@ -87,7 +161,10 @@ test "while a tab stays open, no run of damage, visits and moves loses anything"
   tabs[0].store(:local, "logbook", earlier_progress)
   for tab in tabs { tab.visit("/?slug=apricot-1") }
   var open = [Slug.apricot, Slug.apricot], numbers = ["", ""]
-  for event in events + [Event.play(is_first: true, is_erasing: false)] {
+
+  // Whatever BD had, the second of these changes it, so the run ends with a move.
+  ending: List<Event> = [:play(true, true), :play(true, false)]
+  for event in events + ending {
     match event {
       :damage(damage, is_heard) => tabs[0].store(:local, "logbook", damage.text, is_heard: is_heard)
       :visit(slug) => {

@@ -22,15 +22,17 @@ const logbook_key = "logbook"
 
 live saved = storage.slot(logbook_key, Logbook {}, on.outside_change: catch_up())
 
-// A slot whose save has failed no longer follows other tabs, so this does until a save succeeds.
-live other_tabs = storage.watch(logbook_key, on.outside_change: if @saved.has_failed { catch_up() })
+// A slot doesn't report damage, and no longer follows other tabs once its save has failed.
+live other_tabs = storage.watch(logbook_key, on.outside_change: catch_up())
 
 // This tab's logbook is `base`, which it last read or saved, with any moves that aren't saved.
 pub var logbook = @saved.value
 var base = @saved.value
 
-pub live has_unsaved_moves = (@saved.has_failed and @logbook.has_moves_beyond(@base))
-  or (@saved.is_unreadable and @logbook.has_moves_beyond(Logbook {}))
+// What a reload would find. It's `base`, unless the save has been damaged and isn't yet restored.
+var stored = @saved.value
+
+pub live has_unsaved_moves = @logbook.has_moves_beyond(@stored)
 
 pub var puzzle = Puzzle.deal(first_id())
 pub var board = @logbook.board_for(@puzzle)
@@ -48,7 +50,7 @@ tested claim @board.continues(@puzzle.start)
 tested claim @board == @logbook.board_for(@puzzle)
 
 tested claim @has_unsaved_moves
-  or @board == (if @saved.has_failed { @base } else { @saved.value }).board_for(@puzzle)
+  or @board == (if @saved.has_failed { @stored } else { @saved.value }).board_for(@puzzle)
 
 // Finishing a puzzle keeps its trial.
 tested claim @board.trial is none or not @is_solved
@@ -102,15 +104,23 @@ pub fn open(id: PuzzleId) {
 
   catch_up()
   @logbook.last_played = id.code()
-  save()
+  save(@logbook)
 }
 
 // Takes in whatever has been saved, which may be another tab's move in this same puzzle.
 fn catch_up() {
-  newest = read_newest() else return
-  if newest == @base { return }
-  @logbook = @logbook.merged(@base, newest)
-  @base = newest
+  newest = read_newest()
+  before = replace(edit @stored, newest else Logbook {})
+  if newest is none or newest == @base { return }
+
+  // Clearing storage isn't damage, so what was in it stays gone.
+  is_cleared = Storage.get(:local, logbook_key) is none
+  whole = if is_cleared { Logbook {} } else { @stored.restored(@base) }
+  @logbook = @logbook.merged(if is_cleared { before } else { @base }, whole)
+  @base = whole
+
+  // Every open tab does this at once. They leave out their unsaved moves, so they all write the same.
+  if whole != @stored { save(whole) }
   if @logbook.board_for(@puzzle) != @board { load_board() }
 }
 
@@ -126,9 +136,13 @@ fn read_newest() -> Logbook? {
 }
 
 // This writes over what's there, so `catch_up` has to come first.
-fn save() {
-  @saved.set(@logbook)
-  if not @saved.has_failed { @base = @logbook }
+fn save(newest: Logbook) {
+  @saved.set(newest)
+
+  // A slot writes nothing if it's given the value that it had, even over damaged text.
+  if @saved.has_failed or @saved.is_unreadable { return }
+  @base = newest
+  @stored = newest
 }
 
 fn load_board() {
@@ -183,7 +197,7 @@ fn change_board(take next: Board) -> ignorable Bool {
     if @is_solved { @selected = none }
   }
 
-  save()
+  save(@logbook)
   is_current
 }
 

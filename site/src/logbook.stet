@@ -12,6 +12,10 @@ import ./species { Species }
 pub data Sighting { serials: List<Int> = [], triangles: List<Triangle> = [] }
 Sighting is Json
 
+fn Sighting.serials_with(self, other: Sighting) -> List<Int> {
+  @serials + other.serials.filter(it => not @serials.has(it))
+}
+
 // What a puzzle has beside its ink. `trial` is the name of the open trial's bead.
 pub data Margin {
   trial: Text? = none,
@@ -149,12 +153,43 @@ pub fn Logbook.merged(self, base: Logbook, saved: Logbook) -> Logbook {
     if before == sighting { continue }
     other = saved.sightings.get(species) else sighting
     merged.sightings[species] = Sighting {
-      serials: other.serials + sighting.serials.filter(it => not other.serials.has(it)),
+      serials: other.serials_with(sighting),
       triangles: if before == other { sighting.triangles } else { other.triangles },
     }
   }
 
   merged
+}
+
+// Play never removes a sheet, even by Start over, nor a finished puzzle. So any that a save has
+// lost since `earlier` went by damage, and this puts them back.
+pub fn Logbook.restored(self, earlier: Logbook) -> Logbook {
+  // Every board that's in the save stays as it is.
+  claim every code, sheet in @sheets {
+    result.sheets.get(code) == sheet and result.margin(code) == @margin(code)
+  }
+
+  // Every other board comes back, with its trial and strikes.
+  claim every code, sheet in earlier.sheets {
+    @sheets.has(code)
+      or (result.sheets.get(code) == sheet and result.margin(code) == earlier.margin(code))
+  }
+
+  // The field guide has every puzzle that either had.
+  claim every species, sighting in @sightings { result.has_all(species, sighting) }
+  claim every species, sighting in earlier.sightings { result.has_all(species, sighting) }
+
+  var whole = copy self
+  for code, sheet in earlier.sheets {
+    if not @sheets.has(code) { whole.set_page(code, sheet, earlier.margin(code)) }
+  }
+
+  for species, sighting in earlier.sightings {
+    kept = @sightings.get(species) else sighting
+    whole.sightings[species] = Sighting { ..kept, serials: kept.serials_with(sighting) }
+  }
+
+  whole
 }
 
 pub fn Logbook.solved_count(self, species: Species) -> Int {
