@@ -1,7 +1,10 @@
 // The polygon, which is cut by joining two corners with two clicks or one drag.
+import page
 import ./game
-import ./knob { Knob, knob_id }
-import ./layout { Point, chord_path, corner_near, corner_point, outline, polygon_reach }
+import ./knob { Knob, Reach, knob_id }
+import ./layout {
+  Point, chord_path, corner_near, corner_point, corner_reach, outline, polygon_reach,
+}
 import ./pieces { Pieces }
 import ./polygon { Chord, Corner }
 import ./slices { threads, triangles }
@@ -12,9 +15,16 @@ data Drag { pointer: Int, from: Corner, at: Point? = none }
 pub view Polygon() {
   var drag: Drag? = none
 
-  // A mouse's drag ends in a click on the corner where it began, which mustn't count. A finger's
+  // A mouse's drag ends in a click on whatever it began on, which mustn't count. A finger's
   // doesn't.
   var has_dragged = false
+
+  fn is_click() -> Bool { not replace(edit @has_dragged, false) }
+
+  fn grab(pointer: Int, corner: Corner?) {
+    @has_dragged = false
+    if corner is some(from) and not game.is_solved { @drag = Drag { pointer, from } }
+  }
 
   fn follow(event: PointerEvent) {
     held = @drag else return
@@ -50,30 +60,47 @@ pub view Polygon() {
     on.keydown.escape={@drag = none}
   >
     <Pieces sides={sides} triangles={triangles(game.board)}/>
-    <Lines from={@drag?.from else game.picked}/>
+    <Threads from={@drag?.from else game.picked}/>
+
+    // A press goes to what's drawn last: a bead, or else a cut, or else the room round a bead.
+    for corner in 0..sides {
+      <Reach
+        corner={corner}
+        on.grab={grab(value, corner)}
+        on.press={if is_click() { game.pick(corner) }}
+      />
+    }
+    for chord in game.board.cuts() key chord.name() {
+      <Cut
+        chord={chord}
+        on.grab={grab(value.id, corner_near(sides, point_of(value), within: corner_reach))}
+        on.press={if is_click() { game.join(chord.low, chord.high) }}
+      />
+    }
     if @drag is some(held) and held.at is some(at) {
       <polyline class="knife" points={outline([corner_point(sides, held.from), at])}/>
     }
     for corner in 0..sides {
       <Knob
         corner={corner}
-        on.grab={
-          @has_dragged = false
-          if not game.is_solved { @drag = Drag { pointer: value, from: corner } }
-        }
-        on.press={if not replace(edit @has_dragged, false) { game.pick(corner) }}
+        on.grab={grab(value, corner)}
+        on.press={if is_click() { game.pick(corner) }}
       />
     }
   </svg>
 }
 
 fn point_of(event: PointerEvent) -> Point {
-  scale = 2.0 * polygon_reach / event.width
-  Point { x: event.x * scale - polygon_reach, y: event.y * scale - polygon_reach }
+  box = page.rect(".polygon") else panic("the event came from the polygon")
+  scale = 2.0 * polygon_reach / box.width
+  Point {
+    x: (event.client_x - box.x) * scale - polygon_reach,
+    y: (event.client_y - box.y) * scale - polygon_reach,
+  }
 }
 
-// The threads and the cuts. The threads that leave the corner `from` are brighter.
-view Lines(from: Corner?) {
+// The threads, and the chosen bead's diagonal. Those that leave the corner `from` are brighter.
+view Threads(from: Corner?) {
   for chord in threads(game.board) key chord.name() {
     <path
       class="thread"
@@ -85,10 +112,9 @@ view Lines(from: Corner?) {
   if game.selected_chord is some(chord) {
     <path class="chosen" data-chord={chord.name()} d={chord_path(game.sides, chord)}/>
   }
-  for chord in game.board.cuts() key chord.name() { <Cut chord={chord}/> }
 }
 
-view Cut(chord: Chord) {
+view Cut(chord: Chord, on.grab: PointerEvent, on.press) {
   path = chord_path(game.sides, chord)
 
   <g
@@ -97,7 +123,9 @@ view Cut(chord: Chord) {
     class.pencil={game.board.is_pencil(chord)}
     data-chord={chord.name()}
     role="presentation"
-    on.click={game.join(chord.low, chord.high)}
+    on.pointerdown={if event.button == 0 { on.grab(event) }}
+    on.pointermove={}
+    on.click={on.press()}
   >
     <path class="edge" d={path} pathLength="1"/>
     <path class="line" d={path} pathLength="1"/>

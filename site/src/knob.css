@@ -2,10 +2,10 @@ text { text-anchor: middle; dominant-baseline: central; font-weight: 700; pointe
 
 .letter { font-size: 17px; fill: var(--pearl) }
 
-.knob { cursor: pointer; outline: none; -webkit-tap-highlight-color: transparent }
+.knob, .reach { cursor: pointer; outline: none; -webkit-tap-highlight-color: transparent }
 .knob text { font-size: 20px; fill: var(--ink) }
 .reach { fill: transparent }
-.halo { fill: transparent; stroke: transparent; stroke-width: 3.5; transition: stroke 0.15s }
+.halo { fill: transparent; stroke: transparent; stroke-width: 3.5; transition: stroke 0.15s; pointer-events: none }
 .bead { fill: var(--pearl); stroke: var(--ink); stroke-width: 2; transition: fill 0.25s }
 
 .knob[data-tally=unknown] .bead { fill: var(--hollow); stroke: var(--hollow-edge) }
@@ -22,5 +22,5 @@ text { text-anchor: middle; dominant-baseline: central; font-weight: 700; pointe
 .knob[aria-pressed=true] .halo { fill: var(--ink); stroke: var(--chosen) }
 
 @media (hover: hover) {
-  .knob:not([aria-pressed=true], .linked):hover .halo { stroke: #fff6 }
+  .knob:not([aria-pressed=true], .linked):hover .halo, .reach:hover .halo { stroke: #fff6 }
 }

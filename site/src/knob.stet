@@ -1,7 +1,7 @@
 // A corner of the polygon, which shows its number from the frill's first inner row.
 import ./band { Place }
 import ./game
-import ./layout { corner_point }
+import ./layout { corner_point, corner_reach }
 import ./polygon { Chord, Corner, letter }
 import ./slices { count_at, known, pieces_at, tally }
 
@@ -31,7 +31,6 @@ pub view Knob(corner: Corner, on.grab: Int, on.press) {
     on.keydown.enter={if not event.repeat { game.pick(corner) }}
     on.keydown.space.prevent={if not event.repeat { game.pick(corner) }}
   >
-    <circle class="reach" r="36"/>
     <circle class="halo" r="25"/>
     if is_pencil {
       <rect class="bead" x="-18" y="-18" width="36" height="36" rx="4"/>
@@ -41,6 +40,20 @@ pub view Knob(corner: Corner, on.grab: Int, on.press) {
     <text>
       if shown_number(corner) is some(it) { "{it}" }
     </text>
+  </g>
+}
+
+// The room round a corner's bead, where a near miss still counts.
+pub view Reach(corner: Corner, on.grab: Int, on.press) {
+  <g
+    class="reach"
+    role="presentation"
+    transform="translate({corner_point(game.sides, corner).text()})"
+    on.pointerdown={if event.button == 0 { on.grab(event.id) }}
+    on.pointermove={}
+    on.click={on.press()}
+  >
+    <circle r={corner_reach}/><circle class="halo" r="25"/>
   </g>
 }
 

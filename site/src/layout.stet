@@ -74,11 +74,14 @@ pub fn corner_point(sides: Sides, corner: Corner, radius: F64 = 148.0) -> Point 
   Point { x: radius * angle.sin(), y: -radius * angle.cos() }
 }
 
+// A drag can begin this far from a corner.
+pub const corner_reach = 36.0
+
 // The corner that a pointer is on, or nearly on.
-pub fn corner_near(sides: Sides, point: Point) -> Corner? {
+pub fn corner_near(sides: Sides, point: Point, within: F64 = 42.0) -> Corner? {
   for corner in 0..sides {
     at = corner_point(sides, corner)
-    if (at.x - point.x).hypot(at.y - point.y) < 42.0 { return corner }
+    if (at.x - point.x).hypot(at.y - point.y) < within { return corner }
   }
 
   none

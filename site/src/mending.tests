@@ -71,7 +71,7 @@ test "on any polygon, a press anywhere on a cut's line mends it, unless it's on 
     ("apricot-1", 6, ["BD", "BE"]),
     ("ember-4", 7, ["AC", "AD"]),
     ("ghost-2", 8, ["AC", "AE"]),
-    ("aurora-1", 9, ["AC", "AE"]),
+    ("aurora-1", 9, ["AC", "AF"]),
     ("empress-2", 10, ["BJ", "BF"]),
   )
   tab = open_for(pointer, code)
