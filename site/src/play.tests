@@ -1,5 +1,5 @@
 // What the page tests share.
-import test_tabs { BrowserTab, css, open_blank_tab }
+import test_tabs { BoundingBox, BrowserTab, css, open_blank_tab }
 import ./polygon { diagonals }
 
 pub fn open_touch_screen(code: Str, screen: (Int, Int)) -> BrowserTab {
@@ -8,6 +8,10 @@ pub fn open_touch_screen(code: Str, screen: (Int, Int)) -> BrowserTab {
   tab.resize(screen.0, screen.1)
   tab.visit("/?slug={code}")
   tab
+}
+
+pub fn is_on_screen(box: BoundingBox, screen: (Int, Int)) -> Bool {
+  0.0 <= box.x <= F64(screen.0) - box.width and 0.0 <= box.y <= F64(screen.1) - box.height
 }
 
 // The keypad's key for a digit.

@@ -1,12 +1,8 @@
 // A phone that's held sideways, and a trial or a refused cut on one that's held either way.
-import test_tabs { BoundingBox, BrowserTab, css, wait }
-import ./play { advice, bead, corner, cut, cuts, fill, open_touch_screen, strike, strikes, try_in }
+import test_tabs { BrowserTab, css, wait }
+import ./play { advice, bead, corner, cut, cuts, fill, is_on_screen, open_touch_screen, strike, strikes, try_in }
 
 with test_tabs
-
-fn is_on_screen(box: BoundingBox, screen: (Int, Int)) -> Bool {
-  0.0 <= box.x <= F64(screen.0) - box.width and 0.0 <= box.y <= F64(screen.1) - box.height
-}
 
 test "a number can be tapped in with no scroll" {
   screen = each((844, 390), (667, 375))
