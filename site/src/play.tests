@@ -1,5 +1,7 @@
 // What the page tests share.
+import json
 import test_tabs { BoundingBox, BrowserTab, css, open_blank_tab }
+import ./logbook { Logbook, Margin }
 import ./polygon { diagonals }
 
 pub fn open_touch_screen(code: Str, screen: (Int, Int)) -> BrowserTab {
@@ -7,6 +9,21 @@ pub fn open_touch_screen(code: Str, screen: (Int, Int)) -> BrowserTab {
   tab.add_touch_screen()
   tab.resize(screen.0, screen.1)
   tab.visit("/?slug={code}")
+  tab
+}
+
+// Opens empress-2 with six cuts in BJ's way, and none in HJ's. Its beads have from no strikes to 99.
+pub fn open_crowded(trial: Text?) -> BrowserTab {
+  var logbook = Logbook {}, margin = Margin { trial }
+  logbook.sheets["empress-2"] = Map.of(["AC", "AD", "AE", "AF", "AG", "AH"], it => (Text(it), 1))
+  for (name, count) in [("HJ", 1), ("BJ", 8), ("CH", 99)] {
+    margin.strikes[name] = List.filled_by(count, i => i + 1)
+  }
+
+  logbook.margins["empress-2"] = margin
+  tab = open_blank_tab()
+  tab.store(:local, "logbook", json.encode(logbook))
+  tab.visit("/?slug=empress-2")
   tab
 }
 

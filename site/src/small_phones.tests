@@ -1,6 +1,8 @@
 // The smallest screens that the page fits.
 import test_tabs { BoundingBox, BrowserTab, css }
-import ./play { advice, bead, corner, cut, cuts, digit_key, is_on_screen, open_touch_screen }
+import ./play {
+  advice, bead, corner, cut, cuts, digit_key, fill, is_on_screen, open_crowded, open_touch_screen,
+}
 
 with test_tabs
 
@@ -13,6 +15,7 @@ fn expect_clear(boxes: [BoundingBox], screen: (Int, Int)) {
 
 fn expect_words_whole(tab: BrowserTab, screen: (Int, Int)) {
   expect_clear(tab.bounding_boxes(css(".saying > *, .pad")), screen)
+  expect_clear(tab.bounding_boxes(css(".saying > *, .unsaved")), screen)
   panel = tab.bounding_box(css(".talk"))
   for box in tab.bounding_boxes(css(".saying > *")) {
     expect panel.y <= box.y and box.y + box.height <= panel.y + panel.height
@@ -44,4 +47,69 @@ test "at 568 by 320, a puzzle opens with every bead and key on screen" {
   expect_clear(tab.bounding_boxes(css(".talk, .pad button")), (568, 320))
   panels = tab.bounding_boxes(css(".talk, .pad"))
   for box in tab.bounding_boxes(css(".cell .bead")) { expect_clear([box] + panels, (568, 320)) }
+}
+
+// Each of these is answered in words.
+table Press | bead: Str | key: Str    | words: Str {
+  crossing  | "BJ"      | "1"         | "would cross"
+  given     | "CG"      | "backspace" | "is a given"
+  zero      | "CH"      | "0"         | "at least 1"
+  hint      | "CH"      | "h"         | ""
+}
+
+// These are bare clicks, since `click` would scroll to its target.
+test "on any phone, however it's scrolled, the answer to a press shows whole and moves no key" {
+  set_time_limit(240s)
+  tab = open_crowded(each(none, Text("CI")))
+  tab.set_storage_full(true)
+  fill(tab, "HJ=2")
+  tab.click("Dismiss")
+  for screen in [(568, 320), (667, 375), (320, 553), (375, 553), (360, 640), (390, 844)] {
+    tab.resize(screen.0, screen.1)
+    for distance in [-2000.0, 2000.0] {
+      for press in Press.all {
+        tab.fire_event(bead(press.bead), "click")
+        tab.scroll_by(css(".pad"), 0.0, distance)
+        keys = tab.bounding_boxes(css(".pad button"))
+        tab.press(press.key)
+        expect advice(tab).contains(press.words) and tab.bounding_boxes(css(".pad button")) == keys
+        expect_words_whole(tab, screen)
+      }
+    }
+  }
+}
+
+test "so does a refusal that's repeated, or that comes while the panel is scrolled" {
+  set_time_limit(120s)
+  screen = each((568, 320), (375, 553), (1366, 768))
+  tab = open_crowded(none)
+  tab.resize(screen.0, screen.1)
+  tab.click(bead("CH"))
+  for _ in 0..2 {
+    tab.scroll_by(css(".talk"), 0.0, 100.0)
+    tab.scroll_by(css(".pad"), 0.0, -2000.0)
+    tab.press("0")
+    expect_words_whole(tab, screen)
+  }
+}
+
+test "so does the refusal of a drag, whose first corner may then be under the keypad" {
+  screen = (375, 553)
+  tab = open_crowded(none)
+  tab.resize(screen.0, screen.1)
+  tab.scroll_by(css(".pad"), 0.0, 2000.0)
+  tab.finger_down(css(".polygon"), 87.0, 119.7)
+  tab.finger_move(css(".polygon"), -87.0, 119.7)
+  tab.finger_up()
+  expect advice(tab).starts_with("A 1 in EG")
+  expect_words_whole(tab, screen)
+}
+
+test "a stray digit between a cut's two taps moves no corner" {
+  tab = open_touch_screen("empress-2", (375, 553))
+  tab.scroll_by(css(".pad"), 0.0, 2000.0)
+  tab.tap(corner("B"))
+  before = tab.bounding_box(corner("F"))
+  tab.tap(digit_key("1"))
+  expect tab.bounding_box(corner("F")) == before
 }

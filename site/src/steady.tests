@@ -1,8 +1,6 @@
 // No key and no corner moves between two taps that belong together. These play empress-2.
-import json
-import test_tabs { BoundingBox, BrowserTab, css, open_blank_tab, wait }
-import ./logbook { Logbook, Margin }
-import ./play { bead, corner, cuts, digit_key, fill, open_touch_screen, strike, strikes }
+import test_tabs { BoundingBox, BrowserTab, css, wait }
+import ./play { bead, corner, cuts, digit_key, fill, open_crowded, open_touch_screen, strike, strikes }
 
 with test_tabs
 
@@ -48,21 +46,6 @@ const screens: List<(Int, Int)> = [
   (683, 900), (768, 1024), (853, 533), (1024, 1366), (896, 480), (1024, 768), (1366, 768),
   (1920, 1200),
 ]
-
-// Six cuts are in BJ's way, and none in HJ's. The beads have from no strikes to all 99.
-fn open_crowded(trial: Text?) -> BrowserTab {
-  var logbook = Logbook {}, margin = Margin { trial }
-  logbook.sheets["empress-2"] = Map.of(["AC", "AD", "AE", "AF", "AG", "AH"], it => (Text(it), 1))
-  for (name, count) in [("HJ", 1), ("BJ", 8), ("CH", 99)] {
-    margin.strikes[name] = List.filled_by(count, i => i + 1)
-  }
-
-  logbook.margins["empress-2"] = margin
-  tab = open_blank_tab()
-  tab.store(:local, "logbook", json.encode(logbook))
-  tab.visit("/?slug=empress-2")
-  tab
-}
 
 // These are bare clicks, since `click` would scroll to its target.
 test "on every screen, whatever the advice shows, a first digit moves no key and a first corner no corner" {
