@@ -50,14 +50,14 @@ h1 { margin: 0 auto 0 0; font-size: 1.2rem; letter-spacing: 0.02em }
   .pad { align-self: center }
 }
 
-@media (width < 36rem), (width < 52rem) and (height < 30rem) {
+@media (width < 35.5rem), (width < 52rem) and (height < 30rem) {
   .masthead { gap: 0 }
   .words { position: absolute; width: 1px; height: 1px; overflow: hidden; clip-path: inset(50%) }
 }
 
 /* On a phone, the keypad stays at the bottom of the screen while the pictures scroll. */
-@media (width < 36rem) {
-  main { display: flex; flex-direction: column; padding-bottom: 0 }
+@media (width < 35.5rem) {
+  main { --clearance: 8.5rem; display: flex; flex-direction: column; padding-bottom: 0 }
   .frill { position: relative }
   .portrait { display: block; position: absolute; top: 0; width: 3.2rem }
   hgroup { min-height: 4.2rem; padding-left: 4rem; align-content: center; font-size: 0.85rem }
@@ -66,12 +66,17 @@ h1 { margin: 0 auto 0 0; font-size: 1.2rem; letter-spacing: 0.02em }
   .talk { min-height: 12rem; gap: 0.3rem; padding: 0.5rem }
   .pad { order: 2; position: sticky; bottom: 0; align-self: stretch; gap: 0.3rem; margin: auto -0.75rem 0; padding: 0.5rem; border-radius: 18px 18px 0 0 }
 
-  /* Whatever gets the focus is scrolled clear of the keypad. */
-  main :global(:is(.cell, .knob, .saying > *, .strikes button)) { scroll-margin-bottom: 8rem }
+  /* Whatever gets the focus, or answers a press, is scrolled clear of the keypad and "Not saved". */
+  main :global(:is(.cell, .knob, .saying, .saying > *, .strikes button)) { scroll-margin-block: 0.5rem var(--clearance) }
+}
+
+/* Here a trial's buttons have a row of their own. */
+@media (width < 22.5rem) {
+  main:has(:global(.trial.open)) { --clearance: 11.5rem }
 }
 
 /* Held sideways, it has the advice and the keypad down one side, and the pictures scroll beside them. */
-@media (width >= 36rem) and (height < 30rem) {
+@media (width >= 35.5rem) and (height < 30rem) {
   .sea { --side: 15rem; --pad-height: 9.6rem; padding-right: calc(var(--side) + 0.25rem) }
   .masthead { height: 2.25rem; padding: 0 0.5rem }
   h1 { font-size: 1rem }

@@ -13,7 +13,7 @@ import ./lens { Lens }
 import ./scenery { Scenery }
 import ./slug { Slug }
 import ./species { Species }
-import ./status { Status }
+import ./status { Status, panel_id }
 import ./strikes { Strikes }
 
 const config = site.Config { base: "./" }
@@ -43,7 +43,7 @@ view Page() {
       <section class="slices" aria-label="The polygon behind it">
         <Polygon key={game.puzzle.id.code()}/>
       </section>
-      <section class="talk" aria-label="Advice">
+      <section id={panel_id} class="talk" aria-label="Advice">
         <div class="remarks"><Status/><Strikes/></div>
         <Lens/>
       </section>

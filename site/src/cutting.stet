@@ -40,10 +40,10 @@ pub view Polygon() {
     if event.id != held.pointer { return }
     @drag = none
     if held.at is not none and corner_near(game.sides, point_of(event)) is some(to) {
-      game.join(held.from, to)
-
-      // A finger's drag would leave the focus on a bead that's no longer the chosen one.
+      // A finger's drag would leave the focus on a bead that's no longer the chosen one. This comes
+      // first, so that it can't scroll a refusal away.
       Window.focus(knob_id(held.from))
+      game.join(held.from, to)
     }
   }
 

@@ -14,6 +14,7 @@ import ./logbook { Logbook }
 import ./polygon { Chord, Corner }
 import ./puzzle { Puzzle, PuzzleId }
 import ./slices { is_counted }
+import ./status
 
 // A digit that was just typed, and that the next one may join. The rest is as it was before then.
 data Typing { digit: Digit, board: Board, history: History<Board> }
@@ -159,6 +160,11 @@ fn settle() {
   @typing = none
 }
 
+fn answer(notice: Notice) {
+  @notice = notice
+  status.bring_into_view()
+}
+
 pub fn select(place: Place?) {
   settle()
   @selected = place
@@ -170,7 +176,7 @@ fn put(chord: Chord, number: Entry?) {
   if @is_solved { return }
   var next = copy @board
   (if number is some(it) { next.write(chord, it) } else { next.erase(chord) }) catch why {
-    @notice = :refused(chord, why)
+    answer(:refused(chord, why))
   }
 
   advance_to(next)
@@ -203,7 +209,7 @@ fn change_board(take next: Board) -> ignorable Bool {
 
 pub fn type_digit(digit: Digit) {
   chord = @selected_chord else {
-    @notice = :nothing_selected
+    answer(:nothing_selected)
     return
   }
 
@@ -221,7 +227,7 @@ pub fn type_digit(digit: Digit) {
     count_down()
   } else {
     settle()
-    @notice = :zero
+    answer(:zero)
   }
 }
 
@@ -234,14 +240,14 @@ action count_down() {
 
 pub fn erase() {
   chord = @selected_chord else {
-    @notice = :nothing_selected
+    answer(:nothing_selected)
     return
   }
 
   was_counted = is_counted(@board, chord)
   put(chord, none)
   if was_counted and @notice is none and chord.skipped_corner(@sides) is some(corner) {
-    @notice = :counted(corner)
+    answer(:counted(corner))
   }
 }
 
@@ -267,7 +273,7 @@ pub fn join(a: Corner, b: Corner) {
   if @board.is_cut(chord) {
     put(chord, none)
   } else if @board.is_given(chord) and @board.number(chord) is some(number) {
-    @notice = :not_a_cut(chord, number)
+    answer(:not_a_cut(chord, number))
   } else {
     put(chord, 1)
   }
@@ -288,7 +294,7 @@ pub fn open_trial() {
   if @selected_chord is some(bead) and next.open_trial(bead) {
     advance_to(next)
   } else {
-    @notice = if @board.trial is none { :no_blank_selected } else { :second_trial }
+    answer(if @board.trial is none { :no_blank_selected } else { :second_trial })
   }
 }
 
@@ -304,7 +310,7 @@ pub fn end_trial(ending: Ending) {
     :rule_out => {
       // Its bead is chosen, to show the strike and be ready for another try.
       if @selected_chord != bead { select(Place.of_chord(bead)) }
-      if not next.rule_out() { @notice = :no_guess(bead) }
+      if not next.rule_out() { answer(:no_guess(bead)) }
     }
   }
 
@@ -344,6 +350,7 @@ pub fn ripple() {
 pub fn show_hint() {
   @hint = hint_for(@puzzle, @board)
   select(@hint.map(it => it.place(@sides)))
+  status.bring_into_view()
 }
 
 pub fn follow_hint() {

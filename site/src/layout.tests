@@ -87,7 +87,7 @@ test "at any size, the keys never put the focus out of sight" with test_tabs {
 // These widths are the least of each layout, and those of common phones.
 test "at any width, nothing spills out of the page, a dialog or a part of one" with test_tabs {
   set_time_limit(120s)
-  width = each(320, 360, 390, 576, 768, 896)
+  width = each(320, 360, 390, 568, 576, 768, 896)
   tab = open_tab("/?slug=empress-1")
   tab.resize(width, 640)
   tab.click("Hint")
@@ -102,7 +102,7 @@ test "at any width, nothing spills out of the page, a dialog or a part of one" w
 }
 
 test "the word that progress was lost doesn't cover the keypad" with test_tabs {
-  (width, height) = each((360, 640), (1280, 800))
+  (width, height) = each((360, 640), (568, 320), (1280, 800))
   tab = open_tab("/")
   tab.resize(width, height)
   tab.store(:local, "logbook", "spoiled")

@@ -1,6 +1,8 @@
 // A phone that's held sideways, and a trial or a refused cut on one that's held either way.
 import test_tabs { BrowserTab, css, wait }
-import ./play { advice, bead, corner, cut, cuts, fill, is_on_screen, open_touch_screen, strike, strikes, try_in }
+import ./play {
+  advice, bead, corner, cut, cuts, fill, is_on_screen, open_touch_screen, strike, strikes, try_in,
+}
 
 with test_tabs
 

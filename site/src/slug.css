@@ -72,20 +72,24 @@ text { text-anchor: middle; dominant-baseline: central; font-weight: 700; pointe
 
 @keyframes ripple { 30% { transform: translateY(-9px) } 70% { transform: translateY(5px) } }
 
-@media (width < 36rem) {
+@media (width < 35.5rem) {
   .slug { justify-self: center; width: calc(100vw * var(--overhang)); max-width: none; max-height: none }
 }
 
 /* A sideways phone shows the whole slug only if its beads would still be large enough to tap. */
-@media (width >= 36rem) and (height < 30rem) {
+@media (width >= 35.5rem) and (height < 30rem) {
   .slug { height: max(17.5rem, 100dvh - 4.6rem); max-height: none }
 
   @media (width < 52rem) {
     .slug { justify-self: center; width: calc(100% * var(--overhang)); max-width: none }
   }
+
+  @media (width < 38rem) {
+    .slug { height: auto }
+  }
 }
 
-@media (width < 36rem), (height < 30rem) {
+@media (width < 35.5rem), (height < 30rem) {
   .cell text { font-size: 23px }
   .chord { font-size: 15px }
   .bead { r: 21px }

@@ -3,6 +3,7 @@ import test_tabs { BoundingBox, BrowserTab, css }
 import ./play {
   advice, bead, corner, cut, cuts, digit_key, fill, is_on_screen, open_crowded, open_touch_screen,
 }
+import ./species { Species }
 
 with test_tabs
 
@@ -43,18 +44,21 @@ test "a refusal and Cut through show whole, after a typed 1 or two corners" {
 
 test "at 568 by 320, a puzzle opens with every bead and key on screen" {
   set_time_limit(120s)
-  tab = open_touch_screen("{each("empress", "aurora", "ghost", "ember", "apricot")}-2", (568, 320))
-  expect_clear(tab.bounding_boxes(css(".talk, .pad button")), (568, 320))
-  panels = tab.bounding_boxes(css(".talk, .pad"))
-  for box in tab.bounding_boxes(css(".cell .bead")) { expect_clear([box] + panels, (568, 320)) }
+  tab = open_touch_screen("empress-2", (568, 320))
+  for species in Species.all {
+    tab.visit("/?slug={species.name}-2")
+    expect_clear(tab.bounding_boxes(css(".talk, .pad button")), (568, 320))
+    panels = tab.bounding_boxes(css(".talk, .pad"))
+    for box in tab.bounding_boxes(css(".cell .bead")) { expect_clear([box] + panels, (568, 320)) }
+  }
 }
 
 // Each of these is answered in words.
-table Press | bead: Str | key: Str    | words: Str {
+table Press | bead: Str | button: Str | words: Str {
   crossing  | "BJ"      | "1"         | "would cross"
-  given     | "CG"      | "backspace" | "is a given"
+  given     | "CG"      | "Erase"     | "is a given"
   zero      | "CH"      | "0"         | "at least 1"
-  hint      | "CH"      | "h"         | ""
+  hint      | "CH"      | "Hint"      | ""
 }
 
 // These are bare clicks, since `click` would scroll to its target.
@@ -71,9 +75,14 @@ test "on any phone, however it's scrolled, the answer to a press shows whole and
         tab.fire_event(bead(press.bead), "click")
         tab.scroll_by(css(".pad"), 0.0, distance)
         keys = tab.bounding_boxes(css(".pad button"))
-        tab.press(press.key)
-        expect advice(tab).contains(press.words) and tab.bounding_boxes(css(".pad button")) == keys
+        tab.fire_event(press.button, "click")
+        expect advice(tab).contains(press.words)
         expect_words_whole(tab, screen)
+
+        // A page's height needn't be a whole number of pixels, but how far it's scrolled is.
+        for i, key in tab.bounding_boxes(css(".pad button")) {
+          expect key.x == keys[i].x and (key.y - keys[i].y).abs() < 1.0
+        }
       }
     }
   }

@@ -5,12 +5,12 @@
 .advice { flex: 1; margin: 0; font-size: 1.05rem; line-height: 1.4; color: var(--pearl) }
 .advice.warning { color: #ffb9b0 }
 
-@media (width < 36rem) {
+@media (width < 35.5rem) {
   .saying { min-height: 4.7rem }
   .advice { font-size: 0.9rem; line-height: 1.3 }
 }
 
-@media (width >= 36rem) and (height < 30rem) {
+@media (width >= 35.5rem) and (height < 30rem) {
   .saying { flex-direction: column; align-items: stretch; gap: 0.3rem; min-height: auto }
   .advice { font-size: 0.85rem; line-height: 1.25 }
 

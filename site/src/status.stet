@@ -33,10 +33,22 @@ fn what_to_say() -> (Advice, Offer?) {
   (prompt(game.board, game.selected_chord, game.picked), none)
 }
 
+pub const panel_id: HtmlName = "advice-panel"
+const saying_id: HtmlName = "saying"
+
+// The page itself scrolls only on an upright phone, where the keypad doesn't go with it (app.css),
+// and never between a cut's two taps.
+pub fn bring_into_view() {
+  Window.scroll(panel_id, 0, 0)
+  if Window.matches_media("(width < 35.5rem)") and game.picked is none {
+    Window.scroll_into_view(saying_id)
+  }
+}
+
 pub view Status() {
   (advice, offer) = @saying
 
-  <div class="saying" tabindex="-1">
+  <div id={saying_id} class="saying" tabindex="-1">
     <p class="advice" role="status" class.warning={advice.is_warning}>{advice.text}</p>
     match offer {
       some(:cut_through) => <button class="primary through" on.click={game.cut_through()}>

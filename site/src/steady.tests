@@ -1,6 +1,8 @@
 // No key and no corner moves between two taps that belong together. These play empress-2.
 import test_tabs { BoundingBox, BrowserTab, css, wait }
-import ./play { bead, corner, cuts, digit_key, fill, open_crowded, open_touch_screen, strike, strikes }
+import ./play {
+  bead, corner, cuts, digit_key, fill, open_crowded, open_touch_screen, strike, strikes,
+}
 
 with test_tabs
 
@@ -42,7 +44,7 @@ test "on an upright tablet, two corners can be tapped just after Rule out" {
 
 // The least of each layout, and common phones, tablets and windows.
 const screens: List<(Int, Int)> = [
-  (320, 568), (375, 553), (390, 844), (575, 900), (568, 320), (667, 375), (1000, 479), (576, 480),
+  (320, 568), (375, 553), (390, 844), (567, 900), (568, 320), (667, 375), (1000, 479), (568, 480),
   (683, 900), (768, 1024), (853, 533), (1024, 1366), (896, 480), (1024, 768), (1366, 768),
   (1920, 1200),
 ]
