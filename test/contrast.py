@@ -18,9 +18,26 @@ from pathlib import Path
 
 LEAST_CONTRAST = 4.5
 
-# Each has a puzzle's code, what to click there, and the part of the page to measure.
+
+def cut(names):
+    return [f"Corner {letter}" for letter in names.replace(" ", "")]
+
+
+# Each has a puzzle's code, what to click there, and the part of the page to measure. Between them
+# they have every depth of the sea, and every kind of bead, corner, diamond and button.
 SCENES = [
-    ("ember-4", [], ".polygon"),
+    ("ember-4", [], "body"),
+    ("dragon-1", ["Hint"], "body"),
+    ("mint-1", cut("AC") + ["Corner D"], "body"),
+    ("empress-2", cut("AC AD AE AF AG AH AI BJ"), "body"),
+    ("empress-2", ["AI,", "Try", "2", "Rule out"], "body"),
+    ("empress-2", ["AI,", "Try", "2", "Rule out", "Try", "AC,", "9", *cut("DF"), "AI,"], "body"),
+    ("apricot-1", cut("CF DF"), "body"),
+    ("apricot-1", cut("BD BE BF") + ["Let it ripple", "Corner A"], "body"),
+    ("apricot-1", ["BD,", "2", "damage the save", "BD,", "2"], ".unsaved"),
+    ("apricot-1", ["How to play"], "dialog"),
+    ("apricot-1", ["Field guide"], "dialog"),
+    ("squid-4", [], ".toast"),
 ]
 
 
@@ -68,7 +85,7 @@ class Tab:
 
     def picture(self):
         self.run("settle()")
-        return self.call("Page.captureScreenshot")["data"]
+        return self.call("Page.captureScreenshot", optimizeForSpeed=True)["data"]
 
     def close(self):
         self.session = {}
@@ -84,10 +101,16 @@ class QuietHandler(http.server.SimpleHTTPRequestHandler):
 def measure(tab, site, scene):
     """Gives each text in a scene, and its contrast with what's behind it."""
     code, clicks, part = scene
+    height = 1400 if part == "dialog" else 768  # A dialog would otherwise scroll.
+    size = {"width": 1366, "height": height, "deviceScaleFactor": 2, "mobile": False}
+    tab.call("Emulation.setDeviceMetricsOverride", **size)
     tab.open(f"{site}/?slug={code}")
     tab.run((Path(__file__).parent / "page" / "contrast.js").read_text())
     for name in clicks:
-        tab.run(f"click({json.dumps(name)})")
+        if name == "damage the save":
+            tab.run("localStorage.logbook = 'spoiled'")
+        else:
+            tab.run(f"click({json.dumps(name)})")
 
     shown = tab.picture()
     tab.run(f"hideTexts({json.dumps(part)})")
@@ -111,8 +134,6 @@ def main():
     faults = []
     with tempfile.TemporaryDirectory(ignore_cleanup_errors=True) as profile:
         tab = Tab(program, profile)
-        size = {"width": 1366, "height": 768, "deviceScaleFactor": 2, "mobile": False}
-        tab.call("Emulation.setDeviceMetricsOverride", **size)
         for scheme in ["light", "dark"]:
             media = {
                 "forced-colors": "active",
