@@ -44,3 +44,8 @@
 
 /* A toast that stays until it's dismissed mustn't cover the keypad. */
 .toasts { --toasts-inset: 3rem 0.75rem auto auto }
+
+/* Forced colors have a color for what's disabled, so it needn't fade as well. */
+@media (forced-colors: active) {
+  button:disabled { opacity: 1 }
+}

@@ -35,3 +35,8 @@ svg :global(.rim) { stroke-width: 10 }
 @media (width < 24rem) {
   ul { grid-template-columns: 1fr }
 }
+
+/* The look leaves a current link its own colors, and these would be white on white. */
+@media (forced-colors: active) {
+  a[aria-current] { forced-color-adjust: auto; border: 5px double }
+}

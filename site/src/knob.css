@@ -24,3 +24,8 @@ text { text-anchor: middle; dominant-baseline: central; font-weight: 700; pointe
 @media (hover: hover) {
   .knob:not([aria-pressed=true], .linked):hover .halo, .reach:hover .halo { stroke: #fff6 }
 }
+
+/* Forced colors replace the sea, but not a drawing's fills, and only these letters lie on the sea. */
+@media (forced-colors: active) {
+  .letter { fill: CanvasText }
+}

@@ -17,3 +17,8 @@ span {
 }
 
 @keyframes rise { to { transform: translate(30px, -105vh) } }
+
+/* Forced colors would draw the bubbles in the color of the letters that they pass behind. */
+@media (forced-colors: active) {
+  .scenery { display: none }
+}
