@@ -120,7 +120,7 @@ fn catch_up() {
   @logbook = @logbook.merged(if is_cleared { before } else { @base }, whole)
   @base = whole
 
-  // Every open tab does this at once. They leave out their unsaved moves, so they all write the same.
+  // Every open tab does this at once. Unsaved moves are left out, so that they all write the same.
   if whole != @stored { save(whole) }
   if @logbook.board_for(@puzzle) != @board { load_board() }
 }

@@ -43,7 +43,7 @@ pub view Knob(corner: Corner, on.grab: Int, on.press) {
   </g>
 }
 
-// The room round a corner's bead, where a near miss still counts.
+// The room round a corner's bead, where a near miss still counts. Its halo shows under a mouse.
 pub view Reach(corner: Corner, on.grab: Int, on.press) {
   <g
     class="reach"

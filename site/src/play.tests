@@ -12,7 +12,7 @@ pub fn open_touch_screen(code: Str, screen: (Int, Int)) -> BrowserTab {
   tab
 }
 
-// Opens empress-2 with six cuts in BJ's way, and none in HJ's. Its beads have from no strikes to 99.
+// Opens empress-2 with six cuts in BJ's way and none in HJ's, and up to 99 strikes on a bead.
 pub fn open_crowded(trial: Text?) -> BrowserTab {
   var logbook = Logbook {}, margin = Margin { trial }
   logbook.sheets["empress-2"] = Map.of(["AC", "AD", "AE", "AF", "AG", "AH"], it => (Text(it), 1))
