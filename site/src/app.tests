@@ -37,6 +37,17 @@ test "a wrong number marks the diamonds that it spoils, until it's erased" {
   expect frill(tab) == opening and tab.count(css(".tile.wrong")) == 0
 }
 
+test "Erase needs a chosen bead, and the Delete key erases as one step" {
+  tab = open_tab("/?slug=apricot-1")
+  tab.click("Erase")
+  expect advice(tab) == "Choose a bead on the frill first."
+  fill(tab, "CF=3")
+  tab.press("delete")
+  expect tab.texts(bead("CF")) == [""]
+  tab.click("Undo")
+  expect tab.texts(bead("CF")) == ["3"]
+}
+
 test "the keypad types too, and a slow second digit replaces the first on a small frill" {
   tab = open_tab("/")
   tab.click(bead("CF"))

@@ -101,6 +101,23 @@ test "Escape calls off a drag" {
   expect tab.count(css(".knife, .polygon .cut, .knob[aria-pressed=true]")) == 0
 }
 
+test "going Back to another puzzle calls off a drag" {
+  tab = open_tab("/?slug=mint-1")
+  tab.click(css("button", showing: "Field guide"))
+  tab.click(css("[data-species=apricot]"))
+  tab.point_at(css(".polygon"), 128.0, -74.0)
+  tab.pointer_down()
+  tab.point_at(css(".polygon"), 0.0, 0.0)
+  expect tab.count(css(".knife")) == 1
+  tab.back()
+  expect tab.count(css(".knife")) == 0
+
+  // This is mint-1's G, which B could be joined to.
+  tab.point_at(css(".polygon"), -115.7, -92.3)
+  tab.pointer_up()
+  expect tab.count(css(".knife, .polygon .cut, .knob[aria-pressed=true]")) == 0
+}
+
 test "a count that came from the polygon can't be erased, and the page says why" {
   tab = open_tab("/")
   cut(tab, "BD BE BF")

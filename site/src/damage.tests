@@ -136,6 +136,38 @@ test "an unsaved move outlasts damage, and another tab's saving the board from b
   expect cuts(tab) == ["AD", "BD"] and tab.is_visible("Not saved")
 }
 
+test "opening a puzzle saves over damage, with no move made" {
+  tab = open_tab("/?slug=ember-1")
+  cut(tab, "AC")
+  cut_short(tab)
+  expect tab.is_visible("Not saved")
+  tab.click(css("button", showing: "Field guide"))
+  tab.click(css("[data-species=mint]"))
+  expect tab.address() == "/?slug=mint-1" and not tab.is_visible("Not saved")
+  tab.visit("/?slug=ember-1")
+  expect cuts(tab) == ["AC"] and not tab.is_visible(fresh_start)
+}
+
+test "clearing storage after a failed save keeps the unsaved board, and no other" {
+  tab = open_tab("/?slug=ember-1")
+  cut(tab, "AC")
+  tab.click(css("button", showing: "Field guide"))
+  tab.click(css("[data-species=mint]"))
+  tab.set_storage_full(true)
+  cut(tab, "AC")
+
+  // Clearing it makes room.
+  tab.set_storage_full(false)
+  for key in tab.stored_keys(:local) { tab.store(:local, key, none) }
+  expect cuts(tab) == ["AC"] and tab.is_visible("Not saved")
+  cut(tab, "AD")
+  expect not tab.is_visible("Not saved")
+  tab.reload()
+  expect tab.address() == "/?slug=mint-1" and cuts(tab) == ["AC", "AD"]
+  tab.visit("/?slug=ember-1")
+  expect cuts(tab) == []
+}
+
 // The last three leave text that can be read, but that has lost something.
 table Damage | text: Str {
   cut_short  | `{"sheets":{"empress-2":{"AD":12}`

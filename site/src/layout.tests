@@ -139,3 +139,22 @@ test "on a short phone, Tab brings a strike out from under the keypad" with test
   expect tab.is_focused("Lift the strike on 2")
   expect not tab.bounding_box(css(":focus")).overlaps(tab.bounding_box(css(".pad")))
 }
+
+test "the keypad has one row up to a width of 567, and two from 568" with test_tabs {
+  tab = open_tab("/?slug=empress-2")
+  for (width, rows) in [(567, 1), (568, 2)] {
+    tab.resize(width, 900)
+    tops = tab.bounding_boxes(css(".keypad button")).map(key => key.y.to_fixed(0))
+    expect Set.of(tops).size == rows
+  }
+}
+
+test "the advice is beside the frill up to a height of 479, and below it from 480" with test_tabs {
+  tab = open_tab("/?slug=empress-2")
+  for (height, is_beside) in [(479, true), (480, false)] {
+    tab.resize(700, height)
+    (slug, panel) = (tab.bounding_box(css(".frill")), tab.bounding_box(css(".talk")))
+    expect (panel.x >= slug.x + slug.width) == is_beside
+    expect (panel.y >= slug.y + slug.height) == not is_beside
+  }
+}

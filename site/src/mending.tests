@@ -2,7 +2,7 @@
 import test_tabs { BrowserTab, css, open_tab }
 import ./helpers { named }
 import ./layout { Point, corner_point }
-import ./play { cut, cuts, open_touch_screen }
+import ./play { advice, cut, cuts, open_touch_screen }
 import ./polygon { Sides, letter }
 
 with test_tabs
@@ -28,6 +28,19 @@ fn press(tab: BrowserTab, pointer: Pointer, at: Point) {
   } else {
     tab.point_at(css(".polygon"), at.x, at.y)
     tab.pointer_down()
+    tab.pointer_up()
+  }
+}
+
+fn drag(tab: BrowserTab, pointer: Pointer, from: Point, to: Point) {
+  if pointer is :finger {
+    tab.finger_down(css(".polygon"), from.x, from.y)
+    tab.finger_move(css(".polygon"), to.x, to.y)
+    tab.finger_up()
+  } else {
+    tab.point_at(css(".polygon"), from.x, from.y)
+    tab.pointer_down()
+    tab.point_at(css(".polygon"), to.x, to.y)
     tab.pointer_up()
   }
 }
@@ -114,20 +127,34 @@ test "a drag can begin just off a bead, even on a cut, and leaves that cut alone
     (along(10, "AC", 0.15), corner_point(10, 3), "AC AD"),
     (corner_point(10, 0, radius: 180.0), corner_point(10, 5), "AC AD AF"),
   ] {
-    if pointer is :finger {
-      tab.finger_down(css(".polygon"), from.x, from.y)
-      tab.finger_move(css(".polygon"), to.x, to.y)
-      tab.finger_up()
-    } else {
-      tab.point_at(css(".polygon"), from.x, from.y)
-      tab.pointer_down()
-      tab.point_at(css(".polygon"), to.x, to.y)
-      tab.pointer_up()
-    }
-
+    drag(tab, pointer, from, to)
     expect cuts(tab).join(" ") == expected and picked(tab) == ""
   }
 
   press(tab, pointer, along(10, "AF", 0.5))
   expect cuts(tab) == ["AC", "AD"]
+}
+
+test "a drag can end further from a corner than a click or a drag can begin" {
+  tab = open_for(:mouse, "apricot-1")
+  (b, d) = (corner_point(6, 1), Point { x: 0.0, y: 148.0 })
+  press(tab, :mouse, d.plus(0.0, 40.0))
+  expect picked(tab) == ""
+  press(tab, :mouse, d.plus(0.0, 34.0))
+  expect picked(tab) == "D"
+  tab.press("escape")
+
+  drag(tab, :mouse, d.plus(0.0, 40.0), b)
+  expect cuts(tab) == []
+  drag(tab, :mouse, b, d.plus(0.0, 45.0))
+  expect cuts(tab) == []
+  drag(tab, :mouse, b, d.plus(0.0, 40.0))
+  expect cuts(tab) == ["BD"]
+}
+
+test "a click on a given cut leaves it, and says why" {
+  tab = open_for(:mouse, "dragon-1")
+  press(tab, :mouse, along(8, "AE", 0.5))
+  expect cuts(tab) == ["AE"] and tab.is_disabled("Undo")
+  expect advice(tab) == "AE is a given, so it stays as it is."
 }

@@ -6,6 +6,9 @@ import ./play { advice, bead, beads, chords, cut, fill, frill, strike, strikes, 
 import ./puzzle { Puzzle, PuzzleId }
 import ./species { Species }
 
+const spoiled_diamond =
+  "It’s a dead end. The rule can’t hold in the outlined diamond, which is marked ≠."
+
 test "with no guess, a hint asks for one before all else, and offers nothing" with test_tabs {
   tab = open_tab("/")
   try_in(tab, "CF")
@@ -30,8 +33,7 @@ test "ten numbers lead to a dead end, and ruling it out is one step" with test_t
   expect beads(tab, ".pencil") == ten and chords(tab, ".cut.pencil") == ["AG", "EG"]
 
   tab.click("Hint")
-  expect advice(tab)
-    == "It’s a dead end. The rule can’t hold in the outlined diamond, which is marked ≠."
+  expect advice(tab) == spoiled_diamond
   points = tab.attribute(css(".outline"), "points") else panic("no outline")
   expect tab.count(css(".tile.wrong [points='{points}']")) == 1
 
@@ -125,6 +127,28 @@ test "each other kind of dead end is shown, and a second H rules it out" with te
   expect advice(tab) == "It’s a dead end. {words}" and chords(tab, ".chosen") == [chosen]
   tab.press("h")
   expect chords(tab, ".struck") == [guess[..2]] and strikes(tab) == guess[3..]
+}
+
+// This is one of README.md's known limits.
+test "after a slip in pencil, a hint offers to rule out a right guess" with test_tabs {
+  tab = open_tab("/?slug=ember-4")
+  try_in(tab, "BD=1")
+  fill(tab, "CE=9")
+  tab.click("Hint")
+  expect advice(tab) == spoiled_diamond
+  tab.click("Rule out 1")
+  tab.click("Hint")
+  expect advice(tab) == "Striking 1 from BD is a mistake."
+}
+
+test "if a corner and a diamond are both wrong, the advice names the corner and Hint the diamond"
+    with test_tabs {
+  tab = open_tab("/?slug=apricot-1")
+  try_in(tab, "BE=2")
+  cut(tab, "CF DF")
+  expect advice(tab) == "The frill says that 2 triangles meet at F, and the cuts there don’t agree."
+  tab.click("Hint")
+  expect advice(tab) == spoiled_diamond
 }
 
 test "of the numbers that a factor hint lists, a trial's hints rule out all but the right one" {
