@@ -1,39 +1,26 @@
 // The puzzle that's being played, and everything that the player can do to it.
-import json
 import router
-import storage
 import extra/undo { History }
-import widgets/toasts
 import ./advice { Notice }
 import ./band { Place }
 import ./board { Board, Entry, Strike }
 import ./cursor { Digit, join_digits, quick_time }
 import ./diamonds
 import ./hints { Hint, hint_for }
-import ./logbook { Logbook }
 import ./polygon { Chord, Corner }
 import ./puzzle { Puzzle, PuzzleId }
+import ./saving { keep_logbook }
 import ./slices { is_counted }
 import ./status
 
 // A digit that was just typed, and that the next one may join. The rest is as it was before then.
 data Typing { digit: Digit, board: Board, history: History<Board> }
 
-const logbook_key = "logbook"
+// Another tab may have played this same puzzle.
+live saves = keep_logbook(on.merge: if @logbook.board_for(@puzzle) != @board { load_board() })
 
-live saved = storage.slot(logbook_key, Logbook {}, on.outside_change: catch_up())
-
-// A slot doesn't report damage, and no longer follows other tabs once its save has failed.
-live other_tabs = storage.watch(logbook_key, on.outside_change: catch_up())
-
-// This tab's logbook is `base`, which it last read or saved, with any moves that aren't saved.
-pub var logbook = @saved.value
-var base = @saved.value
-
-// What a reload would find. It's `base`, unless the save has been damaged and isn't yet restored.
-var stored = @saved.value
-
-pub live has_unsaved_moves = @logbook.has_moves_beyond(@stored)
+pub live logbook = @saves.own
+pub live has_unsaved_moves = @saves.has_unsaved_moves
 
 pub var puzzle = Puzzle.deal(first_id())
 pub var board = @logbook.board_for(@puzzle)
@@ -49,9 +36,7 @@ tested claim @board.continues(@puzzle.start)
 
 // What's on show is what the logbook has, and a reload brings it back unless it's marked not saved.
 tested claim @board == @logbook.board_for(@puzzle)
-
-tested claim @has_unsaved_moves
-  or @board == (if @saved.has_failed { @stored } else { @saved.value }).board_for(@puzzle)
+tested claim @has_unsaved_moves or @board == @saves.after_reload.board_for(@puzzle)
 
 // Finishing a puzzle keeps its trial.
 tested claim @board.trial is none or not @is_solved
@@ -82,16 +67,6 @@ pub live can_undo = @history.can_undo()
 pub live can_redo = @history.can_redo()
 pub live is_untouched = @board == @puzzle.start
 
-// The visit's first save sets the unreadable text aside, so this is noted before any task runs.
-var was_unreadable = @saved.is_unreadable
-
-task report_fresh_start {
-  if @was_unreadable {
-    text = "Your saved progress couldn’t be read, so the game has started afresh."
-    toasts.show(text, kind: :warning, duration: 0s)
-  }
-}
-
 fn first_id() -> PuzzleId {
   linked = PuzzleId.parse(router.query("slug") else "")
   linked else PuzzleId.parse(@logbook.last_played) else PuzzleId { species: :apricot, serial: 1 }
@@ -103,47 +78,9 @@ pub fn open(id: PuzzleId) {
     load_board()
   }
 
-  catch_up()
-  @logbook.last_played = id.code()
-  save(@logbook)
-}
-
-// Takes in whatever has been saved, which may be another tab's move in this same puzzle.
-fn catch_up() {
-  newest = read_newest()
-  before = replace(edit @stored, newest else Logbook {})
-  if newest is none or newest == @base { return }
-
-  // Clearing storage isn't damage, so what was in it stays gone.
-  is_cleared = Storage.get(:local, logbook_key) is none
-  whole = if is_cleared { Logbook {} } else { @stored.restored(@base) }
-  @logbook = @logbook.merged(if is_cleared { before } else { @base }, whole)
-  @base = whole
-
-  // Every open tab does this at once. Unsaved moves are left out, so that they all write the same.
-  if whole != @stored { save(whole) }
-  if @logbook.board_for(@puzzle) != @board { load_board() }
-}
-
-// What's in storage now, or none if that can't be read.
-fn read_newest() -> Logbook? {
-  if @saved.has_failed {
-    text = Storage.get(:local, logbook_key) else return Logbook {}
-    return json.try_decode<Logbook>(text)
-  }
-
-  @saved.read_again()
-  if @saved.is_unreadable { none } else { @saved.value }
-}
-
-// This writes over what's there, so `catch_up` has to come first.
-fn save(newest: Logbook) {
-  @saved.set(newest)
-
-  // A slot writes nothing if it's given the value that it had, even over damaged text.
-  if @saved.has_failed or @saved.is_unreadable { return }
-  @base = newest
-  @stored = newest
+  @saves.catch_up()
+  @saves.set_last_played(id)
+  @saves.save()
 }
 
 fn load_board() {
@@ -194,16 +131,16 @@ fn advance_to(take next: Board) {
 // shown instead, and this returns false.
 fn change_board(take next: Board) -> ignorable Bool {
   before = copy @board
-  catch_up()
+  @saves.catch_up()
   is_current = @board == before
   if is_current and next != before {
-    @logbook.record(@puzzle.id, next)
+    @saves.record(@puzzle.id, next)
     @board = next
     @hint = none
     if @is_solved { @selected = none }
   }
 
-  save(@logbook)
+  @saves.save()
   is_current
 }
 

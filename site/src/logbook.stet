@@ -1,5 +1,5 @@
-// What the browser remembers: the player's numbers in each puzzle, and the slugs that they've
-// found.
+// What the browser remembers: each puzzle's board, with its trial and strikes, the puzzles that
+// have been finished, and the one that was played last. saving.stet reads and writes it.
 import json { Json }
 import ./board { Board, Entry, Strike }
 import ./diamonds { is_solved }

@@ -1,7 +1,5 @@
 // Saves that fail, and what happens once they can be made again.
-import json
 import test_tabs { BrowserTab, css, open_tab }
-import ./logbook { Logbook }
 import ./play { bead, cut, fill, frill }
 
 with test_tabs
