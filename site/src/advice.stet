@@ -4,7 +4,7 @@ import ./diamonds { all_diamonds, blanks, verdict }
 import ./polygon { Chord, Corner, letter }
 import ./slices { count_at, is_sliced, tally }
 
-// An answer to the player's last move.
+// Why the player's last move did nothing.
 pub type Notice =
   | refused(chord: Chord, why: Refusal)
   | not_a_cut(chord: Chord, given: Entry)
@@ -25,7 +25,7 @@ pub fn Notice.advice(self, board: Board, awaits_digit: Bool) -> Advice {
 
   warning(match self {
     :refused(chord, :fixed) => explain_given(chord)
-    :refused(chord, :ink) => explain_ink(chord)
+    :refused(chord, :locked) => explain_locked(chord)
     :refused(chord, :crossing(cuts)) => "A 1 in {chord.name()} is a cut, and it would cross {name_cuts(cuts)}.{why_unmendable(board, cuts)}{go_on}"
     :not_a_cut(chord, given) =>
       "{chord.name()} is given as {given}, and only a diagonal whose number is 1 can be cut."
@@ -41,14 +41,14 @@ pub fn Notice.advice(self, board: Board, awaits_digit: Bool) -> Advice {
 
 fn explain_given(chord: Chord) -> Text { "{chord.name()} is a given, so it stays as it is." }
 
-fn explain_ink(chord: Chord) -> Text {
+fn explain_locked(chord: Chord) -> Text {
   "{chord.name()} is in ink, and ink can’t change during a trial."
 }
 
 // Why Cut through isn't offered, if it isn't. A given comes first, since it outlasts a trial.
 fn why_unmendable(board: Board, cuts: [Chord]) -> Text {
   if cuts.first_where(it => board.is_given(it)) is some(cut) { return " {explain_given(cut)}" }
-  if cuts.first_where(it => board.is_ink(it)) is some(cut) { " {explain_ink(cut)}" } else { "" }
+  if cuts.first_where(it => board.is_locked(it)) is some(cut) { " {explain_locked(cut)}" } else { "" }
 }
 
 // As in "the cuts AC, AD and AE".

@@ -66,7 +66,7 @@ h1 { margin: 0 auto 0 0; font-size: 1.2rem; letter-spacing: 0.02em }
   .talk { min-height: 12rem; gap: 0.3rem; padding: 0.5rem }
   .pad { order: 2; position: sticky; bottom: 0; align-self: stretch; gap: 0.3rem; margin: auto -0.75rem 0; padding: 0.5rem; border-radius: 18px 18px 0 0 }
 
-  /* Whatever gets the focus, or answers a press, is scrolled clear of the keypad and "Not saved". */
+  /* Whatever gets the focus, or replies to a press, is scrolled clear of the keypad and "Not saved". */
   main :global(:is(.cell, .knob, .saying, .saying > *, .strikes button)) { scroll-margin-block: 0.5rem var(--clearance) }
 }
 

@@ -9,7 +9,7 @@ import ./triangulation { numbers_are_small }
 // No frill of ten columns goes past 34, so two digits are enough.
 pub type Entry = Int where 1 <= it <= 99
 
-pub type Refusal = fixed | ink | crossing(cuts: List<Chord>)
+pub type Refusal = fixed | locked | crossing(cuts: List<Chord>)
 
 // `blanks` are the beads that showed no number when the trial was opened. Whatever they hold now is
 // pencil, and all the others are ink.
@@ -115,8 +115,8 @@ pub fn Board.is_fixed(self, chord: Chord) -> Bool {
   not chord.is_diagonal(@sides) or @is_given(chord)
 }
 
-// Whether a trial is open, and this bead had its number before that.
-pub fn Board.is_ink(self, chord: Chord) -> Bool {
+// An open trial locks every bead that showed a number before it, whether written or counted.
+pub fn Board.is_locked(self, chord: Chord) -> Bool {
   @trial is some(trial) and not trial.blanks.has(chord)
 }
 
@@ -126,7 +126,7 @@ pub fn Board.is_pencil(self, chord: Chord) -> Bool {
   @trial is some(trial) and trial.blanks.has(chord) and known(self, chord) is not none
 }
 
-// The number that's written on a diagonal, unless it's in pencil.
+// The number that's written on a diagonal, unless it's in pencil. Outside a trial, it's all ink.
 pub spec fn Board.ink(self, chord: Chord) -> Entry? {
   if @trial is some(trial) and trial.blanks.has(chord) { none } else { @numbers.get(chord) }
 }
@@ -175,9 +175,9 @@ pub fn Board.cuts_across(self, chord: Chord) -> List<Chord> {
 
 pub fn Board.write(edit self, chord: Chord, number: Entry) fails Refusal {
   spec would_cross = number == 1 and any cut, it in old @numbers { it == 1 and cut.crosses(chord) }
-  claim fails == (old @is_fixed(chord) or old @is_ink(chord) or would_cross)
+  claim fails == (old @is_fixed(chord) or old @is_locked(chord) or would_cross)
   claim if fails { identical(self, old self) } else { @numbers.get(chord) == number }
-  claim if would_cross and not old @is_fixed(chord) and not old @is_ink(chord) {
+  claim if would_cross and not old @is_fixed(chord) and not old @is_locked(chord) {
     fails Refusal.crossing(cuts) and cuts == @cuts_across(chord)
   }
 
@@ -188,7 +188,7 @@ pub fn Board.write(edit self, chord: Chord, number: Entry) fails Refusal {
   claim @trial == old @trial and @strikes == old @strikes
 
   // While the board has no mistake, a right number is never refused.
-  spec is_free = not old @is_fixed(chord) and not old @is_ink(chord)
+  spec is_free = not old @is_fixed(chord) and not old @is_locked(chord)
   claim every frill: Frill {
     if old @fits(frill) and is_free and number == frill.number(chord) { succeeds and @fits(frill) }
   } by {
@@ -200,13 +200,13 @@ pub fn Board.write(edit self, chord: Chord, number: Entry) fails Refusal {
   }
 
   if @is_fixed(chord) { fail Refusal.fixed }
-  if @is_ink(chord) { fail Refusal.ink }
+  if @is_locked(chord) { fail Refusal.locked }
   if number == 1 and @cut_across(chord) is not none { fail Refusal.crossing(@cuts_across(chord)) }
   @numbers[chord] = number
 }
 
 pub fn Board.erase(edit self, chord: Chord) fails Refusal {
-  claim fails == (old @is_fixed(chord) or old @is_ink(chord))
+  claim fails == (old @is_fixed(chord) or old @is_locked(chord))
   claim @trial == old @trial and @strikes == old @strikes
   claim if fails { identical(self, old self) } else { not @numbers.has(chord) }
   claim every other: Chord {
@@ -214,25 +214,27 @@ pub fn Board.erase(edit self, chord: Chord) fails Refusal {
   }
 
   if @is_fixed(chord) { fail Refusal.fixed }
-  if @is_ink(chord) { fail Refusal.ink }
+  if @is_locked(chord) { fail Refusal.locked }
   _ = @numbers.swap_remove(chord)
 }
 
 // Whether a player could mend each cut that's in the way, and then make this one.
 pub fn Board.can_cut_through(self, chord: Chord) -> Bool {
-  ([chord] + @cuts_across(chord)).all(it => not @is_fixed(it) and not @is_ink(it))
+  ([chord] + @cuts_across(chord)).all(it => not @is_fixed(it) and not @is_locked(it))
 }
 
-// Mends every cut that a chord crosses, and cuts it. Returns false if that would change a given, or
-// ink during a trial.
+// Mends every cut that a chord crosses, and cuts it. Returns false if that would change a given or
+// a locked bead.
 pub fn Board.cut_through(edit self, chord: Chord) -> ignorable Bool {
   claim result == (old self).can_cut_through(chord)
   claim result
-    == (not old @is_fixed(chord) and not old @is_ink(chord) and every cut, number in old @numbers {
-      if number == 1 and cut.crosses(chord) {
-        not (old self).is_given(cut) and not (old self).is_ink(cut)
-      }
-    })
+    == (not old @is_fixed(chord)
+      and not old @is_locked(chord)
+      and every cut, number in old @numbers {
+        if number == 1 and cut.crosses(chord) {
+          not (old self).is_given(cut) and not (old self).is_locked(cut)
+        }
+      })
 
   claim if result { @is_cut(chord) } else { identical(self, old self) }
   claim every cut, number in old @numbers {
@@ -261,9 +263,9 @@ pub fn Board.open_trial(edit self, bead: Chord) -> ignorable Bool {
   claim if result { @trial?.bead == bead } else { identical(self, old self) }
   claim @numbers == old @numbers
 
-  // Every bead that shows a number is ink, and every other is free for pencil.
+  // Every bead that shows a number is locked, and every other is free for pencil.
   claim every chord in diagonals(@sides) {
-    if result { @is_ink(chord) == (known(old self, chord) is not none) }
+    if result { @is_locked(chord) == (known(old self, chord) is not none) }
   }
 
   trial = Trial { bead, blanks: blanks(self) }

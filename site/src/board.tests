@@ -76,8 +76,8 @@ test "ink can't change in a trial, even where it's a corner's count" {
   var board = board_with(7, "AC=1 AD=1 CE=5")
   board.open_trial(named("AF"))
   chord = named(each("AC", "CE", "BD"))
-  expect board.write(chord, 2) fails Refusal.ink
-  expect board.erase(chord) fails Refusal.ink
+  expect board.write(chord, 2) fails Refusal.locked
+  expect board.erase(chord) fails Refusal.locked
 }
 
 test "a trial's numbers and the counts that they make are pencil, until it's kept or dropped" {

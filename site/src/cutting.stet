@@ -119,7 +119,7 @@ view Cut(chord: Chord, on.grab: PointerEvent, on.press) {
 
   <g
     class="cut"
-    class.fixed={game.board.is_given(chord) or game.board.is_ink(chord) or game.is_solved}
+    class.fixed={game.board.is_given(chord) or game.board.is_locked(chord) or game.is_solved}
     class.pencil={game.board.is_pencil(chord)}
     data-chord={chord.name()}
     role="presentation"

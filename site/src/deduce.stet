@@ -18,13 +18,13 @@ import ./triangulation { numbers_are_small }
 const most_pairs_to_try = 4
 
 // Each method includes the ones before it.
-pub type Method = diamonds | polygon | trial
+pub type Method = diamonds | polygon | factors
 
 pub type Reason =
   | diamond(Diamond)  // Its other three numbers are known.
   | corner(Corner)    // It needs all the threads that it has left.
   | uncrossed         // No cut could ever cross this thread.
-  | trial(Pair)       // The pair's other factors all lead to dead ends.
+  | factors(Pair)     // The pair's other factors all lead to dead ends.
 
 pub data Step { chord: Chord, number: Entry, reason: Reason }
 
@@ -54,12 +54,12 @@ pub spec fn has_true_reason(board: Board, step: Step) -> Bool {
       and count_at(board, corner) is some(count)
       and count == pieces_at(board, corner) + open.count(it => it.touches(corner))
     :uncrossed => step.number == 1 and every other in open { not other.crosses(step.chord) }
-    :trial(pair) => step.chord == pair.first and is_pair(board, pair)
+    :factors(pair) => step.chord == pair.first and is_pair(board, pair)
   }
 }
 
 pub fn next_step(board: Board, method: Method) -> Step? {
-  // The player's own trial is given only the diamonds' steps.
+  // A hint in a trial only follows the diamonds.
   require board.trial is none or method == :diamonds
   claim never panics
   claim terminates
@@ -73,7 +73,7 @@ pub fn next_step(board: Board, method: Method) -> Step? {
   if method == :diamonds { return none }
   open = threads(board)
   if polygon_step(board, open) is some(step) { return step }
-  if method == :polygon { none } else { trial_step(board, open) }
+  if method == :polygon { none } else { factor_step(board, open) }
 }
 
 // Every step writes one more diagonal, which is why a run of them comes to an end.
@@ -177,12 +177,12 @@ fn polygon_step(board: Board, open: [Chord]) -> Step? {
 }
 
 // The pairs that have the fewest factors are tried first, since they're the least work.
-fn trial_step(board: Board, open: [Chord]) -> Step? {
+fn factor_step(board: Board, open: [Chord]) -> Step? {
   proved require open == threads(board) and board.trial is none
   claim if result is some(step) { is_forced(board, step) and has_true_reason(board, step) }
 
-  trials = pairs(board).map(pair => (pair, factors(board, pair, open)))
-  for (pair, choices) in trials.sorted_by(((_, choices)) => choices.size) {
+  candidates = pairs(board).map(pair => (pair, factors(board, pair, open)))
+  for (pair, choices) in candidates.sorted_by(((_, choices)) => choices.size) {
     if choices.size > most_pairs_to_try { break }
     prove is_pair(board, pair) and choices == factors(board, pair, open)
     if choices.filter(choice => survives(board, pair, choice)) is [(number, _)] {
@@ -193,7 +193,7 @@ fn trial_step(board: Board, open: [Chord]) -> Step? {
         prove survives(board, pair, (frill.number(pair.first), frill.number(pair.second)))
       }
 
-      return Step { chord: pair.first, number, reason: :trial(pair) }
+      return Step { chord: pair.first, number, reason: :factors(pair) }
     }
   }
 
@@ -329,7 +329,7 @@ spec fn is_right(board: Board, frill: Frill, pair: Pair, choice: (Entry, Entry))
     and choice.1 == frill.number(pair.second)
 }
 
-// Pencils in the two numbers and follows the diamonds, to see whether anything goes wrong.
+// Writes in the two numbers and follows the diamonds, to see whether anything goes wrong.
 fn survives(start: Board, pair: Pair, choice: (Entry, Entry)) -> Bool {
   // The right numbers never come to a dead end.
   claim every frill: Frill {

@@ -19,8 +19,8 @@ test "a four-sided piece is cut the one way that's left" {
 }
 
 test "a blank board gives no step" {
-  expect next_step(board_with(7, ""), :trial) is none
-  expect not can_solve(board_with(7, ""), :trial)
+  expect next_step(board_with(7, ""), :factors) is none
+  expect not can_solve(board_with(7, ""), :factors)
 }
 
 test "no step ever disagrees with the frill that the givens came from" (
@@ -31,7 +31,7 @@ test "no step ever disagrees with the frill that the givens came from" (
   frill = some_frill(sides, seed)
   chords = diagonals(sides)
   var board = Board(frill, picks.map(pick => chords[Int(pick) % chords.size]))
-  while next_step(board, :trial) is some(step) {
+  while next_step(board, :factors) is some(step) {
     expect known(board, step.chord) is none and step.number == frill.number(step.chord)
     board.write(step.chord, step.number)
   }

@@ -97,7 +97,7 @@ fn settle() {
   @typing = none
 }
 
-fn answer(notice: Notice) {
+fn show_notice(notice: Notice) {
   @notice = notice
   status.bring_into_view()
 }
@@ -113,7 +113,7 @@ fn put(chord: Chord, number: Entry?) {
   if @is_solved { return }
   var next = copy @board
   (if number is some(it) { next.write(chord, it) } else { next.erase(chord) }) catch why {
-    answer(:refused(chord, why))
+    show_notice(:refused(chord, why))
   }
 
   advance_to(next)
@@ -146,7 +146,7 @@ fn change_board(take next: Board) -> ignorable Bool {
 
 pub fn type_digit(digit: Digit) {
   chord = @selected_chord else {
-    answer(:nothing_selected)
+    show_notice(:nothing_selected)
     return
   }
 
@@ -164,7 +164,7 @@ pub fn type_digit(digit: Digit) {
     count_down()
   } else {
     settle()
-    answer(:zero)
+    show_notice(:zero)
   }
 }
 
@@ -177,14 +177,14 @@ action count_down() {
 
 pub fn erase() {
   chord = @selected_chord else {
-    answer(:nothing_selected)
+    show_notice(:nothing_selected)
     return
   }
 
   was_counted = is_counted(@board, chord)
   put(chord, none)
   if was_counted and @notice is none and chord.skipped_corner(@sides) is some(corner) {
-    answer(:counted(corner))
+    show_notice(:counted(corner))
   }
 }
 
@@ -210,7 +210,7 @@ pub fn join(a: Corner, b: Corner) {
   if @board.is_cut(chord) {
     put(chord, none)
   } else if @board.is_given(chord) and @board.number(chord) is some(number) {
-    answer(:not_a_cut(chord, number))
+    show_notice(:not_a_cut(chord, number))
   } else {
     put(chord, 1)
   }
@@ -231,7 +231,7 @@ pub fn open_trial() {
   if @selected_chord is some(bead) and next.open_trial(bead) {
     advance_to(next)
   } else {
-    answer(if @board.trial is none { :no_blank_selected } else { :second_trial })
+    show_notice(if @board.trial is none { :no_blank_selected } else { :second_trial })
   }
 }
 
@@ -247,7 +247,7 @@ pub fn end_trial(ending: Ending) {
     :rule_out => {
       // Its bead is chosen, to show the strike and be ready for another try.
       if @selected_chord != bead { select(Place.of_chord(bead)) }
-      if not next.rule_out() { answer(:no_guess(bead)) }
+      if not next.rule_out() { show_notice(:no_guess(bead)) }
     }
   }
 

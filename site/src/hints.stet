@@ -61,7 +61,7 @@ pub fn hint_for(puzzle: Puzzle, board: Board) -> Hint? {
     }
   }
 
-  :step(try next_step(board, :trial))
+  :step(try next_step(board, :factors))
 }
 
 fn trial_hint(board: Board, bead: Chord) -> Hint {
@@ -101,7 +101,7 @@ pub fn Hint.diamond(self) -> Diamond? {
   :step(step) = self else return none
   match step.reason {
     :diamond(diamond) => diamond
-    :trial(pair) => pair.diamond
+    :factors(pair) => pair.diamond
     else => none
   }
 }
@@ -166,7 +166,7 @@ fn explain_step(board: Board, step: Step) -> Text {
     }
     :uncrossed =>
       "No thread crosses {name}, so there’s no way to finish the triangles without cutting it."
-    :trial(pair) => {
+    :factors(pair) => {
       product = "In the outlined diamond, {name} × {pair.second.name()} = {pair.product}."
       numbers = numbers_to_try(board, pair)
       if numbers is [only] {

@@ -71,12 +71,12 @@ fn comes_to_grief(start: Board, entries: [(Chord, Int)]) -> Bool {
   false
 }
 
-test "all of a trial's factors but the right ones come to grief, as its words say" {
+test "all of a factor hint's pairs but the right ones come to grief, as its words say" {
   puzzle = Puzzle.deal(PuzzleId { species: Species.all[each(12..16)], serial: each(1..=25) })
-  var board = copy puzzle.start, trials = 0
+  var board = copy puzzle.start, factor_steps = 0
   while hint_for(puzzle, board) is some(:step(step)) {
-    if step.reason is :trial(pair) {
-      trials += 1
+    if step.reason is :factors(pair) {
+      factor_steps += 1
       for first in 1..=pair.product {
         if pair.product % first != 0 { continue }
         entries = [(pair.first, first), (pair.second, pair.product / first)]
@@ -87,7 +87,7 @@ test "all of a trial's factors but the right ones come to grief, as its words sa
     board.write(step.chord, step.number)
   }
 
-  expect trials > 0
+  expect factor_steps > 0
 }
 
 // Each pick strikes a wrong number. It's a 1 half of the time, since those take threads away.
@@ -114,7 +114,7 @@ test "hints finish a puzzle whichever wrong numbers are struck" (
 
 fn explain_next(sides: Sides, entries: Str) -> Text {
   board = board_with(sides, entries)
-  Hint.step(next_step(board, :trial) else panic("no step")).explain(board)
+  Hint.step(next_step(board, :factors) else panic("no step")).explain(board)
 }
 
 test "each kind of step is put into words" {

@@ -36,7 +36,7 @@ pub type Puzzle { pub readonly id: PuzzleId, pub readonly answer: Frill, pub rea
 table method_for(depth: Depth) -> Method {
   :pool              => :diamonds
   :kelp or :twilight => :polygon
-  :abyss             => :trial
+  :abyss             => :factors
 }
 
 pub fn Puzzle.deal(id: PuzzleId) -> Puzzle {

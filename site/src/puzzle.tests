@@ -28,7 +28,7 @@ test "a hard puzzle shows at most two numbers of any diamond in the band" {
 test "each depth keeps its promise" {
   species = Species.all[each(0..16)]
   start = Puzzle.deal(PuzzleId { species, serial: 8 }).start
-  expect can_solve(start, :trial)
+  expect can_solve(start, :factors)
   expect can_solve(start, :diamonds) == (species.depth == :pool)
   expect can_solve(start, :polygon) == (species.depth != :abyss)
   expect (next_step(start, :diamonds) is none) == species.depth.is_hard

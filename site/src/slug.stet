@@ -107,7 +107,7 @@ view Cell(place: Place) {
     if game.selected == place
         and game.awaits_digit
         and not is_given
-        and not game.board.is_ink(chord) {
+        and not game.board.is_locked(chord) {
       <rect
         class="caret"
         x={if number is some(1..=9) { 8 } else { 13 }}

@@ -53,7 +53,7 @@ test "at 568 by 320, a puzzle opens with every bead and key on screen" {
   }
 }
 
-// Each of these is answered in words.
+// Each of these gets a reply in words.
 table Press | bead: Str | button: Str | words: Str {
   crossing  | "BJ"      | "1"         | "would cross"
   given     | "CG"      | "Erase"     | "is a given"
@@ -62,7 +62,7 @@ table Press | bead: Str | button: Str | words: Str {
 }
 
 // These are bare clicks, since `click` would scroll to its target.
-test "on any phone, however it's scrolled, the answer to a press shows whole and moves no key" {
+test "on any phone, however it's scrolled, the reply to a press shows whole and moves no key" {
   set_time_limit(240s)
   tab = open_crowded(each(none, Text("CI")))
   tab.set_storage_full(true)

@@ -155,7 +155,7 @@ test "of the numbers that a factor hint lists, a trial's hints rule out all but 
   puzzle = Puzzle.deal(PuzzleId { species: Species.all[each(12..16)], serial: each(1..=25) })
   var board = copy puzzle.start
   while hint_for(puzzle, board) is some(:step(step)) {
-    if step.reason is :trial(pair) {
+    if step.reason is :factors(pair) {
       for guess in numbers_to_try(board, pair) {
         board.open_trial(pair.first)
         board.write(pair.first, guess)

@@ -9,7 +9,7 @@ fn has_caret(tab: BrowserTab, name: Str) -> Bool {
   tab.is_visible(css(".cell[aria-label^='{name},'] .caret"))
 }
 
-test "a trial can be followed to a number that's too large for the frill" {
+test "a wrong guess can be followed to a number that's too large for the frill" {
   tab = open_tab("/?slug=ember-4")
   fill(tab, "CE=1 BF=15")
   expect tab.texts(bead("BF")) == ["15"] and cuts(tab) == ["CE"]
