@@ -1,19 +1,20 @@
 // A corner of the polygon, which shows its number from the frill's first inner row.
 import ./band { Place }
 import ./game
-import ./layout { corner_point, corner_reach }
+import ./layout { corner_point, press_reach }
 import ./polygon { Chord, Corner, letter }
+import ./presses { Pressable }
 import ./slices { count_at, known, pieces_at, tally }
 
 pub fn knob_id(corner: Corner) -> HtmlName { "corner-{corner}" }
 
-// `on.grab` sends the id of the pointer that went down on it.
-pub view Knob(corner: Corner, on.grab: Int, on.press) {
+pub view Knob(corner: Corner) {
   label = corner_point(game.sides, corner, radius: 185.0)
   is_pencil = has_pencil_count(corner)
 
   <text class="letter" x={label.x} y={label.y} aria-hidden="true">{letter(corner)}</text>
-  <g
+  <Pressable
+    target={:corner(corner)}
     id={knob_id(corner)}
     class="knob"
     role="button"
@@ -25,9 +26,6 @@ pub view Knob(corner: Corner, on.grab: Int, on.press) {
     class.counting={game.counted_from is not none}
     class.linked={game.selected_chord?.skipped_corner(game.sides) == corner}
     transform="translate({corner_point(game.sides, corner).text()})"
-    on.pointerdown={if event.button == 0 { on.grab(event.id) }}
-    on.pointermove={}
-    on.click={on.press()}
     on.keydown.enter={if not event.repeat { game.pick(corner) }}
     on.keydown.space.prevent={if not event.repeat { game.pick(corner) }}
   >
@@ -40,21 +38,18 @@ pub view Knob(corner: Corner, on.grab: Int, on.press) {
     <text>
       if shown_number(corner) is some(it) { "{it}" }
     </text>
-  </g>
+  </Pressable>
 }
 
 // The room round a corner's bead, where a near miss still counts. Its halo shows under a mouse.
-pub view Reach(corner: Corner, on.grab: Int, on.press) {
-  <g
+pub view Reach(corner: Corner) {
+  <Pressable
+    target={:corner(corner)}
     class="reach"
-    role="presentation"
     transform="translate({corner_point(game.sides, corner).text()})"
-    on.pointerdown={if event.button == 0 { on.grab(event.id) }}
-    on.pointermove={}
-    on.click={on.press()}
   >
-    <circle r={corner_reach}/><circle class="halo" r="25"/>
-  </g>
+    <circle r={press_reach}/><circle class="halo" r="25"/>
+  </Pressable>
 }
 
 fn has_pencil_count(corner: Corner) -> Bool {

@@ -40,8 +40,8 @@ pub fn diamond_outline(sides: Sides, left: Place) -> Text {
 // How large the head and the tail are drawn, next to a hexagon's.
 pub fn slug_scale(sides: Sides) -> F64 { 1.0 + 0.05 * F64(sides - 6) }
 
-// How far the drawing reaches from its middle, across and down.
-pub fn slug_reach(sides: Sides) -> Point {
+// How far the drawing extends from its middle, across and down.
+pub fn slug_extent(sides: Sides) -> Point {
   band = F64(last_column(sides)) / 2.0 * column_width
   rows = F64(sides - 2) * row_height + letter_room
   Point { x: band + 150.0 * slug_scale(sides), y: rows / 2.0 + 82.0 }
@@ -49,7 +49,7 @@ pub fn slug_reach(sides: Sides) -> Point {
 
 // How many times wider the whole slug is than its band, which is all that a phone has room for.
 pub fn slug_overhang(sides: Sides) -> F64 {
-  slug_reach(sides).x / (on_slug(sides, last_column(sides), 1).x + 30.0)
+  slug_extent(sides).x / (on_slug(sides, last_column(sides), 1).x + 30.0)
 }
 
 // The path round the body: along the top border, round the tail, back, and round the shoulders.
@@ -65,8 +65,8 @@ pub fn body_path(sides: Sides) -> Text {
   "M{outline(top)} C{outline(upper)} C{outline(lower)} L{outline(bottom)} C{outline(shoulders)}Z"
 }
 
-// The polygon's view box reaches this far from its middle, each way.
-pub const polygon_reach = 200.0
+// The polygon's view box extends this far from its middle, each way.
+pub const polygon_extent = 200.0
 
 // The first corner is at the top, and the rest follow clockwise.
 pub fn corner_point(sides: Sides, corner: Corner, radius: F64 = 148.0) -> Point {
@@ -74,14 +74,17 @@ pub fn corner_point(sides: Sides, corner: Corner, radius: F64 = 148.0) -> Point 
   Point { x: radius * angle.sin(), y: -radius * angle.cos() }
 }
 
-// A drag can begin this far from a corner.
-pub const corner_reach = 36.0
+// A press this near a corner can begin a drag. Unless it's on a cut, it can click the corner too.
+pub const press_reach = 36.0
 
-// The corner that a pointer is on, or nearly on.
-pub fn corner_near(sides: Sides, point: Point, within: F64 = 42.0) -> Corner? {
+// Once a drag has begun, it's at a corner while it's this near, whether it's leaving or ending.
+pub const drag_reach = 42.0
+
+// The corner that's within reach of a point, if one is.
+pub fn corner_near(sides: Sides, point: Point, reach: F64) -> Corner? {
   for corner in 0..sides {
     at = corner_point(sides, corner)
-    if (at.x - point.x).hypot(at.y - point.y) < within { return corner }
+    if (at.x - point.x).hypot(at.y - point.y) < reach { return corner }
   }
 
   none

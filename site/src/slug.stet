@@ -3,18 +3,18 @@ import ./band { Place, last_column, places }
 import ./creature { Creature }
 import ./diamonds { verdict }
 import ./game
-import ./layout { diamond_outline, on_slug, place_point, slug_overhang, slug_reach }
+import ./layout { diamond_outline, on_slug, place_point, slug_extent, slug_overhang }
 import ./polygon { Chord, letter }
 import ./slices { is_counted, known }
 
 pub view Slug() {
   sides = game.sides
-  reach = slug_reach(sides)
+  extent = slug_extent(sides)
 
   <svg
     class="slug"
     class.solved={game.is_solved}
-    viewBox="{-reach.x} {-reach.y} {2.0 * reach.x} {2.0 * reach.y}"
+    viewBox="{-extent.x} {-extent.y} {2.0 * extent.x} {2.0 * extent.y}"
     style.--overhang={slug_overhang(sides)}
     role="group"
     aria-label="The frill"
