@@ -158,3 +158,17 @@ test "the advice is beside the frill up to a height of 479, and below it from 48
     expect (panel.y >= slug.y + slug.height) == not is_beside
   }
 }
+
+// status.stet has its own copy of the width at which the Upright layout ends.
+test "the page scrolls to a refusal in the widest Upright layout, and not in Stacked"
+    with test_tabs {
+  (width, scrolls) = each((567, true), (700, false))
+  tab = open_tab("/?slug=empress-2")
+  tab.resize(width, 480)
+  tab.click(bead("CH"))
+  tab.scroll_by(css(".cell[tabindex='0']"), 0.0, -2000.0)
+  before = tab.bounding_box(css(".saying"))
+  expect before.y + before.height > 480.0
+  tab.press("0")
+  expect (tab.bounding_box(css(".saying")).y != before.y) == scrolls
+}

@@ -29,6 +29,7 @@ text { fill: white; font-size: 13px; font-weight: 700; text-anchor: middle; domi
 .rule text { font-size: 18px }
 text.blank { fill: var(--hollow-edge); font-size: 10px; font-weight: 500 }
 
+/* These go by the width inside the advice's panel, and not by the layout. */
 @container (width < 57rem) {
   li:not(.rule) { flex-direction: column; gap: 0; padding-inline: 0 }
   li.rule { min-height: 5.6rem }
@@ -40,6 +41,8 @@ text.blank { fill: var(--hollow-edge); font-size: 10px; font-weight: 500 }
   .lens { container: lens / size; min-height: 2.25rem; align-content: end }
 }
 
+/* A sum with its picture above it is nearly this high. layouts.css's --panel-height leaves just
+   enough, so the two have to change together. */
 @container lens (height < 5.85rem) {
   li.rule { min-height: 0; font-size: 1rem }
   svg { width: 0; height: 0 }  /* `display: none` would move most page tests to Chromium. */

@@ -1,4 +1,4 @@
-.slug { display: block; width: 100%; max-height: max(20rem, 100dvh - 19.75rem); user-select: none; -webkit-user-select: none }
+.slug { display: block; width: 100%; user-select: none; -webkit-user-select: none }
 
 text { text-anchor: middle; dominant-baseline: central; font-weight: 700; pointer-events: none }
 
@@ -71,28 +71,3 @@ text { text-anchor: middle; dominant-baseline: central; font-weight: 700; pointe
 }
 
 @keyframes ripple { 30% { transform: translateY(-9px) } 70% { transform: translateY(5px) } }
-
-@media (width < 35.5rem) {
-  .slug { justify-self: center; width: calc(100vw * var(--overhang)); max-width: none; max-height: none }
-}
-
-/* A sideways phone shows the whole slug only if its beads would still be large enough to tap. */
-@media (width >= 35.5rem) and (height < 30rem) {
-  .slug { height: max(17.5rem, 100dvh - 4.6rem); max-height: none }
-
-  @media (width < 52rem) {
-    .slug { justify-self: center; width: calc(100% * var(--overhang)); max-width: none }
-  }
-
-  @media (width < 38rem) {
-    .slug { height: auto }
-  }
-}
-
-@media (width < 35.5rem), (height < 30rem) {
-  .cell text { font-size: 23px }
-  .chord { font-size: 15px }
-  .bead { r: 21px }
-  rect.bead { scale: 1.15 }
-  .halo { r: 27px }
-}

@@ -36,11 +36,14 @@ fn what_to_say() -> (Advice, Offer?) {
 pub const panel_id: HtmlName = "advice-panel"
 const saying_id: HtmlName = "saying"
 
-// The page itself scrolls only on an upright phone, where the keypad doesn't go with it (app.css),
-// and never between a cut's two taps.
+// This has to be the same as Upright's query in layouts.css.
+const upright_layout = "(width < 35.5rem)"
+
+// The page itself scrolls only on an upright phone, where the keypad doesn't go with it, and never
+// between a cut's two taps.
 pub fn bring_into_view() {
   Window.scroll(panel_id, 0, 0)
-  if Window.matches_media("(width < 35.5rem)") and game.picked is none {
+  if Window.matches_media(upright_layout) and game.picked is none {
     Window.scroll_into_view(saying_id)
   }
 }

@@ -19,12 +19,3 @@ button:enabled:hover { background-color: var(--glass-edge) }
 
 /* They can't be lifted in a trial, but still have to be read. */
 button:disabled { opacity: 1; background-color: transparent }
-
-/* Sideways, a second row would push the sums out of sight, so a long list closes up. */
-@media (height < 30rem) {
-  .strikes:has(button:nth-of-type(6)) {
-    gap: 2px;
-    span { display: none }
-    button { width: 1.6rem; height: 1.6rem; font-size: 0.9rem }
-  }
-}
