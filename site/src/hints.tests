@@ -1,9 +1,9 @@
 import test_tabs { css, open_tab }
 import ./band { places }
 import ./deduce { Pair }
-import ./diamonds { all_diamonds, is_solved, verdict }
+import ./diamonds { is_solved }
 import ./helpers { board_with, named }
-import ./play { advice, bead, chords, cut, fill, frill, look_away, strike, strikes }
+import ./play { advice, bead, chords, corner, cut, fill, frill, look_away, strike, strikes }
 import ./polygon { diagonals }
 import ./puzzle { PuzzleId }
 import ./slices { threads }
@@ -221,4 +221,60 @@ test "H brings back a hint that a warning has covered, and doesn't follow it" wi
   expect not tab.is_visible("Fill it in")
   tab.press("h")
   expect tab.texts(bead("BD")) == [""] and tab.is_visible("Fill it in")
+}
+
+test "a hint doesn't outlive its board" with test_tabs {
+  tab = open_tab("/")
+  tab.click("Hint")
+  expect tab.is_visible("Fill it in")
+  fill(open_tab("/"), "BD=1")
+  expect not tab.is_visible("Fill it in")
+
+  tab.click("Hint")
+  tab.click(css("button", showing: "Field guide"))
+  tab.click(css("[data-species=mint]"))
+  expect not tab.is_visible("Fill it in")
+}
+
+test "hints alone finish a hard puzzle, and the next slug follows that one" with test_tabs {
+  tab = open_tab("/?slug=ember-1")
+  while not tab.is_visible("Next slug") {
+    tab.click("Hint")
+    tab.click("Fill it in")
+  }
+
+  tab.click("Next slug")
+  expect tab.address() == "/?slug=ghost-1"
+}
+
+test "striking the answer is a mistake, but only while its bead is blank" with test_tabs {
+  tab = open_tab("/?slug=ember-4")
+  expect chords(tab, ".thread").has("BD")
+  strike(tab, "BD=1")
+  tab.click("Hint")
+  expect not chords(tab, ".thread").has("BD") and advice(tab) == "Striking 1 from BD is a mistake."
+
+  cut(tab, "BD")
+  tab.click("Hint")
+  expect chords(tab, ".polygon .cut") == ["BD"] and tab.count(css(".struck")) == 0
+  expect not advice(tab).contains("mistake") and tab.is_visible("Fill it in")
+
+  cut(tab, "BD")
+  expect strikes(tab) == "1" and not chords(tab, ".thread").has("BD")
+  tab.click("Hint")
+  tab.click("Lift it")
+  expect tab.count(css(".strikes, .struck")) == 0 and chords(tab, ".thread").has("BD")
+}
+
+test "a wrong number is pointed out before a wrong strike" with test_tabs {
+  tab = open_tab("/?slug=ember-4")
+  strike(tab, "BD=1")
+  fill(tab, "EG=7")
+  for words in ["The number in EG is a mistake.", "Striking 1 from BD is a mistake."] {
+    tab.press("h")
+    expect advice(tab) == words
+    tab.press("h")
+  }
+
+  expect tab.is_disabled("Start over")
 }

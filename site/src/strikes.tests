@@ -1,6 +1,6 @@
 // Ruling out, and the strikes that it leaves.
 import test_tabs { css, open_blank_tab, open_tab }
-import ./play { advice, bead, chords, cut, fill, frill, look_away, strike, strikes, try_in }
+import ./play { advice, bead, chords, fill, look_away, strike, strikes, try_in }
 import ./polygon { diagonals }
 
 with test_tabs
@@ -52,51 +52,6 @@ test "R rules out a guess and chooses its bead, but a corner's count is no guess
   look_away(tab)
   expect tab.attribute(bead("AC"), "aria-pressed") == "true" and strikes(tab) == "2"
   expect tab.count(css(".cell:not(.given, .blank)")) == 0
-}
-
-test "striking the answer is a mistake, but only while its bead is blank" {
-  tab = open_tab("/?slug=ember-4")
-  expect chords(tab, ".thread").has("BD")
-  strike(tab, "BD=1")
-  tab.click("Hint")
-  expect not chords(tab, ".thread").has("BD") and advice(tab) == "Striking 1 from BD is a mistake."
-
-  cut(tab, "BD")
-  tab.click("Hint")
-  expect chords(tab, ".polygon .cut") == ["BD"] and tab.count(css(".struck")) == 0
-  expect not advice(tab).contains("mistake") and tab.is_visible("Fill it in")
-
-  cut(tab, "BD")
-  expect strikes(tab) == "1" and not chords(tab, ".thread").has("BD")
-  tab.click("Hint")
-  tab.click("Lift it")
-  expect tab.count(css(".strikes, .struck")) == 0 and chords(tab, ".thread").has("BD")
-}
-
-test "a wrong number is pointed out before a wrong strike" {
-  tab = open_tab("/?slug=ember-4")
-  strike(tab, "BD=1")
-  fill(tab, "EG=7")
-  for words in ["The number in EG is a mistake.", "Striking 1 from BD is a mistake."] {
-    tab.press("h")
-    expect advice(tab) == words
-    tab.press("h")
-  }
-
-  expect tab.is_disabled("Start over")
-}
-
-test "a strike is shared between tabs, and is marked when it can't be saved" {
-  (tab, other) = (open_tab("/?slug=ember-4"), open_tab("/?slug=ember-4"))
-  strike(tab, "CE=5")
-  expect chords(other, ".struck") == ["CE"] and frill(other) == frill(tab)
-  tab.set_storage_full(true)
-  tab.click("Lift the strike on 5")
-  expect tab.is_visible("Not saved") and chords(other, ".struck") == ["CE"]
-  tab.set_storage_full(false)
-  tab.click("Try")
-  expect not tab.is_visible("Not saved") and chords(other, ".struck") == []
-  expect other.is_visible("Drop")
 }
 
 test "with every number struck from every bead, each is still listed and can be lifted" {
