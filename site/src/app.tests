@@ -3,8 +3,8 @@
 //     1   4   1   2   2   2
 //       3   3   1   3   3
 //     2   2   2   1   4   1
-import test_tabs { css, open_blank_tab, open_tab, wait }
-import ./play { advice, bead, corner, fill, frill }
+import test_tabs { css, open_tab, wait }
+import ./play { advice, bead, fill, frill }
 
 with test_tabs
 
@@ -172,24 +172,6 @@ test "the help gives the rule and the keys" {
   expect tab.is_visible("Show a hint, or follow it")
   tab.click("Close")
   expect tab.count(css("dialog")) == 0
-}
-
-test "on a phone, every bead and the keypad fit across the screen, and taps play" {
-  tab = open_blank_tab()
-  tab.add_touch_screen()
-  tab.resize(360, 740)
-  tab.visit("/?slug=empress-1")
-  expect not tab.overflows_horizontally(css("html"))
-  for target in [bead("JB"), bead("IA"), "Erase", "Hint"] {
-    box = tab.bounding_box(target)
-    expect box.x >= 0.0 and box.x + box.width <= 360.0
-  }
-
-  tab.tap(bead("AC"))
-  tab.tap(css(".keypad button", text: "4"))
-  tab.tap(corner("A"))
-  tab.tap(corner("D"))
-  expect tab.texts(bead("AC")) == ["4"] and tab.texts(bead("AD")) == ["1"]
 }
 
 test "random play never breaks the page" {

@@ -1,6 +1,6 @@
 // The slug itself, which is only decoration: its frilly edges, body, gills and face.
 import ./band { last_column }
-import ./layout { body_path, on_slug, slug_scale }
+import ./geometry { body_path, on_slug, slug_scale }
 import ./polygon { Sides }
 
 pub view Creature(sides: Sides, is_happy: Bool) {

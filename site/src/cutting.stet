@@ -1,7 +1,7 @@
 // The polygon, which is cut by joining two corners with two clicks or one drag.
 import ./game
 import ./knob { Knob, Reach }
-import ./layout { chord_path, corner_point, outline, polygon_extent }
+import ./geometry { chord_path, corner_point, outline, polygon_extent }
 import ./pieces { Pieces }
 import ./polygon { Chord, Corner }
 import ./presses { Pressable }

@@ -1,6 +1,6 @@
 // These check that each line and tile is drawn at the corners or the beads that it stands for.
 import test_tabs { BrowserTab, css, open_tab }
-import ./play { bead, chords, corner, cut, fill }
+import ./play { bead, chords, corner, cut, fill, middle }
 
 with test_tabs
 
@@ -24,11 +24,6 @@ fn joining(tab: BrowserTab, left: Str, right: Str) -> Text {
   "[points^='{bead_spot(tab, left)} '][points*=' {bead_spot(tab, right)} ']"
 }
 
-fn middle(tab: BrowserTab, target: Str) -> (F64, F64) {
-  box = tab.bounding_box(target)
-  (box.x + box.width / 2.0, box.y + box.height / 2.0)
-}
-
 test "threads, cuts and triangles run between their own corners" {
   tab = open_tab("/?slug=dragon-1")
   cut(tab, "BE")
@@ -50,7 +45,7 @@ test "each corner's letter is beside it" {
   for letter in "ABCDEFGH".chars {
     label = middle(tab, css(".polygon .letter", text: "{letter}"))
     knob = middle(tab, corner("{letter}"))
-    expect (label.0 - knob.0).hypot(label.1 - knob.1) < tab.bounding_box(corner("A")).width
+    expect (label.x - knob.x).hypot(label.y - knob.y) < tab.bounding_box(corner("A")).width
   }
 }
 
@@ -74,7 +69,7 @@ test "the diamonds that are marked ≠ are the ones that can't hold" {
   // The first and the last are broken, and no number could finish the second.
   for (left, right) in [("AC", "BD"), ("AD", "BE"), ("CA", "DB")] {
     mark = middle(tab, css(".tile.wrong polygon{joining(tab, left, right)} + text"))
-    expect middle(tab, bead(left)).0 < mark.0 < middle(tab, bead(right)).0
+    expect middle(tab, bead(left)).x < mark.x < middle(tab, bead(right)).x
   }
 }
 
@@ -132,4 +127,37 @@ test "the pictures that teach the rules obey them" {
   }
 
   for name in ["ABC", "ACD", "ADE"] { expect tab.count(css("dialog [data-corners={name}]")) == 1 }
+}
+
+test "each letter is over its corner's count, and the rows are staggered" {
+  tab = open_tab("/")
+  for (letter, name) in [("A", "FB"), ("B", "AC"), ("F", "EA")] {
+    (label, count) = (middle(tab, css(".slug .letter", text: letter)), middle(tab, bead(name)))
+    expect (label.x - count.x).abs() < 2.0 and label.y < count.y
+  }
+
+  (left, right) = (middle(tab, bead("AD")), middle(tab, bead("BE")))
+  (top, bottom) = (middle(tab, bead("BD")), middle(tab, bead("AE")))
+  expect left.x < top.x < right.x and (top.x - bottom.x).abs() < 1.0
+  expect top.y < left.y < bottom.y and top.y < right.y < bottom.y
+}
+
+test "empress-2's B, H and I don't touch the petals" {
+  tab = open_tab("/?slug=empress-2")
+  for letter in ["B", "H", "I"] {
+    box = tab.bounding_box(css(".slug .letter", text: letter))
+    expect not tab.bounding_boxes(css(".lobe")).any(petal => petal.overlaps(box))
+  }
+}
+
+test "a chosen bead shows its diagonal, its corner and its diamonds' numbers" {
+  tab = open_tab("/")
+  tab.click(bead("BD"))
+  expect tab.attribute(css(".chosen"), "d") == "M128.2,-74.0 0.0,148.0"
+  expect tab.count(css(".knob.linked")) == 1
+  expect tab.attribute(css(".knob.linked"), "aria-label") == "Corner C, has 1 piece"
+
+  spots = ["[x='-26']", "[x='26']", "[y='-26']", "[y='26']"]
+  expect spots.flat_map(spot => tab.texts(css(".lens li:first-child text{spot}")))
+    == ["4", "?", "1", "3"]
 }

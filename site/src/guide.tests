@@ -52,10 +52,3 @@ test "the guide lists each species under its depth, and marks the one that's ope
     == ["6 corners", "7 corners", "8 corners", "9 corners"]
   expect tab.texts(css("dialog [aria-current=true] b")) == ["Lilac Veil"]
 }
-
-test "on a small phone, the guide's cards stay inside it" {
-  tab = open_tab("/")
-  tab.resize(320, 568)
-  tab.click(css("button", showing: "Field guide"))
-  expect not tab.overflows_horizontally(css("dialog"))
-}

@@ -1,7 +1,7 @@
 // How to play.
 import widgets/shortcuts
 import ./keys
-import ./layout { chord_path, corner_point }
+import ./geometry { chord_path, corner_point }
 import ./lens { Figure }
 import ./panel { Panel }
 import ./pieces { Pieces }

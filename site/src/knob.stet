@@ -1,7 +1,7 @@
 // A corner of the polygon, which shows its number from the frill's first inner row.
 import ./band { Place }
 import ./game
-import ./layout { corner_point, press_reach }
+import ./geometry { corner_point, press_reach }
 import ./polygon { Chord, Corner, letter }
 import ./presses { Pressable }
 import ./slices { count_at, known, pieces_at, tally }

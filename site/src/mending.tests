@@ -1,7 +1,7 @@
 // Whether a press on the polygon goes to a cut or to a corner.
 import test_tabs { BrowserTab, css, open_tab }
 import ./helpers { named }
-import ./layout { Point, corner_point }
+import ./geometry { Point, corner_point }
 import ./play { advice, cut, cuts, open_touch_screen }
 import ./polygon { Sides, letter }
 

@@ -1,5 +1,5 @@
 // The polygon's face, on which each piece takes on color once it's a triangle.
-import ./layout { corners_outline }
+import ./geometry { corners_outline }
 import ./polygon { Corner, Sides }
 import ./slices { Triangle }
 

@@ -1,6 +1,7 @@
 // What the page tests share.
 import json
 import test_tabs { BoundingBox, BrowserTab, css, open_blank_tab }
+import ./geometry { Point }
 import ./logbook { Logbook, Margin }
 import ./polygon { diagonals }
 
@@ -97,4 +98,9 @@ pub fn beads(tab: BrowserTab, selector: Str) -> List<Text> {
 // it.
 pub fn look_away(tab: BrowserTab) {
   if tab.count(css(":focus")) > 0 { tab.fire_event(css(":focus"), "focus") }
+}
+
+pub fn middle(tab: BrowserTab, target: Str) -> Point {
+  box = tab.bounding_box(target)
+  Point { x: box.x + box.width / 2.0, y: box.y + box.height / 2.0 }
 }

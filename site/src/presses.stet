@@ -2,7 +2,7 @@
 import page
 import ./game
 import ./knob { knob_id }
-import ./layout { Point, corner_near, drag_reach, polygon_extent, press_reach }
+import ./geometry { Point, corner_near, drag_reach, polygon_extent, press_reach }
 import ./polygon { Chord, Corner }
 
 // What a press can land on.

@@ -3,7 +3,7 @@ import ./band { Place, last_column, places }
 import ./creature { Creature }
 import ./diamonds { verdict }
 import ./game
-import ./layout { diamond_outline, on_slug, place_point, slug_extent, slug_overhang }
+import ./geometry { diamond_outline, on_slug, place_point, slug_extent, slug_overhang }
 import ./polygon { Chord, letter }
 import ./slices { is_counted, known }
 
