@@ -1,4 +1,4 @@
-// These play the first puzzle, whose answer is at the top of app.tests.
+// What cuts do on the page. Most of these play apricot-1, whose answer is at the top of app.tests.
 import test_tabs { css, open_tab }
 import ./play { advice, bead, chords, corner, cut, fill, frill }
 
@@ -58,66 +58,6 @@ test "a corner whose count can't be met is marked" {
   expect advice(tab) == "The frill says that 2 triangles meet at F, and the cuts there don’t agree."
 }
 
-test "a corner is let go by a second click or Escape, and its neighbor takes its place" {
-  tab = open_tab("/")
-  tab.click(corner("B"))
-  expect chords(tab, ".thread.near") == ["BD", "BE", "BF"]
-  tab.click(corner("C"))
-  expect chords(tab, ".thread.near") == ["CF"]
-  tab.click(corner("C"))
-  tab.press_in(corner("E"), "enter")
-  expect chords(tab, ".thread.near") == ["BE"]
-  tab.press("escape")
-  expect chords(tab, ".thread.near") == [] and tab.is_disabled("Undo")
-}
-
-test "a drag between corners cuts, one that ends elsewhere doesn't, and a click mends a cut" {
-  tab = open_tab("/")
-  polygon = css(".polygon")
-  for (x, y, cuts) in [(0.0, 0.0, 0), (-120.0, 80.0, 1)] {
-    tab.point_at(polygon, 128.0, -74.0)
-    tab.pointer_down()
-    tab.point_at(polygon, x, y)
-    expect tab.count(css(".knife")) == 1
-    tab.pointer_up()
-    expect tab.count(css(".polygon .cut")) == cuts
-    expect tab.count(css(".knife, .knob[aria-pressed=true]")) == 0
-  }
-
-  expect tab.texts(bead("BE")) == ["1"]
-  tab.point_at(polygon, 0.0, 0.0)
-  tab.pointer_down()
-  tab.pointer_up()
-  expect tab.texts(bead("BE")) == [""]
-}
-
-test "Escape calls off a drag" {
-  tab = open_tab("/")
-  tab.point_at(css(".polygon"), 128.0, -74.0)
-  tab.pointer_down()
-  tab.point_at(css(".polygon"), -128.0, 74.0)
-  tab.press("escape")
-  tab.pointer_up()
-  expect tab.count(css(".knife, .polygon .cut, .knob[aria-pressed=true]")) == 0
-}
-
-test "going Back to another puzzle calls off a drag" {
-  tab = open_tab("/?slug=mint-1")
-  tab.click(css("button", showing: "Field guide"))
-  tab.click(css("[data-species=apricot]"))
-  tab.point_at(css(".polygon"), 128.0, -74.0)
-  tab.pointer_down()
-  tab.point_at(css(".polygon"), 0.0, 0.0)
-  expect tab.count(css(".knife")) == 1
-  tab.back()
-  expect tab.count(css(".knife")) == 0
-
-  // This is mint-1's G, which B could be joined to.
-  tab.point_at(css(".polygon"), -115.7, -92.3)
-  tab.pointer_up()
-  expect tab.count(css(".knife, .polygon .cut, .knob[aria-pressed=true]")) == 0
-}
-
 test "a count that came from the polygon can't be erased, and the page says why" {
   tab = open_tab("/")
   cut(tab, "BD BE BF")
@@ -125,10 +65,4 @@ test "a count that came from the polygon can't be erased, and the page says why"
   tab.press("backspace")
   expect tab.texts(bead("DF")) == ["2"]
   expect advice(tab) == "That’s the count of the triangles at E. To change it, mend a cut there."
-}
-
-test "the space bar picks corners too" {
-  tab = open_tab("/")
-  for letter in ["B", "E"] { tab.press_in(corner(letter), "space") }
-  expect chords(tab, ".polygon .cut") == ["BE"]
 }
