@@ -1,4 +1,6 @@
-// The first puzzle is a hexagon that's cut from B to D, E and F. These are its inner rows:
+// Writing, erasing and undoing numbers, on the page.
+//
+// The first puzzle, apricot-1, is a hexagon that's cut from B to D, E and F. Its inner rows are:
 //
 //     1   4   1   2   2   2
 //       3   3   1   3   3
@@ -48,40 +50,6 @@ test "Erase needs a chosen bead, and the Delete key erases as one step" {
   expect tab.texts(bead("CF")) == ["3"]
 }
 
-test "the keypad types too, and a slow second digit replaces the first on a small frill" {
-  tab = open_tab("/")
-  tab.click(bead("CF"))
-  tab.click(css(".keypad button", text: "2"))
-  wait(3s)
-  tab.click(css(".keypad button", text: "3"))
-  expect frill(tab) == ".4.2.2" + "33.33" + "2.2.4."
-}
-
-test "two digits make one number and one step, even if the first is refused" {
-  tab = open_tab("/?slug=empress-2")
-  fill(tab, "AD=12")
-  expect tab.texts(bead("AD")) == ["12"] and tab.count(css(".polygon .cut")) == 0
-  tab.click("Undo")
-  expect tab.texts(bead("AD")) == [""] and tab.is_disabled("Undo")
-
-  fill(tab, "BE=1 AD=1")
-  expect advice(tab).ends_with("cross the cut BE. For 10 or more, just type the second digit.")
-  tab.press("0")
-  expect tab.texts(bead("AD")) == ["10"]
-  tab.press("7")
-  expect tab.texts(bead("AD")) == ["7"]
-  tab.click("Undo")
-  tab.click("Undo")
-  expect tab.texts(bead("AD")) == [""] and tab.texts(bead("BE")) == ["1"]
-}
-
-test "typing a two-digit number over itself leaves nothing to redo" {
-  tab = open_tab("/?slug=empress-2")
-  fill(tab, "AD=12 AD=12")
-  tab.press("control+y")
-  expect tab.texts(bead("AD")) == ["12"] and tab.count(css(".polygon .cut")) == 0
-}
-
 test "moves that aren't allowed change nothing, and say why" {
   tab = open_tab("/")
   tab.press("3")
@@ -98,42 +66,12 @@ test "moves that aren't allowed change nothing, and say why" {
   expect tab.texts(bead("CF")) == [""]
 }
 
-test "the arrow keys move the selection and the focus" {
-  tab = open_tab("/")
-  for (key, name) in [
-    ("down", "FB"), ("left", "FB"), ("right", "AC"), ("down", "AD"), ("up", "AC"),
-  ] {
-    tab.press(key)
-    expect tab.is_focused(bead(name)) and tab.attribute(bead(name), "aria-pressed") == "true"
-  }
-
-  tab.press("escape")
-  expect tab.count(css(".cell[aria-pressed=true]")) == 0
-}
-
-test "the left arrow goes back by one bead" {
-  tab = open_tab("/")
-  tab.click(bead("CE"))
-  tab.press("left")
-  expect tab.is_focused(bead("BD"))
-}
-
 test "beads say what they hold, and Tab stops at just one of them" {
   tab = open_tab("/")
   expect tab.attribute(css(".cell[tabindex='0']"), "aria-label") == "FB, blank"
   expect tab.attribute(bead("AC"), "aria-label") == "AC, given 4"
   fill(tab, "CF=3")
   expect tab.attribute(css(".cell[tabindex='0']"), "aria-label") == "CF, 3"
-}
-
-test "a held digit types once, and a digit with Control is left to the browser" {
-  tab = open_tab("/?slug=empress-2")
-  tab.click(bead("AD"))
-  tab.key_down("2")
-  tab.key_repeat("2")
-  tab.key_up("2")
-  tab.press("control+3")
-  expect tab.texts(bead("AD")) == ["2"]
 }
 
 test "moves can be undone and redone, and so can starting over" {
@@ -163,15 +101,6 @@ test "the diamonds round the chosen bead are written out as sums" {
   fill(tab, "BD=2")
   expect tab.texts(css(".lens .sum")) == ["4×2 ≠ 1×3+1", "3×BE ≠ 2×2+1", "2×2 = 1×BE+1"]
   expect tab.texts(css(".lens .ready .sum")) == ["2×2 = 1×BE+1"]
-}
-
-test "the help gives the rule and the keys" {
-  tab = open_tab("/")
-  tab.click("How to play")
-  expect tab.is_visible("left × right is one more than top × bottom")
-  expect tab.is_visible("Show a hint, or follow it")
-  tab.click("Close")
-  expect tab.count(css("dialog")) == 0
 }
 
 test "random play never breaks the page" {

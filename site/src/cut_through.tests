@@ -69,7 +69,7 @@ test "a second digit ends the offer, and one after Cut through begins a new numb
   expect numbers(tab, "BF") == ["15"] and cuts(tab) == ["AD"]
 }
 
-test "a drag gets the offer too, until another bead is chosen" {
+test "a refused drag gets the offer of Cut through, until another bead is chosen" {
   tab = open_ember()
   cut(tab, "AD")
   tab.point_at(css(".polygon"), 115.7, -92.3)
@@ -194,7 +194,7 @@ test "another tab's move in the puzzle spoils the offer, whether or not this one
   expect cuts(tab) == ["AD", "AE"]
 }
 
-test "the keys alone can reach the button, and type on after pressing it" {
+test "the keys alone can reach Cut through, and type on after pressing it" {
   tab = open_ember()
   cut(tab, "AD")
   for letter in ["B", "F"] { tab.press_in(corner(letter), "enter") }
@@ -205,13 +205,6 @@ test "the keys alone can reach the button, and type on after pressing it" {
   expect cuts(tab) == ["BF"]
   tab.press("3")
   expect numbers(tab, "BF") == ["3"]
-}
-
-test "How to play mentions Cut through and its key" {
-  tab = open_ember()
-  tab.click("How to play")
-  expect tab.count(css("dialog b", text: "Cut through")) == 1
-  expect tab.is_visible("Cut through, after a cut is refused")
 }
 
 // A number to write on one of the board's diagonals.

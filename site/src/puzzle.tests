@@ -43,7 +43,7 @@ test "any code deals a puzzle, which leaves most of its polygon to be found" (id
 
 test "a puzzle's code reads back" (id: PuzzleId) { expect PuzzleId.parse(id.code()) == id }
 
-test "other codes are refused" {
+test "a code that names no puzzle is refused" {
   expect PuzzleId.parse(each("", "apricot", "apricot-0", "apricot-x", "squid-1", "mint-1000000"))
     is none
 }

@@ -102,7 +102,8 @@ test "a diamond that needs a struck number is a dead end, and Start over is one 
   expect chords(tab, ".flag") == ["BD"] and chords(tab, ".struck") == ["CE"]
 }
 
-test "each other kind of dead end is shown, and a second H rules it out" with test_tabs {
+test "a wrong corner, a crossing and a wrong slicing are dead ends, and a second H rules out"
+    with test_tabs {
   (code, guess, cuts, words, chosen) = each(
     ("empress-2", "BJ=2", "AD AF", "The cuts at corner A don’t agree with its count.", "BJ"),
     (

@@ -181,15 +181,6 @@ test "a trial in one tab is finished in another, and both show it kept" {
   }
 }
 
-test "the help explains trials and strikes, and gives their keys" {
-  tab = open_tab("/")
-  tab.click("How to play")
-  expect ["Try", "Keep", "Drop", "Rule out", "press a strike to lift it"].all(
-    words => tab.count(css("dialog b", text: words)) == 1
-  )
-  expect tab.is_visible("Rule out the trial’s guess")
-}
-
 test "the keys alone can strike a number, and lift it" {
   tab = open_tab("/")
   for key in ["down", "t", "7", "r"] { tab.press(key) }

@@ -1,12 +1,46 @@
 // How digits make up a number, on the page.
 import test_tabs { BrowserTab, css, open_tab, wait }
 import ./cursor { Digit }
-import ./play { advice, bead, cut, cuts, fill }
+import ./play { advice, bead, cut, cuts, fill, frill }
 
 with test_tabs
 
 fn has_caret(tab: BrowserTab, name: Str) -> Bool {
   tab.is_visible(css(".cell[aria-label^='{name},'] .caret"))
+}
+
+test "the keypad types, and a slow second digit replaces the first on a small frill" {
+  tab = open_tab("/")
+  tab.click(bead("CF"))
+  tab.click(css(".keypad button", text: "2"))
+  wait(3s)
+  tab.click(css(".keypad button", text: "3"))
+  expect frill(tab) == ".4.2.2" + "33.33" + "2.2.4."
+}
+
+test "two digits make one number and one step, even if the first is refused" {
+  tab = open_tab("/?slug=empress-2")
+  fill(tab, "AD=12")
+  expect tab.texts(bead("AD")) == ["12"] and tab.count(css(".polygon .cut")) == 0
+  tab.click("Undo")
+  expect tab.texts(bead("AD")) == [""] and tab.is_disabled("Undo")
+
+  fill(tab, "BE=1 AD=1")
+  expect advice(tab).ends_with("cross the cut BE. For 10 or more, just type the second digit.")
+  tab.press("0")
+  expect tab.texts(bead("AD")) == ["10"]
+  tab.press("7")
+  expect tab.texts(bead("AD")) == ["7"]
+  tab.click("Undo")
+  tab.click("Undo")
+  expect tab.texts(bead("AD")) == [""] and tab.texts(bead("BE")) == ["1"]
+}
+
+test "typing a two-digit number over itself leaves nothing to redo" {
+  tab = open_tab("/?slug=empress-2")
+  fill(tab, "AD=12 AD=12")
+  tab.press("control+y")
+  expect tab.texts(bead("AD")) == ["12"] and tab.count(css(".polygon .cut")) == 0
 }
 
 test "a wrong guess can be followed to a number that's too large for the frill" {
