@@ -1,5 +1,5 @@
 import test_tabs { css, open_tab }
-import ./play { advice, fill }
+import ./page_helpers { advice, fill }
 
 with test_tabs
 

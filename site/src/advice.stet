@@ -48,7 +48,11 @@ fn explain_locked(chord: Chord) -> Text {
 // Why Cut through isn't offered, if it isn't. A given comes first, since it outlasts a trial.
 fn why_unmendable(board: Board, cuts: [Chord]) -> Text {
   if cuts.first_where(it => board.is_given(it)) is some(cut) { return " {explain_given(cut)}" }
-  if cuts.first_where(it => board.is_locked(it)) is some(cut) { " {explain_locked(cut)}" } else { "" }
+  if cuts.first_where(it => board.is_locked(it)) is some(cut) {
+    " {explain_locked(cut)}"
+  } else {
+    ""
+  }
 }
 
 // As in "the cuts AC, AD and AE".

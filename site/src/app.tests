@@ -6,7 +6,7 @@
 //       3   3   1   3   3
 //     2   2   2   1   4   1
 import test_tabs { css, open_tab, wait }
-import ./play { advice, bead, fill, frill }
+import ./page_helpers { advice, bead, fill, frill }
 
 with test_tabs
 

@@ -1,4 +1,4 @@
-import ./helpers { board_with, named, some_frill, write_all }
+import ./board_helpers { Write, attempt, board_with, named, some_frill, write_all }
 
 test "a cut can't cross another, though it can share a corner or cross a larger number" {
   var board = board_with(6, "AC=1 BE=2")
@@ -128,29 +128,19 @@ test "a strike is hidden by a number or a count, and can't be lifted in a trial"
   expect board.struck_from(strike.chord) == [2]
 }
 
-// Half of these are cuts, so that corners close and give their counts.
-data Move { pick: u8, is_cut: Bool, number: Entry? }
-
-fn play(edit board: Board, move: Move) {
-  chords = diagonals(board.sides)
-  chord = chords[Int(move.pick) % chords.size]
-  entry: Entry? = if move.is_cut { 1 } else { move.number }
-  (if entry is some(number) { board.write(chord, number) } else { board.erase(chord) }) catch _ {}
-}
-
 // That no written ink changes is proved, but not that a corner's count doesn't.
 test "whatever showed before a trial shows all through it, and all the rest is pencil" (
   sides: Sides,
-  inked: [Move; 4],
-  penciled: List<Move>,
+  inked: [Write; 4],
+  penciled: List<Write>,
 ) {
   var before = board_with(sides, "")
-  for move in inked { play(edit before, move) }
+  for write in inked { attempt(edit before, write) }
 
   var board = copy before
   board.open_trial(blanks(board).first() else return)
-  for move in penciled {
-    play(edit board, move)
+  for write in penciled {
+    attempt(edit board, write)
     for chord in diagonals(sides) {
       (was, now) = (known(before, chord), known(board, chord))
       expect (was is none or now == was) and board.is_pencil(chord) == (now != was)

@@ -2,9 +2,12 @@
 import json
 import test_tabs { BrowserTab, css, open_blank_tab, open_tab, wait }
 import ./board { Board, Strike }
+import ./board_helpers { Write, attempt }
 import ./diamonds { blanks }
 import ./logbook { Logbook }
-import ./play { advice, bead, chords, corner, cut, cuts, fill, frill, look_away, strike, try_in }
+import ./page_helpers {
+  advice, bead, chords, corner, cut, cuts, fill, frill, look_away, strike, try_in,
+}
 import ./polygon { Chord, diagonals }
 import ./puzzle { Puzzle, PuzzleId }
 
@@ -207,18 +210,6 @@ test "the keys alone can reach Cut through, and type on after pressing it" {
   expect numbers(tab, "BF") == ["3"]
 }
 
-// A number to write on one of the board's diagonals.
-data Mark { pick: u8, is_cut: Bool }
-
-fn write_marks(edit board: Board, marks: [Mark]) {
-  all = diagonals(board.sides)
-  for mark in marks {
-    board.write(all[Int(mark.pick) % all.size], if mark.is_cut { 1 } else { 9 }) catch _ {
-      continue
-    }
-  }
-}
-
 // What a player would be left with, after mending each cut in the way and then making this one.
 fn by_hand(before: Board, chord: Chord) -> Board? {
   var board = copy before
@@ -237,8 +228,8 @@ fn saved_board(tab: BrowserTab, puzzle: Puzzle) -> Board {
 
 // In lilac-2, the cut DG is a given.
 test "on any board, Cut through does just what could be done by hand, and one Undo takes it back" (
-  inked: [Mark; 4],
-  penciled: [Mark; 4],
+  inked: [Write; 4],
+  penciled: [Write; 4],
   is_trial: Bool,
   pick: u8,
   is_typed: Bool,
@@ -247,9 +238,9 @@ test "on any board, Cut through does just what could be done by hand, and one Un
   puzzle = Puzzle.deal(PuzzleId { species: :lilac, serial: 2 })
   var before = copy puzzle.start
   for chord in diagonals(before.sides) { before.strike(Strike { chord, number: 3 }) }
-  write_marks(edit before, inked)
+  for write in inked { attempt(edit before, write) }
   if is_trial { before.open_trial(blanks(before)[0]) }
-  write_marks(edit before, penciled)
+  for write in penciled { attempt(edit before, write) }
   crossed = diagonals(before.sides).filter(it => before.cut_across(it) is not none)
   chord = crossed[Int(pick) % crossed.size]
 

@@ -1,6 +1,6 @@
 // What cuts do on the page. Most of these play apricot-1, whose answer is at the top of app.tests.
 import test_tabs { css, open_tab }
-import ./play { advice, bead, chords, corner, cut, fill, frill }
+import ./page_helpers { advice, bead, chords, corner, cut, fill, frill }
 
 with test_tabs
 

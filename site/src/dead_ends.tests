@@ -1,5 +1,5 @@
 import ./board { Strike }
-import ./helpers { board_with, named }
+import ./board_helpers { board_with, named }
 import ./model { all_slicings }
 import ./polygon { diagonals }
 import ./puzzle { Puzzle, PuzzleId }

@@ -1,4 +1,4 @@
-import ./helpers { board_with, named, some_frill }
+import ./board_helpers { board_with, named, some_frill }
 import ./polygon { Sides, diagonals }
 
 test "a diamond with three numbers gives the fourth" {

@@ -1,4 +1,4 @@
-import ./helpers { board_with, named, some_frill }
+import ./board_helpers { board_with, named, some_frill }
 
 test "three numbers of a diamond settle the fourth, or rule it out" {
   expect Sum { left: 3, right: none, top: 1, bottom: 5 }.verdict() == :needs(2)

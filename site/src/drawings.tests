@@ -1,6 +1,6 @@
 // These check that each line and tile is drawn at the corners or the beads that it stands for.
 import test_tabs { BrowserTab, css, open_tab }
-import ./play { bead, chords, corner, cut, fill, middle }
+import ./page_helpers { bead, chords, corner, cut, fill, middle }
 
 with test_tabs
 

@@ -1,6 +1,6 @@
 // Finishing a puzzle, on the page. Most of these play apricot-1.
 import test_tabs { css, open_tab, wait }
-import ./play { advice, chords, corner, cut, fill, frill }
+import ./page_helpers { advice, chords, corner, cut, fill, frill }
 
 with test_tabs
 

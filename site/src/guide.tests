@@ -1,5 +1,5 @@
 import test_tabs { css, open_tab }
-import ./play { fill }
+import ./page_helpers { fill }
 
 with test_tabs
 

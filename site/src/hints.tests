@@ -1,9 +1,9 @@
 import test_tabs { css, open_tab }
 import ./band { places }
+import ./board_helpers { board_with, diagonal_at, named }
 import ./deduce { Pair }
 import ./diamonds { is_solved }
-import ./helpers { board_with, named }
-import ./play { advice, bead, chords, corner, cut, fill, frill, look_away, strike, strikes }
+import ./page_helpers { advice, bead, chords, cut, fill, frill, look_away, strike, strikes }
 import ./polygon { diagonals }
 import ./puzzle { PuzzleId }
 import ./slices { threads }
@@ -97,10 +97,9 @@ test "hints finish a puzzle whichever wrong numbers are struck" (
 ) {
   set_time_limit(120s)
   puzzle = Puzzle.deal(id)
-  chords = diagonals(id.species.sides)
   var board = copy puzzle.start
   for (pick, size) in picks {
-    chord = chords[Int(pick) % chords.size]
+    chord = diagonal_at(board, pick)
     number: Entry = if size % 2 == 0 { 1 } else { 2 + Int(size) / 2 % 8 }
     if number != puzzle.answer.number(chord) { board.strike(Strike { chord, number }) }
   }

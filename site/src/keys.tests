@@ -1,5 +1,5 @@
 import test_tabs { css, open_tab }
-import ./play { bead }
+import ./page_helpers { bead }
 
 with test_tabs
 

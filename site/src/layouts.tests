@@ -1,6 +1,6 @@
 // How the page fits a screen. site/layouts.css names the layouts.
 import test_tabs { BoundingBox, BrowserTab, css, open_blank_tab, open_tab, wait }
-import ./play {
+import ./page_helpers {
   advice, bead, corner, cut, cuts, digit_key, fill, is_on_screen, middle, open_crowded,
   open_touch_screen, strike, strikes, try_in,
 }

@@ -1,4 +1,4 @@
-import ./helpers { named, write_all }
+import ./board_helpers { Write, attempt, diagonal_at, named, write_all }
 
 fn logbook_with(found: [Species]) -> Logbook {
   Logbook { sightings: Map.of(found, it => (Text(it.name), Sighting { serials: [1, 2, 4] })) }
@@ -12,7 +12,7 @@ test "the next puzzle is of a species that's still to be found, if there is one"
 }
 
 type Move =
-  | put(pick: u8, entry: Entry?)
+  | put(Write)
   | open(pick: u8)
   | keep
   | drop
@@ -22,21 +22,18 @@ type Move =
 test "any board comes back from a save as it was" (id: PuzzleId, moves: List<Move>) {
   set_time_limit(120s)
   puzzle = Puzzle.deal(id)
-  chords = diagonals(id.species.sides)
   var board = copy puzzle.start, logbook = Logbook {}
   logbook.record(id, board)
   for move in moves {
     match move {
-      :put(pick, entry) => {
-        chord = chords[Int(pick) % chords.size]
-        (if entry is some(it) { board.write(chord, it) } else { board.erase(chord) }) catch _ {}
+      :put(write) => {
+        attempt(edit board, write)
         if is_solved(board) { board.keep_trial() }
       }
-      :open(pick) => board.open_trial(chords[Int(pick) % chords.size])
+      :open(pick) => board.open_trial(diagonal_at(board, pick))
       :keep => board.keep_trial()
       :drop => board.drop_trial()
-      :strike(pick, number) =>
-        board.strike(Strike { chord: chords[Int(pick) % chords.size], number })
+      :strike(pick, number) => board.strike(Strike { chord: diagonal_at(board, pick), number })
       :lift(pick) => if board.strikes.keys().get(pick) is some(strike) { board.lift(strike) }
     }
 

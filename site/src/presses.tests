@@ -1,8 +1,8 @@
 // Clicks, taps and drags on the polygon. cutting.tests has what the cuts then do.
 import test_tabs { BrowserTab, css, open_blank_tab, open_tab }
+import ./board_helpers { named }
 import ./geometry { corner_point }
-import ./helpers { named }
-import ./play { advice, bead, chords, corner, cut, cuts, look_away, open_touch_screen }
+import ./page_helpers { advice, bead, chords, corner, cut, cuts, look_away, open_touch_screen }
 import ./polygon { Sides, letter }
 
 with test_tabs

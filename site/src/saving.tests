@@ -1,6 +1,6 @@
 // Saving, on the page. logbook.tests has the tests of the logbook's own functions.
 import test_tabs { BrowserTab, css, open_blank_tab, open_tab, wait }
-import ./play { bead, chords, cut, cuts, fill, frill, strike, try_in }
+import ./page_helpers { bead, chords, cut, cuts, fill, frill, strike, try_in }
 
 with test_tabs
 

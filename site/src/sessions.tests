@@ -2,7 +2,7 @@
 import json
 import test_tabs { BrowserTab, css, open_tab }
 import ./logbook { Logbook }
-import ./play { bead, corner, cut, fill, frill, look_away, strike, try_in }
+import ./page_helpers { bead, corner, cut, fill, frill, look_away, strike, try_in }
 
 with test_tabs
 

@@ -1,6 +1,5 @@
-import ./helpers { board_with, named }
+import ./board_helpers { board_with }
 import ./model { all_slicings }
-import ./polygon { Sides }
 
 test "a corner gives the frill its count only once all its pieces are triangles" {
   expect count_at(board_with(7, "AC=1"), 0) is none

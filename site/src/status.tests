@@ -1,6 +1,6 @@
 // What the advice says when there's no notice or hint to show.
 import test_tabs { open_tab }
-import ./play { advice, corner, fill }
+import ./page_helpers { advice, corner, fill }
 
 with test_tabs
 

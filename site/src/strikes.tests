@@ -1,6 +1,6 @@
 // Ruling out, and the strikes that it leaves.
 import test_tabs { css, open_blank_tab, open_tab }
-import ./play { advice, bead, chords, fill, look_away, strike, strikes, try_in }
+import ./page_helpers { advice, bead, chords, fill, look_away, strike, strikes, try_in }
 import ./polygon { diagonals }
 
 with test_tabs

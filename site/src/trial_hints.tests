@@ -2,7 +2,7 @@
 import test_tabs { css, open_tab }
 import ./deduce { numbers_to_try }
 import ./hints { hint_for }
-import ./play { advice, bead, beads, chords, cut, fill, frill, strike, strikes, try_in }
+import ./page_helpers { advice, bead, beads, chords, cut, fill, frill, strike, strikes, try_in }
 import ./puzzle { Puzzle, PuzzleId }
 import ./species { Species }
 

@@ -1,6 +1,6 @@
 // Trials, on the page.
 import test_tabs { css, open_tab, role }
-import ./play { advice, bead, beads, chords, corner, cut, fill, frill, try_in }
+import ./page_helpers { advice, bead, beads, chords, corner, cut, fill, frill, try_in }
 
 with test_tabs
 

@@ -1,7 +1,7 @@
 // How digits make up a number, on the page.
 import test_tabs { BrowserTab, css, open_tab, wait }
 import ./cursor { Digit }
-import ./play { advice, bead, cut, cuts, fill, frill }
+import ./page_helpers { advice, bead, cut, cuts, fill, frill }
 
 with test_tabs
 

@@ -1,4 +1,4 @@
-// What the page tests share.
+// What tests share to open the page, play on it and read it back.
 import json
 import test_tabs { BoundingBox, BrowserTab, css, open_blank_tab }
 import ./geometry { Point }
