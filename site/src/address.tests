@@ -1,11 +1,11 @@
 import test_tabs { css, open_tab }
-import ./page_helpers { advice, fill }
+import ./page_helpers { advice, finish_apricot }
 
 with test_tabs
 
 test "a finished puzzle leads to the next, and Back returns to it" {
   tab = open_tab("/")
-  fill(tab, "BD=1 BE=1 BF=1 CF=3")
+  finish_apricot(tab)
   tab.click("Next slug")
   expect tab.texts(css(".name")) == ["Lemon Skirt"] and tab.is_disabled("Undo")
   expect tab.texts(css(".habitat")) == ["Rock pool · no. 1"]

@@ -1,12 +1,13 @@
 // Cut through, on the page. Most of these play ember-4, whose givens are BE = 4, BG = 2 and CF = 4.
 import json
-import test_tabs { BrowserTab, css, open_blank_tab, open_tab, wait }
+import test_tabs { BrowserTab, css, open_tab, wait }
 import ./board { Board, Strike }
 import ./board_helpers { Write, attempt }
 import ./diamonds { blanks }
 import ./logbook { Logbook }
 import ./page_helpers {
-  advice, bead, chords, corner, cut, cuts, fill, frill, look_away, strike, try_in,
+  advice, bead, chords, corner, cut, cuts, fill, frill, look_away, open_guide, open_with_save,
+  saved_logbook, strike, try_in,
 }
 import ./polygon { Chord, diagonals }
 import ./puzzle { Puzzle, PuzzleId }
@@ -96,7 +97,7 @@ test "cutting through can uncover the polygon, or finish the puzzle" {
   cut(tab, "BD")
   tab.click("Cut through")
   expect tab.is_visible("Next slug") and not is_chosen(tab, "BD")
-  tab.click(css("button", showing: "Field guide"))
+  open_guide(tab)
   expect tab.texts(css("[data-species=ember] :is(b, small)")) == ["Ember Wisp", "1 solved"]
 }
 
@@ -221,10 +222,7 @@ fn by_hand(before: Board, chord: Chord) -> Board? {
   board
 }
 
-fn saved_board(tab: BrowserTab, puzzle: Puzzle) -> Board {
-  json.decode<Logbook>(tab.stored(:local, "logbook") else panic("nothing is saved"))
-    .board_for(puzzle)
-}
+fn saved_board(tab: BrowserTab, puzzle: Puzzle) -> Board { saved_logbook(tab).board_for(puzzle) }
 
 // In lilac-2, the cut DG is a given.
 test "on any board, Cut through does just what could be done by hand, and one Undo takes it back" (
@@ -246,9 +244,7 @@ test "on any board, Cut through does just what could be done by hand, and one Un
 
   var logbook = Logbook {}
   logbook.record(puzzle.id, before)
-  tab = open_blank_tab()
-  tab.store(:local, "logbook", json.encode(logbook))
-  tab.visit("/?slug=lilac-2")
+  tab = open_with_save("/?slug=lilac-2", json.encode(logbook))
   shown = frill(tab)
   if is_typed { fill(tab, "{chord.name()}=1") } else { cut(tab, chord.name()) }
   expect saved_board(tab, puzzle) == before and frill(tab) == shown and tab.is_disabled("Undo")

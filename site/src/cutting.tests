@@ -1,6 +1,6 @@
 // What cuts do on the page. Most of these play apricot-1, whose answer is at the top of app.tests.
 import test_tabs { css, open_tab }
-import ./page_helpers { advice, bead, chords, corner, cut, fill, frill }
+import ./page_helpers { advice, bead, chords, corner, cut, cuts, fill, frill }
 
 with test_tabs
 
@@ -13,7 +13,7 @@ test "the corners show the first inner row, and the threads show what could be c
 test "a 1 in the frill cuts the polygon" {
   tab = open_tab("/")
   fill(tab, "BD=1")
-  expect chords(tab, ".polygon .cut") == ["BD"] and chords(tab, ".chosen") == ["BD"]
+  expect cuts(tab) == ["BD"] and chords(tab, ".chosen") == ["BD"]
   expect tab.attribute(css(".triangle"), "data-corners") == "BCD"
   expect tab.attribute(css(".triangle"), "points") == "128.2,-74.0 128.2,74.0 0.0,148.0"
 
@@ -39,7 +39,7 @@ test "a cut is refused if it would cross another, or replace a given" {
   expect advice(tab) == "A 1 in CF is a cut, and it would cross the cut BE."
   cut(tab, "AD")
   expect advice(tab) == "AD is given as 3, and only a diagonal whose number is 1 can be cut."
-  expect chords(tab, ".polygon .cut") == ["BE"]
+  expect cuts(tab) == ["BE"]
 }
 
 test "a refusal names all the cuts in the way, in alphabetical order" {

@@ -1,6 +1,6 @@
 // These check that each line and tile is drawn at the corners or the beads that it stands for.
 import test_tabs { BrowserTab, css, open_tab }
-import ./page_helpers { bead, chords, corner, cut, fill, middle }
+import ./page_helpers { bead, chords, corner, cut, cuts, fill, finish_apricot, middle }
 
 with test_tabs
 
@@ -37,7 +37,7 @@ test "threads, cuts and triangles run between their own corners" {
   expect tab.attribute(css(".rim"), "points") == corner_spots(tab, "ABCDEFGH")
 
   // AE is a given.
-  expect chords(tab, ".cut") == ["AE", "BE"] and chords(tab, ".cut.fixed") == ["AE"]
+  expect cuts(tab) == ["AE", "BE"] and chords(tab, ".cut.fixed") == ["AE"]
 }
 
 test "each corner's letter is beside it" {
@@ -57,7 +57,7 @@ test "the knife runs from the held corner to the pointer, but not on a finished 
     tab.point_at(css(".polygon"), 40.0, 60.0)
     expect tab.count(css(".knife[points='128.2,-74.0 40.0,60.0']")) == knives
     tab.pointer_up()
-    fill(tab, "BD=1 BE=1 BF=1 CF=3")
+    finish_apricot(tab)
   }
 }
 
@@ -156,8 +156,5 @@ test "a chosen bead shows its diagonal, its corner and its diamonds' numbers" {
   expect tab.attribute(css(".chosen"), "d") == "M128.2,-74.0 0.0,148.0"
   expect tab.count(css(".knob.linked")) == 1
   expect tab.attribute(css(".knob.linked"), "aria-label") == "Corner C, has 1 piece"
-
-  spots = ["[x='-26']", "[x='26']", "[y='-26']", "[y='26']"]
-  expect spots.flat_map(spot => tab.texts(css(".lens li:first-child text{spot}")))
-    == ["4", "?", "1", "3"]
+  expect figure(tab, ".lens li:first-child") == ["4", "?", "1", "3"]
 }

@@ -1,6 +1,6 @@
 // Finishing a puzzle, on the page. Most of these play apricot-1.
 import test_tabs { css, open_tab, wait }
-import ./page_helpers { advice, chords, corner, cut, fill, frill }
+import ./page_helpers { advice, corner, cut, cuts, fill, finish_apricot, frill }
 
 with test_tabs
 
@@ -35,7 +35,7 @@ test "the polygon alone finishes a puzzle" {
 test "a polygon that's sliced the wrong way doesn't ripple" {
   tab = open_tab("/")
   cut(tab, "BF CF DF")
-  expect chords(tab, ".polygon .cut").size == 3 and not tab.is_visible("Let it ripple")
+  expect cuts(tab).size == 3 and not tab.is_visible("Let it ripple")
   expect tab.count(css(".advice.warning")) == 1
 }
 
@@ -47,7 +47,7 @@ test "a wrong slicing is pointed out even when no diamond shows it yet" {
 
 test "a finished polygon counts out the numbers from a corner" {
   tab = open_tab("/")
-  fill(tab, "BD=1 BE=1 BF=1 CF=3")
+  finish_apricot(tab)
   expect tab.texts(css(".knob")) == ["1", "4", "1", "2", "2", "2"]
   tab.click(corner("A"))
   expect tab.texts(css(".knob")) == ["0", "1", "4", "3", "2", "1"]

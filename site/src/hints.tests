@@ -3,7 +3,9 @@ import ./band { places }
 import ./board_helpers { board_with, diagonal_at, named }
 import ./deduce { Pair }
 import ./diamonds { is_solved }
-import ./page_helpers { advice, bead, chords, cut, fill, frill, look_away, strike, strikes }
+import ./page_helpers {
+  advice, bead, choose_species, chords, cut, cuts, fill, frill, look_away, strike, strikes,
+}
 import ./polygon { diagonals }
 import ./puzzle { PuzzleId }
 import ./slices { threads }
@@ -230,8 +232,7 @@ test "a hint doesn't outlive its board" with test_tabs {
   expect not tab.is_visible("Fill it in")
 
   tab.click("Hint")
-  tab.click(css("button", showing: "Field guide"))
-  tab.click(css("[data-species=mint]"))
+  choose_species(tab, "mint")
   expect not tab.is_visible("Fill it in")
 }
 
@@ -255,7 +256,7 @@ test "striking the answer is a mistake, but only while its bead is blank" with t
 
   cut(tab, "BD")
   tab.click("Hint")
-  expect chords(tab, ".polygon .cut") == ["BD"] and tab.count(css(".struck")) == 0
+  expect cuts(tab) == ["BD"] and tab.count(css(".struck")) == 0
   expect not advice(tab).contains("mistake") and tab.is_visible("Fill it in")
 
   cut(tab, "BD")

@@ -1,12 +1,30 @@
 // How the page fits a screen. site/layouts.css names the layouts.
-import test_tabs { BoundingBox, BrowserTab, css, open_blank_tab, open_tab, wait }
+import json
+import test_tabs { BoundingBox, BrowserTab, css, open_tab, wait }
+import ./logbook { Logbook, Margin }
 import ./page_helpers {
-  advice, bead, corner, cut, cuts, digit_key, fill, is_on_screen, middle, open_crowded,
-  open_touch_screen, strike, strikes, try_in,
+  advice, bead, corner, cut, cuts, digit_key, fill, middle, open_guide, open_touch_screen,
+  open_with_save, strike, strikes, try_in,
 }
 import ./species { Species }
 
 with test_tabs
+
+// Opens empress-2 with six cuts in BJ's way and none in HJ's, and up to 99 strikes on a bead.
+fn open_crowded(trial: Text?) -> BrowserTab {
+  var logbook = Logbook {}, margin = Margin { trial }
+  logbook.sheets["empress-2"] = Map.of(["AC", "AD", "AE", "AF", "AG", "AH"], it => (Text(it), 1))
+  for (name, count) in [("HJ", 1), ("BJ", 8), ("CH", 99)] {
+    margin.strikes[name] = List.filled_by(count, i => i + 1)
+  }
+
+  logbook.margins["empress-2"] = margin
+  open_with_save("/?slug=empress-2", json.encode(logbook))
+}
+
+fn is_on_screen(box: BoundingBox, screen: (Int, Int)) -> Bool {
+  0.0 <= box.x <= F64(screen.0) - box.width and 0.0 <= box.y <= F64(screen.1) - box.height
+}
 
 // These are all on screen, and none covers another.
 fn expect_clear(boxes: [BoundingBox], screen: (Int, Int)) {
@@ -15,15 +33,23 @@ fn expect_clear(boxes: [BoundingBox], screen: (Int, Int)) {
   }
 }
 
-fn expect_words_whole(tab: BrowserTab, screen: (Int, Int)) {
-  expect_clear(tab.bounding_boxes(css(".saying > *, .pad")), screen)
-  expect_clear(tab.bounding_boxes(css(".saying > *, .unsaved")), screen)
-  panel = tab.bounding_box(css(".talk"))
-  for box in tab.bounding_boxes(css(".saying > *")) {
+// The advice's panel would cut off anything that ran out of it.
+fn expect_inside_panel(tab: BrowserTab, selector: Str) {
+  (panel, boxes) = (tab.bounding_box(css(".talk")), tab.bounding_boxes(css(selector)))
+  expect not boxes.is_empty()
+  for box in boxes {
     expect panel.y <= box.y and box.y + box.height <= panel.y + panel.height
   }
 }
 
+// The advice's words and their button show, clear of the keypad and "Not saved".
+fn expect_words_whole(tab: BrowserTab, screen: (Int, Int)) {
+  expect_clear(tab.bounding_boxes(css(".saying > *, .pad")), screen)
+  expect_clear(tab.bounding_boxes(css(".saying > *, .unsaved")), screen)
+  expect_inside_panel(tab, ".saying > *")
+}
+
+// Every bead, key and strike shows at once with the advice, and no control covers anything.
 fn expect_one_screen(tab: BrowserTab, screen: (Int, Int)) {
   beads = tab.bounding_boxes(css(".cell .bead"))
   expect beads.filter(box => not is_on_screen(box, screen)) == []
@@ -35,24 +61,22 @@ fn expect_one_screen(tab: BrowserTab, screen: (Int, Int)) {
     seen.push(box)
   }
 
-  // The advice's panel would cut off any words that ran out of it.
-  (words, panel) = (tab.bounding_box(css(".saying")), tab.bounding_box(css(".talk")))
-  expect panel.y <= words.y and words.y + words.height <= panel.y + panel.height
+  expect_inside_panel(tab, ".saying")
   expect not tab.overflows_horizontally(css("html, .talk, .pad"))
 }
 
+// As `expect_one_screen`, with the diamonds' sums as well.
 fn expect_sums_too(tab: BrowserTab, screen: (Int, Int)) {
   expect_one_screen(tab, screen)
-  panel = tab.bounding_box(css(".talk"))
+  expect_inside_panel(tab, ".lens li, .strikes button")
   for box in tab.bounding_boxes(css(".lens li, .strikes button")) {
-    expect box.y + box.height <= panel.y + panel.height
     expect not box.overlaps(tab.bounding_box(css(".pad")))
   }
 }
 
 fn tap_one_in(tab: BrowserTab, name: Str) {
   tab.scroll_by(css(".pad"), 0.0, -1000.0)
-  for target in [bead(name), css(".keypad button", text: "1")] { tab.tap(target) }
+  for target in [bead(name), digit_key("1")] { tab.tap(target) }
 }
 
 // ---- Which screen gets which layout ----
@@ -124,15 +148,12 @@ test "in a frill of any size, each letter is clear and large enough to read" {
 test "on a small phone, the guide's cards stay inside it" {
   tab = open_tab("/")
   tab.resize(320, 568)
-  tab.click(css("button", showing: "Field guide"))
+  open_guide(tab)
   expect not tab.overflows_horizontally(css("dialog"))
 }
 
 test "on a phone, every bead and the keypad fit across the screen, and taps play" {
-  tab = open_blank_tab()
-  tab.add_touch_screen()
-  tab.resize(360, 740)
-  tab.visit("/?slug=empress-1")
+  tab = open_touch_screen("empress-1", (360, 740))
   expect not tab.overflows_horizontally(css("html"))
   for target in [bead("JB"), bead("IA"), "Erase", "Hint"] {
     box = tab.bounding_box(target)
@@ -140,7 +161,7 @@ test "on a phone, every bead and the keypad fit across the screen, and taps play
   }
 
   tab.tap(bead("AC"))
-  tab.tap(css(".keypad button", text: "4"))
+  tab.tap(digit_key("4"))
   tab.tap(corner("A"))
   tab.tap(corner("D"))
   expect tab.texts(bead("AC")) == ["4"] and tab.texts(bead("AD")) == ["1"]
@@ -171,7 +192,7 @@ test "on a sideways phone, a number can be tapped in with no scroll" {
   tab = open_touch_screen("empress-2", screen)
   tab.tap("Hint")
   before = tab.bounding_box(bead("CH"))
-  for target in [bead("CH"), css(".keypad button", text: "1"), css(".keypad button", text: "9")] {
+  for target in [bead("CH"), digit_key("1"), digit_key("9")] {
     expect is_on_screen(tab.bounding_box(target), screen)
     tab.tap(target)
     expect tab.bounding_box(bead("CH")) == before
@@ -219,9 +240,7 @@ test "on a phone either way up, a trial's buttons and three strikes fit on the o
   screen = each((390, 844), (844, 390), (667, 375))
   tab = open_touch_screen("empress-2", screen)
   for digit in ["1", "2", "6"] {
-    for target in [bead("AI"), "Try", css(".keypad button", text: digit), "Rule out"] {
-      tab.tap(target)
-    }
+    for target in [bead("AI"), "Try", digit_key(digit), "Rule out"] { tab.tap(target) }
   }
 
   tab.tap(bead("AI"))
@@ -388,10 +407,7 @@ test "on a tablet or a laptop, the panel holds a long refusal, eight strikes and
   for (width, height) in [(683, 900), (768, 1024), (896, 480), (1024, 768), (1366, 768)] {
     tab.resize(width, height)
     fill(tab, "BJ=1")
-    panel = tab.bounding_box(css(".talk"))
-    for box in tab.bounding_boxes(css(".saying > *, .strikes button, .lens li")) {
-      expect panel.y <= box.y and box.y + box.height <= panel.y + panel.height
-    }
+    expect_inside_panel(tab, ".saying > *, .strikes button, .lens li")
   }
 }
 
@@ -524,7 +540,7 @@ test "the keypad takes the focus without scrolling the frill away" {
   tab = open_tab("/?slug=empress-1")
   tab.resize(360, 640)
   before = tab.bounding_box(bead("AC"))
-  tab.focus(css(".keypad button", text: "1"))
+  tab.focus(digit_key("1"))
   tab.press("tab")
   expect tab.bounding_box(bead("AC")) == before
 }

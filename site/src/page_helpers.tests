@@ -1,8 +1,8 @@
 // What tests share to open the page, play on it and read it back.
 import json
-import test_tabs { BoundingBox, BrowserTab, css, open_blank_tab }
+import test_tabs { BrowserTab, css, open_blank_tab }
 import ./geometry { Point }
-import ./logbook { Logbook, Margin }
+import ./logbook { Logbook }
 import ./polygon { diagonals }
 
 pub fn open_touch_screen(code: Str, screen: (Int, Int)) -> BrowserTab {
@@ -13,24 +13,28 @@ pub fn open_touch_screen(code: Str, screen: (Int, Int)) -> BrowserTab {
   tab
 }
 
-// Opens empress-2 with six cuts in BJ's way and none in HJ's, and up to 99 strikes on a bead.
-pub fn open_crowded(trial: Text?) -> BrowserTab {
-  var logbook = Logbook {}, margin = Margin { trial }
-  logbook.sheets["empress-2"] = Map.of(["AC", "AD", "AE", "AF", "AG", "AH"], it => (Text(it), 1))
-  for (name, count) in [("HJ", 1), ("BJ", 8), ("CH", 99)] {
-    margin.strikes[name] = List.filled_by(count, i => i + 1)
-  }
-
-  logbook.margins["empress-2"] = margin
+// Opens an address in a browser that has this text as its saved logbook.
+pub fn open_with_save(address: Str, text: Str) -> BrowserTab {
   tab = open_blank_tab()
-  tab.store(:local, "logbook", json.encode(logbook))
-  tab.visit("/?slug=empress-2")
+  tab.store(:local, "logbook", text)
+  tab.visit(address)
   tab
 }
 
-pub fn is_on_screen(box: BoundingBox, screen: (Int, Int)) -> Bool {
-  0.0 <= box.x <= F64(screen.0) - box.width and 0.0 <= box.y <= F64(screen.1) - box.height
+pub fn saved_logbook(tab: BrowserTab) -> Logbook {
+  json.decode<Logbook>(tab.stored(:local, "logbook") else panic("nothing is saved"))
 }
+
+pub fn open_guide(tab: BrowserTab) { tab.click(css("button", showing: "Field guide")) }
+
+// Goes to a species such as "mint" by the field guide, so that the page isn't loaded again.
+pub fn choose_species(tab: BrowserTab, name: Str) {
+  open_guide(tab)
+  tab.click(css("[data-species={name}]"))
+}
+
+// How many species have been found, as in "1/16".
+pub fn found(tab: BrowserTab) -> Text { tab.texts(css(".masthead .badge")).join("") }
 
 // The keypad's key for a digit.
 pub fn digit_key(digit: Str) -> Text { css(".keypad button", text: digit) }
@@ -46,6 +50,10 @@ pub fn fill(tab: BrowserTab, entries: Str) {
     for digit in text[3..].chars { tab.press("{digit}") }
   }
 }
+
+// Finishes apricot-1, by its three cuts and the one number that no corner then counts. Its answer
+// is at the top of app.tests.
+pub fn finish_apricot(tab: BrowserTab) { fill(tab, "BD=1 BE=1 BF=1 CF=3") }
 
 // Opens a trial on a bead such as "AC", or opens it and types a guess such as "AC=12".
 pub fn try_in(tab: BrowserTab, entry: Str) {

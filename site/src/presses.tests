@@ -1,8 +1,10 @@
 // Clicks, taps and drags on the polygon. cutting.tests has what the cuts then do.
-import test_tabs { BrowserTab, css, open_blank_tab, open_tab }
+import test_tabs { BrowserTab, css, open_tab }
 import ./board_helpers { named }
 import ./geometry { corner_point }
-import ./page_helpers { advice, bead, chords, corner, cut, cuts, look_away, open_touch_screen }
+import ./page_helpers {
+  advice, bead, choose_species, chords, corner, cut, cuts, look_away, open_touch_screen,
+}
 import ./polygon { Sides, letter }
 
 with test_tabs
@@ -56,6 +58,8 @@ fn picked(tab: BrowserTab) -> Text {
   if tab.count(target) == 0 { "" } else { (tab.attribute(target, "aria-label") else "")[7..8] }
 }
 
+fn is_at_rest(tab: BrowserTab) -> Bool { tab.count(css(".knife, .knob[aria-pressed=true]")) == 0 }
+
 // ---- Picking corners, and dragging with a mouse ----
 
 test "a corner is let go by a second click or Escape, and its neighbor takes its place" {
@@ -74,20 +78,20 @@ test "a corner is let go by a second click or Escape, and its neighbor takes its
 test "the space bar picks corners" {
   tab = open_tab("/")
   for letter in ["B", "E"] { tab.press_in(corner(letter), "space") }
-  expect chords(tab, ".polygon .cut") == ["BE"]
+  expect cuts(tab) == ["BE"]
 }
 
 test "a drag between corners cuts, one that ends elsewhere doesn't, and a click mends a cut" {
   tab = open_tab("/")
   polygon = css(".polygon")
-  for (x, y, cuts) in [(0.0, 0.0, 0), (-120.0, 80.0, 1)] {
+  for (x, y, count) in [(0.0, 0.0, 0), (-120.0, 80.0, 1)] {
     tab.point_at(polygon, 128.0, -74.0)
     tab.pointer_down()
     tab.point_at(polygon, x, y)
     expect tab.count(css(".knife")) == 1
     tab.pointer_up()
-    expect tab.count(css(".polygon .cut")) == cuts
-    expect tab.count(css(".knife, .knob[aria-pressed=true]")) == 0
+    expect cuts(tab).size == count
+    expect is_at_rest(tab)
   }
 
   expect tab.texts(bead("BE")) == ["1"]
@@ -104,13 +108,12 @@ test "Escape calls off a drag" {
   tab.point_at(css(".polygon"), -128.0, 74.0)
   tab.press("escape")
   tab.pointer_up()
-  expect tab.count(css(".knife, .polygon .cut, .knob[aria-pressed=true]")) == 0
+  expect is_at_rest(tab) and cuts(tab) == []
 }
 
 test "going Back to another puzzle calls off a drag" {
   tab = open_tab("/?slug=mint-1")
-  tab.click(css("button", showing: "Field guide"))
-  tab.click(css("[data-species=apricot]"))
+  choose_species(tab, "apricot")
   tab.point_at(css(".polygon"), 128.0, -74.0)
   tab.pointer_down()
   tab.point_at(css(".polygon"), 0.0, 0.0)
@@ -121,7 +124,7 @@ test "going Back to another puzzle calls off a drag" {
   // This is mint-1's G, which B could be joined to.
   tab.point_at(css(".polygon"), -115.7, -92.3)
   tab.pointer_up()
-  expect tab.count(css(".knife, .polygon .cut, .knob[aria-pressed=true]")) == 0
+  expect is_at_rest(tab) and cuts(tab) == []
 }
 
 // ---- Whether a press goes to a cut or to a corner ----
@@ -240,11 +243,8 @@ fn point(letter: Str) -> (F64, F64) { hexagon[Int(letter[0]) - 65] }
 
 // The screen is short, so that a finger could scroll the page. It starts at the bottom, where the
 // keypad covers none of the polygon.
-fn open_phone() -> BrowserTab {
-  tab = open_blank_tab()
-  tab.add_touch_screen()
-  tab.resize(360, 600)
-  tab.visit("/")
+fn open_scrolled_phone() -> BrowserTab {
+  tab = open_touch_screen("apricot-1", (360, 600))
   tab.scroll_by(css(".slug"), 0.0, 1000.0)
   tab
 }
@@ -259,29 +259,27 @@ fn slide(tab: BrowserTab, letter: Str, finger: Int = 1) {
   tab.finger_move(css(".polygon"), x, y, finger: finger)
 }
 
-fn is_at_rest(tab: BrowserTab) -> Bool { tab.count(css(".knife, .knob[aria-pressed=true]")) == 0 }
-
 test "a finger's drag cuts, a second one mends, and a tap after either still counts" {
-  tab = open_phone()
+  tab = open_scrolled_phone()
   touch(tab, "D")
   slide(tab, "B")
   expect tab.count(css(".knife")) == 1 and chords(tab, ".thread.near") == ["BD", "DF"]
   tab.finger_up()
-  expect chords(tab, ".polygon .cut") == ["BD"] and tab.texts(bead("BD")) == ["1"]
+  expect cuts(tab) == ["BD"] and tab.texts(bead("BD")) == ["1"]
   expect is_at_rest(tab)
 
   tab.tap(corner("B"))
   tab.tap(corner("F"))
-  expect chords(tab, ".polygon .cut") == ["BD", "BF"]
+  expect cuts(tab) == ["BD", "BF"]
 
   touch(tab, "B")
   slide(tab, "D")
   tab.finger_up()
-  expect chords(tab, ".polygon .cut") == ["BF"] and is_at_rest(tab)
+  expect cuts(tab) == ["BF"] and is_at_rest(tab)
 }
 
 test "a finger cuts nothing if it ends off a corner, at a neighbor or back where it began" {
-  tab = open_phone()
+  tab = open_scrolled_phone()
   for (x, y) in [(0.0, 0.0), (0.0, -260.0), point("C"), point("B")] {
     touch(tab, "B")
     slide(tab, "E")
@@ -293,7 +291,7 @@ test "a finger cuts nothing if it ends off a corner, at a neighbor or back where
 }
 
 test "a shaky tap is still a tap" {
-  tab = open_phone()
+  tab = open_scrolled_phone()
   touch(tab, "B")
   tab.finger_move(css(".polygon"), 124.0, -71.0)
   tab.finger_up()
@@ -301,7 +299,7 @@ test "a shaky tap is still a tap" {
 }
 
 test "a drag that's interrupted cuts nothing" {
-  tab = open_phone()
+  tab = open_scrolled_phone()
   touch(tab, "B")
   slide(tab, "E")
   expect tab.count(css(".knife")) == 1
@@ -310,7 +308,7 @@ test "a drag that's interrupted cuts nothing" {
 }
 
 test "a second finger neither moves the knife nor ends the drag" {
-  tab = open_phone()
+  tab = open_scrolled_phone()
   touch(tab, "B")
   slide(tab, "E")
   knife = tab.attribute(css(".knife"), "points")
@@ -319,23 +317,23 @@ test "a second finger neither moves the knife nor ends the drag" {
   tab.finger_up(finger: 2)
   expect tab.attribute(css(".knife"), "points") == knife and tab.is_disabled("Undo")
   tab.finger_up()
-  expect chords(tab, ".polygon .cut") == ["BE"]
+  expect cuts(tab) == ["BE"]
 }
 
 test "a finger that lands on another corner takes the drag over" {
-  tab = open_phone()
+  tab = open_scrolled_phone()
   touch(tab, "B")
   slide(tab, "E")
   touch(tab, "D", finger: 2)
   slide(tab, "F", finger: 2)
   tab.finger_up()
   tab.finger_up(finger: 2)
-  expect chords(tab, ".polygon .cut") == ["DF"] and is_at_rest(tab)
+  expect cuts(tab) == ["DF"] and is_at_rest(tab)
 }
 
 // Voice control and some screen readers click without a pointer.
 test "a bare click still counts after a finger's drag" {
-  tab = open_phone()
+  tab = open_scrolled_phone()
   touch(tab, "B")
   slide(tab, "E")
   tab.finger_up()
@@ -344,7 +342,7 @@ test "a bare click still counts after a finger's drag" {
 }
 
 test "a drag's bead is still chosen after a look at another app" {
-  tab = open_phone()
+  tab = open_scrolled_phone()
   tab.tap(bead("CF"))
   tab.scroll_by(css(".slug"), 0.0, 1000.0)
   touch(tab, "B")
@@ -355,16 +353,16 @@ test "a drag's bead is still chosen after a look at another app" {
 }
 
 test "the mouse's right button doesn't take a drag over" {
-  tab = open_phone()
+  tab = open_scrolled_phone()
   touch(tab, "B")
   slide(tab, "E")
   tab.right_click(corner("D"))
   tab.finger_up()
-  expect chords(tab, ".polygon .cut") == ["BE"]
+  expect cuts(tab) == ["BE"]
 }
 
 test "a tap isn't mistaken for the click that ends a mouse's drag" {
-  tab = open_phone()
+  tab = open_scrolled_phone()
   tab.point_at(css(".polygon"), 128.0, -74.0)
   tab.pointer_down()
   tab.point_at(css(".polygon"), 0.0, 0.0)

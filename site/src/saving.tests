@@ -1,12 +1,13 @@
 // Saving, on the page. logbook.tests has the tests of the logbook's own functions.
 import test_tabs { BrowserTab, css, open_blank_tab, open_tab, wait }
-import ./page_helpers { bead, chords, cut, cuts, fill, frill, strike, try_in }
+import ./page_helpers {
+  bead, choose_species, chords, cut, cuts, fill, finish_apricot, found, frill, open_guide,
+  open_with_save, saved_logbook, strike, try_in,
+}
 
 with test_tabs
 
 const fresh_start = "Your saved progress couldn’t be read, so the game has started afresh."
-
-fn found(tab: BrowserTab) -> Text { tab.texts(css(".masthead .badge")).join("") }
 
 fn labels(tab: BrowserTab, names: [Str]) -> List<Text> {
   names.filter_map(name => tab.attribute(bead(name), "aria-label"))
@@ -47,7 +48,7 @@ test "a save from the first version still opens" {
   expect tab.address() == "/?slug=empress-2"
   expect tab.texts(bead("AD")) == ["12"] and tab.texts(bead("BE")) == ["1"]
   expect tab.count(css(".pencil, .flag, .struck")) == 0
-  tab.click(css("button", showing: "Field guide"))
+  open_guide(tab)
   expect tab.texts(css("[data-species=apricot] small")) == ["2 solved"]
   expect tab.attribute(css("[data-species=apricot] .triangle"), "data-corners") == "BCD"
 }
@@ -56,9 +57,7 @@ const second_save = `{"sheets":{"empress-2":{"AD":12}},"margins":{"empress-2":`
   + `{"trial":"AI","pencil":{"AI":3},"strikes":{"BJ":[1,6]}}}}`
 
 test "a save with a trial and strikes still opens" {
-  tab = open_blank_tab()
-  tab.store(:local, "logbook", second_save)
-  tab.visit("/?slug=empress-2")
+  tab = open_with_save("/?slug=empress-2", second_save)
   expect ["AD", "AI", "BJ"].filter_map(name => tab.attribute(bead(name), "aria-label"))
     == ["AD, 12", "AI, pencil 3, on trial", "BJ, blank, 1 struck, 6 struck"]
 }
@@ -132,9 +131,7 @@ test "a second digit doesn't write over a save that was missed since the first" 
 }
 
 test "a tab that missed the end of a trial can't end it again" {
-  tab = open_blank_tab()
-  tab.store(:local, "logbook", second_save)
-  tab.visit("/?slug=empress-2")
+  tab = open_with_save("/?slug=empress-2", second_save)
   tab.store(:local, "logbook", `{"sheets":{"empress-2":{"AD":12,"AI":3}}}`, is_heard: false)
   tab.click(each("Drop", "Rule out"))
   expect tab.attribute(bead("AI"), "aria-label") == "AI, 3" and tab.is_disabled("Undo")
@@ -158,7 +155,7 @@ test "play goes on when nothing can be saved" {
   tab = open_blank_tab()
   tab.set_storage_full(true)
   tab.visit("/")
-  fill(tab, "BD=1 BE=1 BF=1 CF=3")
+  finish_apricot(tab)
   tab.click("Next slug")
   expect tab.texts(css(".name")) == ["Lemon Skirt"]
 }
@@ -213,20 +210,20 @@ test "an unsaved move is merged with a save that its tab never heard of" {
 test "a puzzle that was finished without saving is saved from the next one" {
   tab = open_tab("/")
   tab.set_storage_full(true)
-  fill(tab, "BD=1 BE=1 BF=1 CF=3")
+  finish_apricot(tab)
   tab.click("Next slug")
   expect tab.is_visible("Not saved")
   tab.set_storage_full(false)
   cut(open_tab("/?slug=mint-1"), "AC")
   cut(tab, "AC")
   tab.visit("/?slug=apricot-1")
-  expect tab.is_visible("Next slug") and tab.texts(css(".masthead .badge")) == ["1/16"]
+  expect tab.is_visible("Next slug") and found(tab) == "1/16"
 }
 
 test "a slug that's found without saving is marked, even once its board is cleared" {
   tab = open_tab("/")
   tab.set_storage_full(true)
-  fill(tab, "BD=1 BE=1 BF=1 CF=3")
+  finish_apricot(tab)
   tab.click("Start over")
   expect tab.is_visible("Not saved")
 }
@@ -261,7 +258,7 @@ type Turns = List<Turn> where it.size <= 6
 type Numbers = [[Text; 2]; 2]
 
 fn saved_numbers(tab: BrowserTab) -> Numbers {
-  logbook = json.decode<Logbook>(tab.stored(:local, "logbook") else panic("nothing is saved"))
+  logbook = saved_logbook(tab)
   var numbers: Numbers = [["", ""], ["", ""]]
   for slug in Slug.all {
     for blank in Blank.all {
@@ -293,8 +290,7 @@ test "as storage fills and empties, two tabs save and show what a plain model do
     tab = tabs[player]
     tab.set_storage_full(turn.is_full)
     if open[player] != turn.slug {
-      tab.click(css("button", showing: "Field guide"))
-      tab.click(css("[data-species={turn.slug.name}]"))
+      choose_species(tab, turn.slug.name)
       open[player] = turn.slug
       if not turn.is_full { share(player, edit shown, edit saved) }
     }
@@ -335,11 +331,9 @@ test "however a save is damaged, it opens or else it's reported and set aside" {
     "[{first_save}]",
     Text(""),
   )
-  tab = open_blank_tab()
-  tab.store(:local, "logbook", text)
-  tab.visit(address)
+  tab = open_with_save(address, text)
   wait(1m)
-  is_lost = tab.texts(css(".masthead .badge")) == ["0/16"]
+  is_lost = found(tab) == "0/16"
   expect tab.is_visible(fresh_start) == is_lost
   expect (tab.stored(:local, "logbook.unread") == text) == is_lost
   tab.reload()
@@ -365,7 +359,7 @@ fn cut_short(tab: BrowserTab, is_heard: Bool = true) {
 
 test "an open tab keeps its progress when another starts afresh, and so does that one" {
   tab = open_tab("/")
-  fill(tab, "BD=1 BE=1 BF=1 CF=3")
+  finish_apricot(tab)
   tab.visit("/?slug=ember-4")
   cut(tab, "AD BD")
   try_in(tab, "CG=3")
@@ -389,7 +383,7 @@ test "an open tab keeps its progress when another starts afresh, and so does tha
 // apricot-1 is finished, and ember-4 has the cut AD.
 fn tab_with_progress() -> BrowserTab {
   tab = open_tab("/")
-  fill(tab, "BD=1 BE=1 BF=1 CF=3")
+  finish_apricot(tab)
   tab.visit("/?slug=ember-4")
   cut(tab, "AD")
   tab
@@ -413,7 +407,7 @@ test "a tab that missed the fresh start takes its boards and finds, even an empt
   fill(tab, "CG=3")
   tab.reload()
   expect cuts(tab).join("") == expected
-  tab.click(css("button", showing: "Field guide"))
+  open_guide(tab)
   expect tab.texts(css("[data-species=apricot] small")) == ["2 solved"]
 }
 
@@ -457,8 +451,7 @@ test "opening a puzzle saves over damage, with no move made" {
   cut(tab, "AC")
   cut_short(tab)
   expect tab.is_visible("Not saved")
-  tab.click(css("button", showing: "Field guide"))
-  tab.click(css("[data-species=mint]"))
+  choose_species(tab, "mint")
   expect tab.address() == "/?slug=mint-1" and not tab.is_visible("Not saved")
   tab.visit("/?slug=ember-1")
   expect cuts(tab) == ["AC"] and not tab.is_visible(fresh_start)
@@ -511,7 +504,7 @@ test "while a tab stays open, no run of damage, visits and moves loses anything"
   }
 
   before = json.decode<Logbook>(earlier_progress)
-  after = json.decode<Logbook>(tabs[0].stored(:local, "logbook") else panic("nothing is saved"))
+  after = saved_logbook(tabs[0])
   expect after.sheets.get("empress-2") == before.sheets.get("empress-2")
   expect after.margins == before.margins and after.sightings == before.sightings
   expect not tabs[0].is_visible("Not saved") and not tabs[1].is_visible("Not saved")
@@ -541,8 +534,7 @@ test "freeing the space by clearing storage doesn't cost the unsaved board" {
 test "clearing storage after a failed save keeps the unsaved board, and no other" {
   tab = open_tab("/?slug=ember-1")
   cut(tab, "AC")
-  tab.click(css("button", showing: "Field guide"))
-  tab.click(css("[data-species=mint]"))
+  choose_species(tab, "mint")
   tab.set_storage_full(true)
   cut(tab, "AC")
 

@@ -1,8 +1,7 @@
 // Rules that have to hold through any run of moves. These play coral-1, whose numbers go up to 13.
 import json
 import test_tabs { BrowserTab, css, open_tab }
-import ./logbook { Logbook }
-import ./page_helpers { bead, corner, cut, fill, frill, look_away, strike, try_in }
+import ./page_helpers { bead, corner, cut, fill, frill, look_away, saved_logbook, strike, try_in }
 
 with test_tabs
 
@@ -113,7 +112,7 @@ test "no move erases a number that this tab hasn't heard of" (moves: Moves, last
   tab.click(bead("AC"))
   for move in moves { make(tab, move) }
 
-  var logbook = json.decode<Logbook>(tab.stored(:local, "logbook") else panic("nothing is saved"))
+  var logbook = saved_logbook(tab)
   logbook.sheets.get_or_insert("coral-1", Map())["DH"] = 99
   tab.store(:local, "logbook", json.encode(logbook), is_heard: false)
   make(tab, last)

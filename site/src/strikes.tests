@@ -1,6 +1,8 @@
 // Ruling out, and the strikes that it leaves.
-import test_tabs { css, open_blank_tab, open_tab }
-import ./page_helpers { advice, bead, chords, fill, look_away, strike, strikes, try_in }
+import test_tabs { css, open_tab }
+import ./page_helpers {
+  advice, bead, chords, fill, look_away, open_with_save, strike, strikes, try_in,
+}
 import ./polygon { diagonals }
 
 with test_tabs
@@ -58,13 +60,8 @@ test "with every number struck from every bead, each is still listed and can be 
   set_time_limit(120s)
   numbers = List.filled_by(99, i => "{i + 1}")
   all = diagonals(10).map(chord => "\"{chord.name()}\":[{numbers.join(",")}]").join(",")
-  tab = open_blank_tab()
-  tab.store(
-    :local,
-    "logbook",
-    `{"sheets":{"empress-2":{}},"margins":{"empress-2":{"strikes":{` + all + "}}}}",
-  )
-  tab.visit("/?slug=empress-2")
+  text = `{"sheets":{"empress-2":{}},"margins":{"empress-2":{"strikes":{` + all + "}}}}"
+  tab = open_with_save("/?slug=empress-2", text)
   tab.click(bead("AI"))
   expect strikes(tab) == numbers.join(" ") and tab.count(css(".thread")) == 0
   tab.click("Lift the strike on 99")

@@ -2,7 +2,9 @@
 import test_tabs { css, open_tab }
 import ./deduce { numbers_to_try }
 import ./hints { hint_for }
-import ./page_helpers { advice, bead, beads, chords, cut, fill, frill, strike, strikes, try_in }
+import ./page_helpers {
+  advice, bead, beads, chords, cut, cuts, fill, frill, strike, strikes, try_in,
+}
 import ./puzzle { Puzzle, PuzzleId }
 import ./species { Species }
 
@@ -38,7 +40,7 @@ test "ten numbers lead to a dead end, and ruling it out is one step" with test_t
   expect tab.count(css(".tile.wrong [points='{points}']")) == 1
 
   tab.click("Rule out 5")
-  expect frill(tab) == start and chords(tab, ".polygon .cut") == []
+  expect frill(tab) == start and cuts(tab) == []
   expect chords(tab, ".struck") == ["DF"] and strikes(tab) == "5"
   tab.click("Undo")
   expect beads(tab, ".pencil") == ten and chords(tab, ".flag") == ["DF"]
@@ -104,7 +106,7 @@ test "a diamond that needs a struck number is a dead end, and Start over is one 
 
 test "a wrong corner, a crossing and a wrong slicing are dead ends, and a second H rules out"
     with test_tabs {
-  (code, guess, cuts, words, chosen) = each(
+  (code, guess, names, words, chosen) = each(
     ("empress-2", "BJ=2", "AD AF", "The cuts at corner A don’t agree with its count.", "BJ"),
     (
       "empress-2",
@@ -123,7 +125,7 @@ test "a wrong corner, a crossing and a wrong slicing are dead ends, and a second
   )
   tab = open_tab("/?slug={code}")
   try_in(tab, guess)
-  cut(tab, cuts)
+  cut(tab, names)
   tab.press("h")
   expect advice(tab) == "It’s a dead end. {words}" and chords(tab, ".chosen") == [chosen]
   tab.press("h")

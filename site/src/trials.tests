@@ -1,6 +1,8 @@
 // Trials, on the page.
 import test_tabs { css, open_tab, role }
-import ./page_helpers { advice, bead, beads, chords, corner, cut, fill, frill, try_in }
+import ./page_helpers {
+  advice, bead, beads, chords, corner, cut, fill, found, frill, open_guide, try_in,
+}
 
 with test_tabs
 
@@ -81,7 +83,7 @@ test "finishing keeps a trial, whether it's by a number, the ripple or an erasur
 
   expect tab.is_visible("Next slug") and tab.is_disabled("Try") and not tab.is_visible("Drop")
   tab.click("Undo")
-  expect tab.is_visible("Drop") and tab.texts(css(".masthead .badge")) == ["1/16"]
+  expect tab.is_visible("Drop") and found(tab) == "1/16"
 }
 
 test "a trial can't touch the ink, and after a reload Drop gives back the board from before" {
@@ -176,7 +178,7 @@ test "a trial in one tab is finished in another, and both show it kept" {
   for it in [tab, other] {
     expect it.is_visible("Next slug") and not it.is_visible("Drop")
     expect it.count(css(".pencil, .flag")) == 0
-    it.click(css("button", showing: "Field guide"))
+    open_guide(it)
     expect it.texts(css("[data-species=ember] small")) == ["1 solved"]
   }
 }

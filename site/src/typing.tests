@@ -1,7 +1,7 @@
 // How digits make up a number, on the page.
 import test_tabs { BrowserTab, css, open_tab, wait }
 import ./cursor { Digit }
-import ./page_helpers { advice, bead, cut, cuts, fill, frill }
+import ./page_helpers { advice, bead, cut, cuts, digit_key, fill, frill }
 
 with test_tabs
 
@@ -12,16 +12,16 @@ fn has_caret(tab: BrowserTab, name: Str) -> Bool {
 test "the keypad types, and a slow second digit replaces the first on a small frill" {
   tab = open_tab("/")
   tab.click(bead("CF"))
-  tab.click(css(".keypad button", text: "2"))
+  tab.click(digit_key("2"))
   wait(3s)
-  tab.click(css(".keypad button", text: "3"))
+  tab.click(digit_key("3"))
   expect frill(tab) == ".4.2.2" + "33.33" + "2.2.4."
 }
 
 test "two digits make one number and one step, even if the first is refused" {
   tab = open_tab("/?slug=empress-2")
   fill(tab, "AD=12")
-  expect tab.texts(bead("AD")) == ["12"] and tab.count(css(".polygon .cut")) == 0
+  expect tab.texts(bead("AD")) == ["12"] and cuts(tab) == []
   tab.click("Undo")
   expect tab.texts(bead("AD")) == [""] and tab.is_disabled("Undo")
 
@@ -40,7 +40,7 @@ test "typing a two-digit number over itself leaves nothing to redo" {
   tab = open_tab("/?slug=empress-2")
   fill(tab, "AD=12 AD=12")
   tab.press("control+y")
-  expect tab.texts(bead("AD")) == ["12"] and tab.count(css(".polygon .cut")) == 0
+  expect tab.texts(bead("AD")) == ["12"] and cuts(tab) == []
 }
 
 test "a wrong guess can be followed to a number that's too large for the frill" {
@@ -139,7 +139,7 @@ test "digits at any pace make the numbers that the rule says, each as one step" 
       == (first is some(tens) and (is_quick or 10 * tens <= blank.largest))
 
     key = "{stroke.digit}"
-    if stroke.is_on_keypad { tab.click(css(".keypad button", text: key)) } else { tab.press(key) }
+    if stroke.is_on_keypad { tab.click(digit_key(key)) } else { tab.press(key) }
 
     var typed: Int = stroke.digit
     if first is some(tens) and (is_quick or 10 * tens + typed <= blank.largest) {
