@@ -12,7 +12,7 @@
    35.5rem is the width of the smallest sideways phone. It's in four queries here, and in
    status.stet's `upright_layout`, and those have to change together. So do the three of 30rem.
 
-   The views' own sheets don't ask about the screen, apart from guide.css for its cards. They come
+   The views' own sheets don't ask the screen's size, apart from guide.css for its cards. They come
    after this one, so its rules are inside .sea to outrank theirs. */
 .sea {
 
@@ -35,8 +35,9 @@
   .talk { min-height: var(--panel-height) }
   .portrait { display: none }
 
-  /* The pictures shrink so that the page needn't scroll. Besides the panel, they leave room for the
-     masthead and main's gap and padding (4.75rem), and the frill does for its heading (3.7rem). */
+  /* The pictures shrink, down to a least size, so that the page needn't scroll. Besides the panel,
+     each leaves 4.75rem for the masthead and main's gap and padding. The frill leaves 3.7rem more
+     for its heading, and the polygon about 2rem to spare. */
   .slug { max-height: max(20rem, 100dvh - var(--panel-height) - 8.45rem) }
   .slices { width: min(100%, max(17rem, 100dvh - var(--panel-height) - 6.7rem)) }
 

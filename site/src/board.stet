@@ -1,12 +1,12 @@
-// The numbers of a puzzle in progress. The frill and the polygon both draw this one board, on which
-// a cut is a diagonal whose number is 1, so the two pictures can't disagree.
+// A puzzle in progress: its numbers, its strikes and any open trial. The frill and the polygon both
+// draw this one board, on which a cut is a diagonal whose number is 1, so they can't disagree.
 import ./diamonds { blanks }
 import ./frill { Frill, cuts_never_cross }
 import ./polygon { Chord, Sides, diagonals, diagonals_are_in_order }
 import ./slices { known }
 import ./triangulation { numbers_are_small }
 
-// No frill of ten columns goes past 34, so two digits are enough.
+// No frill of ten corners goes past 34, so two digits are enough.
 pub type Entry = Int where 1 <= it <= 99
 
 pub type Refusal = fixed | locked | crossing(cuts: List<Chord>)

@@ -1,4 +1,5 @@
-// The puzzle that's being played, and everything that the player can do to it.
+// The puzzle that's being played, and everything that the player can do to it. saving.stet keeps
+// the logbook that the moves go in.
 import router
 import extra/undo { History }
 import ./advice { Notice }
@@ -16,7 +17,7 @@ import ./status
 // A digit that was just typed, and that the next one may join. The rest is as it was before then.
 data Typing { digit: Digit, board: Board, history: History<Board> }
 
-// Another tab may have played this same puzzle.
+// A merge may bring another tab's move in this same puzzle.
 live saves = keep_logbook(on.merge: if @logbook.board_for(@puzzle) != @board { load_board() })
 
 pub live logbook = @saves.own

@@ -115,7 +115,7 @@ test "the page scrolls to a refusal in the widest Upright layout, and not in Sta
 
 // ---- What fits on a screen ----
 
-// These widths are the least of each layout, and those of common phones.
+// Among these widths are the least of each layout, and those of common phones.
 test "at any width, nothing spills out of the page, a dialog or a part of one" {
   set_time_limit(120s)
   width = each(320, 360, 390, 568, 576, 768, 896)
