@@ -1,10 +1,29 @@
 // Finishing a puzzle, on the page. Most of these play apricot-1.
 import test_tabs { css, open_tab, wait }
-import ./page_helpers { advice, corner, cut, cuts, fill, finish_apricot, frill }
+import ./page_helpers { advice, corner, cut, cuts, fill, finish_apricot, found, frill }
 
 with test_tabs
 
 const answer = "141222" + "33133" + "222141"
+
+test "README.md's first game goes as it says" {
+  tab = open_tab("/?slug=apricot-1")
+  expect tab.texts(css(".name")) == ["Apricot Ruffle"]
+  expect frill(tab) == ".4.2.2" + ".3..3" + "2.2.4."
+  tab.click("Hint")
+  expect advice(tab) == "In the outlined diamond, 4 × BD = 1 × 3 + 1. So what is BD?"
+
+  tab.press("1")
+  expect tab.count(css(".tile.holds")) == 2 and cuts(tab) == ["BD"]
+
+  cut(tab, "BE BF")
+  expect frill(tab) == "141222" + ".31.3" + "222141" and tab.count(css(".triangle")) == 4
+  expect advice(tab).starts_with("You’ve uncovered the polygon!")
+
+  fill(tab, "CF=3")
+  expect advice(tab).starts_with("Every diamond holds, and the Apricot Ruffle is in full color!")
+  expect frill(tab) == answer and found(tab) == "1/16" and tab.is_visible("Next slug")
+}
 
 test "the frill alone finishes a puzzle, and then it can't be spoiled" {
   tab = open_tab("/")
